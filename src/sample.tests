@@ -1,0 +1,26 @@
+// A small structure, built by hand, that several modules' tests share.
+import ./grid { Direction, Square }
+import ./structure { Layer, Material, Spot, Structure, Surface }
+
+pub fn square(x: grid.Column) -> Square { Square { x, y: 0 } }
+
+pub fn spot(x: grid.Column, layer: Layer) -> Spot { Spot { square: square(x), layer } }
+
+fn sloping(material: Material, height: Int) -> Surface {
+  Surface { material, height, open_sides: [Direction.east, Direction.west] }
+}
+
+// One row of six squares. The roof falls to the east, and its rafter has a nail at 3. Under that, a
+// pipe falls back to the west and ends at 2.
+pub fn lean_to() -> Structure {
+  var surfaces = Map<Spot, Surface>()
+  for x in 0..6 {
+    surfaces[spot(x, :roof)] = sloping(:shingles, 5000 - 100 * x)
+    surfaces[spot(x, :framing)] = Surface { ..sloping(:rafter, 4950 - 100 * x), has_nail: x == 3 }
+    surfaces[spot(x, :ceiling)] = Surface { material: :plaster, height: 2400 }
+    surfaces[spot(x, :floor)] = Surface { material: :floor, height: 0 }
+  }
+
+  for x in 2..5 { surfaces[spot(x, :plumbing)] = sloping(:pipe, 3000 + 10 * x) }
+  Structure { surfaces }
+}
