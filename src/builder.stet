@@ -1,0 +1,153 @@
+// Builds a random structure: a gable roof whose ridge runs from north to south, with pipes and a
+// seamed ceiling below it. It only lays out surfaces. The water's way follows from their heights.
+import random { Rng }
+import ./grid { Direction, Square }
+import ./structure { Layer, Material, Spot, Structure, Surface }
+
+// These are in millimeters.
+const eave_height = 3300
+const rise_per_square = 150
+const pipe_height = 3000
+const ceiling_height = 2400
+const sag_per_square = 5
+
+const rafter_spacing = 3
+const pipe_count = 5
+const ceiling_seam_count = 9
+
+// Squares from the nearer eave.
+pub fn rise(x: grid.Column) -> Int { min(x, grid.width - 1 - x) }
+
+pub fn uphill(x: grid.Column) -> Direction {
+  if x < grid.width / 2 { :east } else { :west }
+}
+
+fn roof_height(x: grid.Column) -> Int { eave_height + rise_per_square * rise(x) }
+
+pub fn build(edit rng: Rng) -> Structure {
+  var house = Structure {}
+  for square in grid.all_squares() { add_shell(edit house, square) }
+  for y in 0..grid.depth by rafter_spacing {
+    for slope in [Direction.west, Direction.east] {
+      for (low, high) in [(1, 3), (5, 8)] {
+        nail = Square { x: column_on(slope, rng.between(low, high)), y }
+        house.surfaces[Spot { square: nail, layer: :framing }].has_nail = true
+      }
+
+      if y == grid.depth - 1 { continue }
+      for (low, high) in [(2, 5), (7, 9)] {
+        add_board_seam(edit house, edit rng, column_on(slope, rng.between(low, high)), y)
+      }
+    }
+  }
+
+  for start in rng.sample(drip_points(house), pipe_count) { add_pipe(edit house, edit rng, start) }
+  for start in rng.sample(drip_points(house), ceiling_seam_count) {
+    add_ceiling_seam(edit house, edit rng, start)
+  }
+
+  house
+}
+
+fn column_on(slope: Direction, from_eave: Int) -> grid.Column {
+  if slope is :west { from_eave } else { grid.width - 1 - from_eave }
+}
+
+fn add_shell(edit house: Structure, square: Square) {
+  top = roof_height(square.x)
+  along_slope: List<Direction> = [:east, :west]
+  framing = if square.y % rafter_spacing == 0 {
+    Surface { material: :rafter, height: top - 120, open_sides: Direction.all }
+  } else {
+    Surface { material: :boards, height: top - 20, open_sides: along_slope }
+  }
+
+  house.surfaces[Spot { square, layer: :roof }] = Surface {
+    material: :shingles,
+    height: top,
+    open_sides: along_slope,
+  }
+
+  house.surfaces[Spot { square, layer: :framing }] = framing
+  house.surfaces[Spot { square, layer: :ceiling }] = Surface {
+    material: :plaster,
+    height: ceiling_height,
+  }
+
+  house.surfaces[Spot { square, layer: :floor }] = Surface { material: :floor, height: 0 }
+}
+
+// A seam crosses the bay south of the rafter in row `rafter`. It catches what comes down the
+// boards, and sags toward one of the two rafters.
+fn add_board_seam(edit house: Structure, edit rng: Rng, x: grid.Column, rafter: grid.Row) {
+  toward: Direction = if rng.chance(0.5) { :north } else { :south }
+  for along in 1..rafter_spacing {
+    y = if toward is :south { rafter + along } else { rafter + rafter_spacing - along }
+    var open_sides: List<Direction> = [uphill(x), toward]
+    if along > 1 { open_sides.push(grid.opposite(toward)) }
+    house.surfaces[Spot { square: Square { x, y }, layer: :framing }] = Surface {
+      material: :board_seam,
+      height: roof_height(x) - 20 - sag_per_square * along,
+      open_sides,
+    }
+  }
+}
+
+// The nails and the low ends of pipes that have nothing between them and the ceiling.
+fn drip_points(house: Structure) -> List<Square> {
+  grid.all_squares().filter(square => {
+    pipe = Spot { square, layer: :plumbing }
+    if house.has(pipe) {
+      house.run_from(pipe) is none
+    } else {
+      house.at(Spot { square, layer: :framing }).has_nail
+    }
+  })
+}
+
+// A pipe has one bend.
+fn add_pipe(edit house: Structure, edit rng: Rng, start: Square) {
+  var legs: List<Direction> = [
+    if rng.chance(0.7) { uphill(start.x) } else { grid.opposite(uphill(start.x)) },
+    if rng.below(grid.depth) < start.y { :north } else { :south },
+  ]
+  rng.shuffle(edit legs)
+  course = legs.flat_map(leg => List.filled(rng.between(2, 5), leg))
+  lay_run(edit house, Spot { square: start, layer: :plumbing }, course, :pipe, pipe_height)
+}
+
+fn add_ceiling_seam(edit house: Structure, edit rng: Rng, start: Square) {
+  course = List.filled(rng.between(2, 4), Direction.all[rng.below(4)])
+  lay_run(
+    edit house,
+    Spot { square: start, layer: :ceiling },
+    course,
+    :ceiling_seam,
+    ceiling_height,
+  )
+}
+
+// Lays a run that falls along `course`. It ends early at an outside wall or at another run, and is
+// left out if it can't leave its first square.
+fn lay_run(edit house: Structure, start: Spot, course: [Direction], material: Material, top: Int) {
+  if is_taken(house, start, material) { return }
+  var end = start, surface = Surface { material, height: top }
+  for direction in course {
+    next = Spot { square: end.square.step(direction) else break, layer: start.layer }
+    if is_taken(house, next, material) { break }
+    surface.open_sides.push(direction)
+    house.surfaces[end] = surface
+    end = next
+    surface = Surface {
+      material,
+      height: surface.height - sag_per_square,
+      open_sides: [grid.opposite(direction)],
+    }
+  }
+
+  if end != start { house.surfaces[end] = surface }
+}
+
+fn is_taken(house: Structure, spot: Spot, material: Material) -> Bool {
+  house.has(spot) and house.at(spot).material == material
+}
