@@ -1,0 +1,109 @@
+// A whole house, with the leaks that there are to find. A number always gives the same house.
+import random { Rng }
+import ./builder
+import ./floorplan { Floorplan }
+import ./grid { Square }
+import ./structure { Material, Spot, Stop, Structure }
+
+pub const max_leaks = 4
+
+// In steps across the plan.
+const least_distance_to_stain = 4
+const decoys_near_each_leak = 4
+const decoys_anywhere = 14
+
+pub type LeakCount = Int where 1 <= it <= max_leaks
+
+// `route` is the water's way from `entry`, the hole in the roof, to the floor under `stain`.
+pub data Leak { entry: Square, stain: Square, route: List<Stop> }
+
+pub data House {
+  number: u32,
+  structure: Structure,
+  plan: Floorplan,
+  leaks: List<Leak>,
+  // The shingles that look worn. Every hole is at one, but most of them are sound.
+  worn_shingles: Set<Square>,
+}
+
+pub fn House.has_hole(self, square: Square) -> Bool { @leaks.any(leak => leak.entry == square) }
+
+pub fn House.has_stain(self, square: Square) -> Bool { @leaks.any(leak => leak.stain == square) }
+
+pub fn generate(number: u32, leak_count: LeakCount) -> House {
+  var rng = random.new(number)
+  plan = floorplan.generate(edit rng)
+
+  // Now and then a structure has no room for enough good leaks.
+  loop {
+    built = builder.build(edit rng)
+    leaks = choose_leaks(edit rng, built, plan, leak_count) else continue
+    worn_shingles = wear_shingles(edit rng, leaks, plan.ladder)
+    return House { number, structure: built, plan, leaks, worn_shingles }
+  }
+}
+
+pub fn leak_at(built: Structure, entry: Square) -> Leak {
+  route = built.route(entry)
+  Leak { entry, stain: route[route.size - 1].spot.square, route }
+}
+
+fn Leak.crosses(self, built: Structure, material: Material) -> Bool {
+  @route.any(stop => built.at(stop.spot).material == material)
+}
+
+fn Leak.passes_under(self, other: Leak) -> Bool {
+  @route.any(stop => stop.spot == Spot { square: other.entry, layer: :framing })
+}
+
+fn Leak.is_worth_tracing(self, plan: Floorplan) -> Bool {
+  @entry.steps_to(@stain) >= least_distance_to_stain
+    and plan.room_at(@stain) is not none
+    and not @route.any(stop => stop.spot.square == plan.ladder)
+}
+
+// A hole above another leak's trail would be hidden by that leak's water.
+fn can_tell_apart(a: Leak, b: Leak) -> Bool { not a.passes_under(b) and not b.passes_under(a) }
+
+// The first leak always rides both a rafter and a pipe, and the second a seam in the boards. The
+// third may share a stain, and the fourth does.
+fn suits_lesson(leak: Leak, built: Structure, earlier: [Leak]) -> Bool {
+  shares_stain = earlier.any(other => other.stain == leak.stain)
+  match earlier.size {
+    0 => leak.crosses(built, :rafter) and leak.crosses(built, :pipe)
+    1 => leak.crosses(built, :board_seam) and not shares_stain
+    2 => true
+    else => shares_stain
+  }
+}
+
+fn choose_leaks(edit rng: Rng, built: Structure, plan: Floorplan, count: LeakCount) -> List<Leak>? {
+  var candidates = grid.all_squares()
+    .map(entry => leak_at(built, entry))
+    .filter(leak => leak.is_worth_tracing(plan))
+  rng.shuffle(edit candidates)
+
+  var leaks = List<Leak>()
+  while leaks.size < count {
+    chosen = try candidates.first_where(leak => {
+      suits_lesson(leak, built, leaks) and leaks.all(other => can_tell_apart(leak, other))
+    })
+
+    leaks.push(chosen)
+  }
+
+  leaks
+}
+
+// Decoys cluster around each hole, but off center, so that looking at the roof isn't enough.
+fn wear_shingles(edit rng: Rng, leaks: [Leak], hatch: Square) -> Set<Square> {
+  squares = grid.all_squares().filter(square => square != hatch)
+  var worn = rng.sample(squares, decoys_anywhere)
+  for leak in leaks {
+    worn.push(leak.entry)
+    nearby = squares.filter(square => 1 <= square.steps_to(leak.entry) <= 4)
+    worn.extend(rng.sample(nearby, decoys_near_each_leak))
+  }
+
+  Set.of(worn)
+}
