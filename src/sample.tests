@@ -1,5 +1,6 @@
-// A small structure, built by hand, that several modules' tests share.
+// Houses that several modules' tests share.
 import ./grid { Direction, Square }
+import ./house { House }
 import ./structure { Layer, Material, Spot, Structure, Surface }
 
 pub fn square(x: grid.Column) -> Square { Square { x, y: 0 } }
@@ -23,4 +24,14 @@ pub fn lean_to() -> Structure {
 
   for x in 2..5 { surfaces[spot(x, :plumbing)] = sloping(:pipe, 3000 + 10 * x) }
   Structure { surfaces }
+}
+
+// House 1, with the lean-to in place of its northwest corner, and one hole, at 1.
+pub fn leaky_lean_to() -> House {
+  var home = house.generate(1, 1)
+  home.structure.surfaces.retain((at, _) => at.square.y > 0 or at.layer is not :plumbing)
+  for at, surface in lean_to().surfaces { home.structure.surfaces[at] = surface }
+  home.structure.surfaces[spot(5, :roof)].open_sides = [:west]
+  home.leaks = [house.leak_at(home.structure, square(1))]
+  home
 }

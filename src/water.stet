@@ -1,0 +1,107 @@
+// The hose's water as it moves through a house, one tick at a time, and the dampness that it
+// leaves.
+import ./grid { Square }
+import ./house { House }
+import ./structure { Material, Spot }
+
+// The part of the roof that the hose wets: a square and the eight around it.
+pub data Patch { center: Square }
+
+pub data Drop { spot: Spot, leaves_at: Int }
+
+pub data Move { from: Spot, to: Spot }
+
+// A surface feels wet for the first third of its drying time, and damp for the rest.
+pub type Dampness = dry | damp | wet
+
+pub type Water {
+  pub readonly now: Size = 0,
+  pub readonly drops: List<Drop> = [],
+  // The latest tick at which each spot had water on it.
+  pub readonly last_wet: Map<Spot, Size> = Map(),
+}
+  claim every _, tick in @last_wet { tick <= @now }
+
+pub fn Patch.covers(self, square: Square) -> Bool {
+  (square.x - @center.x).abs() <= 1 and (square.y - @center.y).abs() <= 1
+}
+
+fn Patch.spots(self) -> List<Spot> {
+  claim every spot in result { spot.layer is :roof and @covers(spot.square) }
+
+  grid.all_squares().filter(square => @covers(square)).map(square => Spot { square, layer: :roof })
+}
+
+pub fn Water.new() -> Water { Water {} }
+
+pub fn Water.dampness(self, spot: Spot, material: Material) -> Dampness {
+  claim (result is not :dry)
+    == (@last_wet.get(spot) is some(then) and @now < then + material.drying)
+
+  since = @now - (@last_wet.get(spot) else return :dry)
+  if since < material.drying / 3 { :wet } else if since < material.drying { :damp } else { :dry }
+}
+
+// At a hole, some of the water goes in and the rest runs on down the roof.
+fn moves_from(home: House, from: Spot) -> List<Move> {
+  claim every move in result { move.from == from and home.structure.allows(from, move.to) }
+
+  var moves = List<Move>()
+  if home.structure.next(from) is some(to) { moves.push(Move { from, to }) }
+  if from.layer is :roof
+      and home.has_hole(from.square)
+      and home.structure.fall_from(from) is some(to) {
+    moves.push(Move { from, to })
+  }
+
+  moves
+}
+
+// Whether one of these drops was due to leave by `now`, and could have gone straight to `spot`.
+spec fn can_feed(drops: [Drop], now: Int, home: House, spot: Spot) -> Bool {
+  any drop in drops {
+    drop.leaves_at <= now and home.structure.allows(drop.spot, spot)
+  }
+}
+
+fn Water.due_moves(self, home: House) -> List<Move> {
+  claim every move in result { can_feed(@drops, @now, home, move.to) }
+
+  var moves = List<Move>()
+  for drop in @drops {
+    if drop.leaves_at <= @now { moves.append(moves_from(home, drop.spot)) }
+  }
+
+  moves
+}
+
+pub fn Water.tick(edit self, home: House, hose: Patch?) {
+  claim @now == old @now + 1
+
+  // Water only comes from the hose, or by one legal move from where it already was.
+  claim every drop in @drops {
+    (old @drops).has(drop)
+      or (drop.spot.layer is :roof and hose is some(patch) and patch.covers(drop.spot.square))
+      or can_feed(old @drops, @now, home, drop.spot)
+  }
+
+  // Water that has just arrived can't go on until a later tick.
+  claim every drop in @drops { drop.leaves_at > @now }
+
+  // A spot gets wet just when water is on it, and nothing else changes how long it has been drying.
+  claim every spot: Spot {
+    @last_wet.get(spot)
+      == if @drops.any(drop => drop.spot == spot) { @now } else { (old @last_wet).get(spot) }
+  }
+
+  @now += 1
+  var reached = @due_moves(home).map(move => move.to)
+  if hose is some(patch) { reached.append(patch.spots()) }
+
+  @drops.retain(drop => drop.leaves_at > @now)
+  for spot in reached {
+    @drops.push_unique(Drop { spot, leaves_at: @now + home.structure.at(spot).material.crossing })
+  }
+
+  for drop in @drops { @last_wet[drop.spot] = @now }
+}

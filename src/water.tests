@@ -1,0 +1,68 @@
+import ./house { LeakCount }
+import ./sample { leaky_lean_to, spot, square }
+import ./structure { minute }
+
+fn Water.run(edit self, home: House, hose: Patch?, ticks: Int) {
+  for _ in 0..ticks { @tick(home, hose) }
+}
+
+fn Water.wet_indoors(self) -> Set<Spot> {
+  Set.of(@last_wet.keys().filter(at => at.layer is not :roof))
+}
+
+test "water hosed below a hole never gets in" {
+  var water = Water.new()
+  water.run(leaky_lean_to(), Patch { center: square(3) }, 30 * minute)
+  expect water.wet_indoors().is_empty()
+  expect water.last_wet.has(spot(5, :roof)) and not water.last_wet.has(spot(1, :roof))
+}
+
+test "water hosed above a hole runs down the roof and gets in" {
+  home = house.generate(3, 1)
+  leak = home.leaks[0]
+  var water = Water.new()
+  ridge = Square { x: if leak.entry.x < 12 { 11 } else { 12 }, y: leak.entry.y }
+  water.run(home, Patch { center: ridge }, 40 * minute)
+  expect ridge.steps_to(leak.entry) > 1
+  expect water.wet_indoors() == Set.of(leak.route[1..].map(stop => stop.spot))
+}
+
+test "water keeps coming after the hose is off, and then drains" {
+  home = leaky_lean_to()
+  var water = Water.new()
+  water.tick(home, Patch { center: square(1) })
+  water.run(home, none, 21)
+  expect not water.last_wet.has(spot(2, :floor))
+  water.tick(home, none)
+  expect water.last_wet.has(spot(2, :floor))
+  water.run(home, none, 2)
+  expect water.drops.is_empty()
+}
+
+test "a rafter feels wet for 20 minutes and is dry after an hour, whatever is hosed meanwhile" {
+  home = leaky_lean_to()
+  var water = Water.new()
+  water.tick(home, Patch { center: square(2) })
+  water.run(home, none, 3)  // This is the water's last tick on the rafter under the hole.
+
+  elsewhere: Patch? = each(none, Patch { center: square(20) })
+  for (ticks, feel) in [(79, Dampness.wet), (1, :damp), (159, :damp), (1, :dry)] {
+    water.run(home, elsewhere, ticks)
+    expect water.dampness(spot(1, :framing), :rafter) == feel
+  }
+}
+
+test "the hose's water follows a leak's route, and keeps its times" (
+  number: u32,
+  count: LeakCount,
+) {
+  whole = house.generate(number, count)
+  leak = whole.leaks[count - 1]
+  home = House { ..whole, leaks: [leak] }
+  var water = Water.new()
+  for tick in 0..leak.route[leak.route.size - 1].ticks + minute {
+    water.tick(home, Patch { center: leak.entry })
+    reached = leak.route[1..].filter(stop => stop.ticks <= tick)
+    expect water.wet_indoors() == Set.of(reached.map(stop => stop.spot))
+  }
+}
