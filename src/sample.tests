@@ -1,6 +1,7 @@
 // Houses that several modules' tests share.
 import ./grid { Direction, Square }
 import ./house { House }
+import ./job { Job, Level }
 import ./structure { Layer, Material, Spot, Structure, Surface }
 
 pub fn square(x: grid.Column) -> Square { Square { x, y: 0 } }
@@ -34,4 +35,32 @@ pub fn leaky_lean_to() -> House {
   home.structure.surfaces[spot(5, :roof)].open_sides = [:west]
   home.leaks = [house.leak_at(home.structure, square(1))]
   home
+}
+
+// The shortest way for her to get to a square on her level.
+pub fn way_to(work: Job, goal: Square) -> List<Direction> {
+  var ways = Map<Square, List<Direction>>(), edge = Deque<Square>()
+  ways[work.square] = []
+  edge.push_back(work.square)
+  while not ways.has(goal) {
+    from = edge.pop_front() else panic("there's no way there")
+    for direction in Direction.all {
+      to = from.step(direction) else continue
+      if ways.has(to) or (work.level is :rooms and work.house.plan.is_wall(to)) { continue }
+      ways[to] = ways[from] + [direction]
+      edge.push_back(to)
+    }
+  }
+
+  ways[goal]
+}
+
+pub fn go_to(edit work: Job, level: Level, goal: Square) {
+  if work.level != level {
+    for direction in way_to(work, work.house.plan.ladder) { work.walk(direction) }
+    while Int(work.level) < Int(level) { work.climb_up() }
+    while Int(work.level) > Int(level) { work.climb_down() }
+  }
+
+  for direction in way_to(work, goal) { work.walk(direction) }
 }

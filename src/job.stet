@@ -1,0 +1,87 @@
+// One call-out: where the apprentice is, what she has found out, and what she can do. Time passes
+// only while she does something.
+import ./grid { Direction, Square }
+import ./house { House }
+import ./structure { Layer, Spot, minute }
+import ./water { Patch, Water }
+
+const ladder_ticks = minute
+const torch_reach = 3
+
+// `pace` is the ticks that one step takes, and `in_reach` is what she can touch, from the top down.
+pub table Level | title: Str | pace: Int | in_reach: List<Layer> {
+  rooms         | "Rooms"    | 1         | [:ceiling, :floor]
+  attic         | "Attic"    | 2         | [:framing, :plumbing, :ceiling]
+  roof          | "Roof"     | 1         | [:roof]
+}
+
+pub table Refusal | message: Str {
+  wall            | "There's a wall in the way."
+  edge            | "That's the edge of the house."
+  off_ladder      | "You need to be at the ladder to climb."
+  no_such_level   | "The ladder goes no further."
+}
+
+pub type Job {
+  pub readonly house: House,
+  pub readonly water: Water = Water.new(),
+  pub readonly level: Level = :rooms,
+  pub readonly square: Square,
+  pub readonly seen: Set<(Level, Square)> = Set(),
+}
+
+pub fn Job.new(take home: House) -> Job {
+  var job = Job { square: home.plan.ladder, house: home }
+  job.look_around()
+  job
+}
+
+// From a doorway she sees into both rooms.
+pub fn Job.can_see(self, square: Square) -> Bool {
+  match @level {
+    :rooms => @house.plan.room_at(square) is some(room)
+      and Direction.all.any(side => @square.step(side) is some(beside) and room.holds(beside))
+    :attic =>
+      (square.x - @square.x).pow(2) + (square.y - @square.y).pow(2) <= torch_reach.pow(2) + 1
+    :roof => true
+  }
+}
+
+pub fn Job.has_seen_stain(self, square: Square) -> Bool {
+  @house.has_stain(square) and @seen.has((:rooms, square))
+}
+
+pub fn Job.spots_in_reach(self) -> List<Spot> {
+  @level.in_reach
+    .map(layer => Spot { square: @square, layer })
+    .filter(spot => @house.structure.has(spot))
+}
+
+pub fn Job.walk(edit self, direction: Direction) {
+  to = @square.step(direction) else fail Refusal.edge
+  if @level is :rooms and @house.plan.is_wall(to) { fail Refusal.wall }
+  @square = to
+  @look_around()
+  @spend(@level.pace)
+}
+
+pub fn Job.climb_up(edit self) { @climb_to(Level.all.get(Int(@level) + 1)) }
+
+pub fn Job.climb_down(edit self) { @climb_to(Level.all.get(Int(@level) - 1)) }
+
+fn Job.climb_to(edit self, level: Level?) {
+  if @square != @house.plan.ladder { fail Refusal.off_ladder }
+  @level = level else fail Refusal.no_such_level
+  @look_around()
+  @spend(ladder_ticks)
+}
+
+fn Job.look_around(edit self) {
+  for square in grid.all_squares() {
+    if @can_see(square) { @seen.add((@level, square)) }
+  }
+}
+
+fn Job.spend(edit self, ticks: Int) {
+  for _ in 0..ticks { @water.tick(@house, none) }
+}

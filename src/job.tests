@@ -1,0 +1,48 @@
+import ./sample { go_to, leaky_lean_to, square }
+
+test "walls stop her in the rooms, and the attic is open" {
+  var job = Job.new(leaky_lean_to())
+  corner = job.house.plan.rooms[0].southeast
+  go_to(edit job, :rooms, corner)
+  before = job.water.now
+  expect job.walk(:east) fails :wall
+  expect job.square == corner and job.water.now == before
+
+  go_to(edit job, :attic, corner)
+  job.walk(:east)
+  expect job.square == corner.step(:east)
+}
+
+test "she can't walk off the roof" {
+  var job = Job.new(leaky_lean_to())
+  go_to(edit job, :roof, square(0))
+  expect job.walk(each(Direction.north, Direction.west)) fails :edge
+}
+
+test "the ladder joins the three levels, and climbing and crawling take time" {
+  var job = Job.new(leaky_lean_to())
+  expect job.climb_down() fails :no_such_level
+  job.climb_up()
+  job.walk(:east)
+  expect job.climb_up() fails :off_ladder
+  job.walk(:west)
+  job.climb_up()
+  expect job.climb_up() fails :no_such_level
+  expect job.level is :roof and job.water.now == 3 * minute
+}
+
+test "she finds a stain by going into its room" {
+  var job = Job.new(leaky_lean_to())
+  expect not job.has_seen_stain(square(2))
+  go_to(edit job, :attic, square(2))
+  expect not job.has_seen_stain(square(2))
+  go_to(edit job, :rooms, job.house.plan.rooms[0].southeast)
+  expect job.has_seen_stain(square(2)) and not job.has_seen_stain(square(1))
+}
+
+test "her torch lights three squares, and she remembers what it lit" {
+  var job = Job.new(leaky_lean_to())
+  go_to(edit job, :attic, square(0))
+  expect job.can_see(square(3)) and not job.can_see(square(4))
+  expect job.seen.has((:attic, job.house.plan.ladder)) and not job.seen.has((:attic, square(23)))
+}
