@@ -1,0 +1,17 @@
+// The screen's colors. Whatever a color shows, a character shows too, for terminals without color.
+import extra/tui { Color, Style }
+
+pub const night: Color = :numbered(233)
+pub const shadow: Color = :numbered(235)
+pub const torchlight: Color = :numbered(237)
+pub const slate: Color = :numbered(241)
+pub const gray: Color = :numbered(246)
+pub const paper: Color = :numbered(253)
+pub const timber: Color = :numbered(137)
+pub const brass: Color = :numbered(221)
+pub const steel: Color = :numbered(152)
+pub const stain: Color = :numbered(94)
+
+pub const screen = Style { color: paper, background: night }
+pub const quiet = Style { color: gray, background: night }
+pub const heading = Style { color: brass, background: night, bold: true }

@@ -1,0 +1,135 @@
+// Draws one level of the house from above. A square is two characters wide: the left one shows
+// what's there, and the right one continues it.
+import extra/tui { Color, Frame, Style }
+import ./builder
+import ./grid { Square }
+import ./house { House }
+import ./job { Job, Level }
+import ./palette
+import ./structure { Spot }
+
+pub const columns = 2 * grid.width
+
+data Glyph { char: Char, color: Color }
+
+data Tile { left: Glyph, right: Glyph, background: Color }
+
+fn tile(pair: Str, color: Color, background: Color) -> Tile {
+  chars = pair.char_list()
+  Tile { left: Glyph { char: chars[0], color }, right: Glyph { char: chars[1], color }, background }
+}
+
+fn Tile.draw(self, edit frame: Frame, square: Square) {
+  for offset, glyph in [@left, @right] {
+    style = Style { color: glyph.color, background: @background }
+    frame.put(2 * square.x + offset, square.y, "{glyph.char}", style)
+  }
+}
+
+pub fn draw(edit frame: Frame, work: Job, level: Level) {
+  for square in grid.all_squares() {
+    var shown = scenery(work, level, square)
+    add_findings(edit shown, work, level, square)
+    shown.draw(edit frame, square)
+  }
+}
+
+fn scenery(work: Job, level: Level, square: Square) -> Tile {
+  is_seen = work.seen.has((level, square))
+  is_lit = level == work.level and work.can_see(square)
+  background = if is_lit {
+    palette.torchlight
+  } else if is_seen {
+    palette.shadow
+  } else {
+    palette.night
+  }
+
+  match level {
+    :rooms => room_tile(work.house, square, background)
+    :attic if is_seen => attic_tile(work.house, square, background)
+    :attic => tile("  ", palette.slate, background)
+    :roof => roof_tile(square, is_seen and work.house.worn_shingles.has(square))
+  }
+}
+
+fn add_findings(edit shown: Tile, work: Job, level: Level, square: Square) {
+  if work.has_seen_stain(square) {
+    shown.background = palette.stain
+    shown.right = Glyph { char: '▒', color: palette.timber }
+  }
+
+  if square == work.house.plan.ladder { shown.left = Glyph { char: 'H', color: palette.paper } }
+  if square == work.square and level == work.level {
+    shown.left = Glyph { char: '@', color: palette.brass }
+  }
+}
+
+// A room's name is written along its north wall.
+fn room_tile(home: House, square: Square, background: Color) -> Tile {
+  if home.plan.is_wall(square) { return tile("██", palette.slate, palette.night) }
+  if home.plan.room_at(square) is some(room) and square.y == room.northwest.y {
+    at = 2 * (square.x - room.northwest.x)
+    return tile(" {room.name}".pad_end(columns)[at..at + 2], palette.gray, background)
+  }
+
+  tile("  ", palette.gray, background)
+}
+
+fn roof_tile(square: Square, is_worn: Bool) -> Tile {
+  is_west = builder.uphill(square.x) is :east
+  background = if is_west { palette.torchlight } else { palette.shadow }
+  var shown = tile(if is_west { "( " } else { " )" }, palette.slate, background)
+  if is_worn { shown.left = Glyph { char: '%', color: palette.timber } }
+  shown
+}
+
+// Where surfaces cross, the one that says most about the water's way is drawn.
+fn attic_tile(home: House, square: Square, background: Color) -> Tile {
+  built = home.structure
+  overhead = Spot { square, layer: :framing }
+  pipe = Spot { square, layer: :plumbing }
+  underfoot = Spot { square, layer: :ceiling }
+
+  var shown = tile("  ", palette.gray, background)
+  if built.at(overhead).material is :rafter { shown = tile("══", palette.timber, background) }
+  if built.at(underfoot).material is :ceiling_seam {
+    is_across = built.at(underfoot).open_sides.any(side => side is :east | :west)
+    shown.left = Glyph { char: if is_across { '┄' } else { '┆' }, color: palette.gray }
+    if built.at(underfoot).open_sides.has(:east) { shown.right = shown.left }
+  }
+
+  if built.has(pipe) {
+    shown.left = Glyph { char: pipe_char(home, pipe), color: palette.steel }
+    if built.at(pipe).open_sides.has(:east) {
+      shown.right = Glyph { char: '━', color: palette.steel }
+    }
+  }
+
+  if built.at(overhead).material is :board_seam and built.run_from(overhead) is some(to) {
+    arrow = Glyph { char: if to.square.y < square.y { '↑' } else { '↓' }, color: palette.timber }
+    if built.has(pipe) { shown.right = arrow } else { shown.left = arrow }
+  }
+
+  if built.at(overhead).has_nail {
+    nail = Glyph { char: '•', color: palette.paper }
+    if shown.left.char == 'o' { shown.right = nail } else { shown.left = nail }
+  }
+
+  shown
+}
+
+fn pipe_char(home: House, pipe: Spot) -> Char {
+  if home.structure.run_from(pipe) is none { return 'o' }
+  sides = home.structure.at(pipe).open_sides
+  pipe_piece(sides.has(:north), sides.has(:south), sides.has(:east), sides.has(:west))
+}
+
+table pipe_piece(north: Bool, south: Bool, east: Bool, west: Bool) -> Char {
+  true  | _     | true | _    => '┗'
+  true  | _     | _    | true => '┛'
+  _     | true  | true | _    => '┏'
+  _     | true  | _    | true => '┓'
+  false | false | _    | _    => '━'
+  _     | _     | _    | _    => '┃'
+}

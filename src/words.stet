@@ -1,0 +1,37 @@
+// How times and surfaces are put into words.
+import ./house { House }
+import ./structure { Spot, minute }
+
+const start_of_day = 9 * 60
+
+pub fn clock(tick: Int) -> Text {
+  minutes = start_of_day + tick / minute
+  "{minutes / 60 % 24}:{(minutes % 60).zero_pad(2)}"
+}
+
+// A surface, with an arrow for the way that it falls.
+pub fn surface(home: House, spot: Spot) -> Text {
+  found = home.structure.at(spot)
+  if found.has_nail { return "nail in {found.material.title}" }
+  to = home.structure.run_from(spot) else return found.material.title
+  "{found.material.title} {arrow(to.square.x - spot.square.x, to.square.y - spot.square.y)}"
+}
+
+table arrow(dx: Int, dy: Int) -> Char {
+  1  | _ => '→'
+  -1 | _ => '←'
+  _  | 1 => '↓'
+  _  | _ => '↑'
+}
+
+// What the owner reports.
+pub fn stained_rooms(home: House) -> Text {
+  home.plan.rooms
+    .filter(room => home.leaks.any(leak => room.holds(leak.stain)))
+    .map(room => room.name)
+    .join(", ")
+}
+
+expect clock(0) == "9:00"
+  and clock(65 * minute + 3) == "10:05"
+  and clock(15 * 60 * minute) == "0:00"
