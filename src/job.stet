@@ -3,9 +3,12 @@
 import ./grid { Direction, Square }
 import ./house { House }
 import ./structure { Layer, Spot, minute }
-import ./water { Patch, Water }
+import ./water { Dampness, Patch, Water }
 
 const ladder_ticks = minute
+const touch_ticks = 2
+const hose_moving_ticks = minute
+const wait_ticks = 2 * minute
 const torch_reach = 3
 
 // `pace` is the ticks that one step takes, and `in_reach` is what she can touch, from the top down.
@@ -20,7 +23,11 @@ pub table Refusal | message: Str {
   edge            | "That's the edge of the house."
   off_ladder      | "You need to be at the ladder to climb."
   no_such_level   | "The ladder goes no further."
+  hose_is_off     | "The hose is already off."
 }
+
+// What a surface felt like when she last touched it. It may have changed since.
+pub data Note { feel: Dampness, at: Size }
 
 pub type Job {
   pub readonly house: House,
@@ -28,7 +35,13 @@ pub type Job {
   pub readonly level: Level = :rooms,
   pub readonly square: Square,
   pub readonly seen: Set<(Level, Square)> = Set(),
+  pub readonly notes: Map<Spot, Note> = Map(),
+  pub readonly hose: Patch? = none,
+  // When the latest hose test began.
+  pub readonly test_began: Size = 0,
 }
+  // Nothing that she does turns the clock back, or makes a surface dry any sooner.
+  claim every method { @water.follows(old @water) }
 
 pub fn Job.new(take home: House) -> Job {
   var job = Job { square: home.plan.ladder, house: home }
@@ -76,6 +89,30 @@ fn Job.climb_to(edit self, level: Level?) {
   @spend(ladder_ticks)
 }
 
+// She touches everything in reach on her square.
+pub fn Job.touch(edit self) {
+  @spend(touch_ticks)
+  for spot in @spots_in_reach() {
+    feel = @water.dampness(spot, @house.structure.at(spot).material)
+    @notes[spot] = Note { feel, at: @water.now }
+  }
+}
+
+// The helper shuts the water off to move, so there's never more than one patch under the hose.
+pub fn Job.start_hose(edit self, patch: Patch) {
+  @hose = none
+  @spend(hose_moving_ticks)
+  @hose = patch
+  @test_began = @water.now
+}
+
+pub fn Job.stop_hose(edit self) {
+  if @hose is none { fail Refusal.hose_is_off }
+  @hose = none
+}
+
+pub fn Job.wait(edit self) { @spend(wait_ticks) }
+
 fn Job.look_around(edit self) {
   for square in grid.all_squares() {
     if @can_see(square) { @seen.add((@level, square)) }
@@ -83,5 +120,5 @@ fn Job.look_around(edit self) {
 }
 
 fn Job.spend(edit self, ticks: Int) {
-  for _ in 0..ticks { @water.tick(@house, none) }
+  for _ in 0..ticks { @water.tick(@house, @hose) }
 }

@@ -1,4 +1,4 @@
-import ./sample { go_to, leaky_lean_to, square }
+import ./sample { go_to, leaky_lean_to, spot, square }
 
 test "walls stop her in the rooms, and the attic is open" {
   var job = Job.new(leaky_lean_to())
@@ -45,4 +45,38 @@ test "her torch lights three squares, and she remembers what it lit" {
   go_to(edit job, :attic, square(0))
   expect job.can_see(square(3)) and not job.can_see(square(4))
   expect job.seen.has((:attic, job.house.plan.ladder)) and not job.seen.has((:attic, square(23)))
+}
+
+fn feel(job: Job, at: Spot) -> Dampness? { job.notes.get(at)?.feel }
+
+test "she feels the water only once it has arrived" {
+  var job = Job.new(leaky_lean_to())
+  go_to(edit job, :attic, square(3))
+  job.start_hose(Patch { center: square(1) })
+  job.touch()
+  expect feel(job, spot(3, :framing)) == :dry
+
+  job.wait()
+  expect feel(job, spot(3, :framing)) == :dry  // A note doesn't change by itself.
+  job.touch()
+  expect [Layer.framing, :plumbing, :ceiling].map(layer => feel(job, spot(3, layer)))
+    == [:wet, :wet, :dry]
+  expect job.notes.size == 3
+}
+
+test "wood from an earlier test is still wet during the next, when the pipe has dried" {
+  var job = Job.new(leaky_lean_to())
+  go_to(edit job, :attic, square(3))
+  job.start_hose(Patch { center: square(1) })
+  job.wait()
+  job.start_hose(Patch { center: square(20) })
+  for _ in 0..7 { job.wait() }
+  job.touch()
+  expect feel(job, spot(3, :framing)) == :wet and feel(job, spot(3, :plumbing)) == :dry
+
+  job.stop_hose()
+  expect job.stop_hose() fails :hose_is_off
+  for _ in 0..24 { job.wait() }
+  job.touch()
+  expect feel(job, spot(3, :framing)) == :dry
 }

@@ -34,6 +34,12 @@ fn Patch.spots(self) -> List<Spot> {
 
 pub fn Water.new() -> Water { Water {} }
 
+// Whether the clock, and each spot's last wetting, are no earlier than they were in `before`.
+pub spec fn Water.follows(self, before: Water) -> Bool {
+  @now >= before.now
+    and every spot, then in before.last_wet { @last_wet.has(spot) and @last_wet[spot] >= then }
+}
+
 pub fn Water.dampness(self, spot: Spot, material: Material) -> Dampness {
   claim (result is not :dry)
     == (@last_wet.get(spot) is some(then) and @now < then + material.drying)
