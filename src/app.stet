@@ -1,11 +1,28 @@
 // The state of the interface, and what the player can do to it. It knows nothing of keys or cells.
 import ./grid { Direction }
 import ./house { House }
-import ./job { Job }
+import ./job { Job, Level }
+import ./water { Patch }
+import ./words
 
-pub type Command = walk(Direction) | climb_up | climb_down
+pub type Command =
+  | walk(Direction)
+  | climb_up
+  | climb_down
+  | touch
+  | start_hose(Patch)
+  | stop_hose
+  | wait
 
-pub data App { job: Job, message: Text }
+pub type Mode = working | aiming(Patch)
+
+pub data App {
+  job: Job,
+  mode: Mode = :working,
+  // The level that's drawn. She can look back at her sketch of one that she isn't on.
+  sketch: Level = :rooms,
+  message: Text,
+}
 
 pub fn App.new(take home: House) -> App {
   App {
@@ -15,14 +32,51 @@ pub fn App.new(take home: House) -> App {
 }
 
 pub fn App.perform(edit self, command: Command) {
-  @message.clear()
-  @carry_out(command) catch refusal { @message = refusal.message }
+  @mode = :working
+  @message = @carry_out(command) catch refusal { refusal.message }
+  @sketch = @job.level
 }
 
-fn App.carry_out(edit self, command: Command) {
+// Returns what to tell the player.
+fn App.carry_out(edit self, command: Command) -> Text {
   match command {
-    :walk(direction) => @job.walk(direction)
-    :climb_up => @job.climb_up()
-    :climb_down => @job.climb_down()
+    :walk(direction) => {
+      @job.walk(direction)
+      ""
+    }
+    :climb_up => {
+      @job.climb_up()
+      words.arrival(@job.level)
+    }
+    :climb_down => {
+      @job.climb_down()
+      words.arrival(@job.level)
+    }
+    :touch => {
+      @job.touch()
+      words.touch_report(@job)
+    }
+    :start_hose(patch) => {
+      @job.start_hose(patch)
+      "\"Water's on!\" It runs down the roof from that patch, and takes a while to show inside."
+    }
+    :stop_hose => {
+      @job.stop_hose()
+      "\"Water's off!\" What's already inside will keep coming for a while."
+    }
+    :wait => {
+      @job.wait()
+      "You wait two minutes."
+    }
+  }
+}
+
+pub fn App.flip_sketch(edit self) { @sketch = Level.all[(Int(@sketch) + 1) % Level.all.size] }
+
+pub fn App.start_aiming(edit self) { @mode = :aiming(Patch { center: @job.square }) }
+
+pub fn App.move_aim(edit self, direction: Direction) {
+  if @mode is :aiming(patch) and patch.center.step(direction) is some(center) {
+    @mode = :aiming(Patch { center })
   }
 }

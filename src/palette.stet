@@ -1,5 +1,6 @@
 // The screen's colors. Whatever a color shows, a character shows too, for terminals without color.
 import extra/tui { Color, Style }
+import ./water { Dampness }
 
 pub const night: Color = :numbered(233)
 pub const shadow: Color = :numbered(235)
@@ -11,7 +12,17 @@ pub const timber: Color = :numbered(137)
 pub const brass: Color = :numbered(221)
 pub const steel: Color = :numbered(152)
 pub const stain: Color = :numbered(94)
+pub const wet: Color = :numbered(45)
+pub const damp: Color = :numbered(73)
+pub const spray: Color = :numbered(24)
+pub const aim: Color = :numbered(26)
 
 pub const screen = Style { color: paper, background: night }
 pub const quiet = Style { color: gray, background: night }
 pub const heading = Style { color: brass, background: night, bold: true }
+
+pub table feel(dampness: Dampness) -> (Char, Color) {
+  :dry  => ('·', paper)
+  :damp => ('~', damp)
+  :wet  => ('≈', wet)
+}

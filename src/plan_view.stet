@@ -1,5 +1,5 @@
 // Draws one level of the house from above. A square is two characters wide: the left one shows
-// what's there, and the right one continues it.
+// what's there, and the right one what she has found out about it.
 import extra/tui { Color, Frame, Style }
 import ./builder
 import ./grid { Square }
@@ -7,6 +7,7 @@ import ./house { House }
 import ./job { Job, Level }
 import ./palette
 import ./structure { Spot }
+import ./water { Patch }
 
 pub const columns = 2 * grid.width
 
@@ -26,10 +27,17 @@ fn Tile.draw(self, edit frame: Frame, square: Square) {
   }
 }
 
-pub fn draw(edit frame: Frame, work: Job, level: Level) {
+// `aim` is the patch that she's choosing for the hose.
+pub fn draw(edit frame: Frame, work: Job, level: Level, aim: Patch?) {
   for square in grid.all_squares() {
     var shown = scenery(work, level, square)
+    add_hose(edit shown, work, level, square)
     add_findings(edit shown, work, level, square)
+    if aim is some(patch) and patch.covers(square) {
+      shown.background = palette.aim
+      shown.right = Glyph { char: '+', color: palette.paper }
+    }
+
     shown.draw(edit frame, square)
   }
 }
@@ -53,12 +61,33 @@ fn scenery(work: Job, level: Level, square: Square) -> Tile {
   }
 }
 
+// She knows where the hose is from anywhere, and on the roof she sees its water run to the gutter.
+fn add_hose(edit shown: Tile, work: Job, level: Level, square: Square) {
+  is_running = level is :roof
+    and work.level is :roof
+    and work.water.drops.any(drop => drop.spot == Spot { square, layer: :roof })
+  is_hosed = work.hose is some(patch) and patch.covers(square)
+  if is_hosed { shown.background = palette.spray }
+  if is_running or (is_hosed and shown.right.char == ' ') {
+    shown.right = Glyph { char: ':', color: palette.wet }
+  }
+}
+
+// The wettest thing that she felt on a square. Notes from before the latest test are faded.
+fn note_glyph(work: Job, level: Level, square: Square) -> Glyph? {
+  notes = level.in_reach.filter_map(layer => work.notes.get(Spot { square, layer }))
+  note = try notes.max_by(each_note => (Int(each_note.feel), each_note.at))
+  (char, color) = palette.feel(note.feel)
+  Glyph { char, color: if note.at <= work.test_began { palette.slate } else { color } }
+}
+
 fn add_findings(edit shown: Tile, work: Job, level: Level, square: Square) {
   if work.has_seen_stain(square) {
     shown.background = palette.stain
     shown.right = Glyph { char: '▒', color: palette.timber }
   }
 
+  if note_glyph(work, level, square) is some(note) { shown.right = note }
   if square == work.house.plan.ladder { shown.left = Glyph { char: 'H', color: palette.paper } }
   if square == work.square and level == work.level {
     shown.left = Glyph { char: '@', color: palette.brass }

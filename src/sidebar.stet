@@ -1,7 +1,9 @@
 // The column beside the plan while she works.
 import extra/term_ui as ui
+import extra/tui { Style }
 import ./job { Job, Level }
 import ./palette
+import ./structure { Spot }
 import ./words
 
 table legend(level: Level) -> [Str; 3] {
@@ -10,21 +12,40 @@ table legend(level: Level) -> [Str; 3] {
   :roof  => ["@ you     H hatch", "% worn shingle", "▒ over a stain"]
 }
 
-pub fn show(work: Job) {
+pub fn show(work: Job, sketch: Level) {
   ui.row(() => {
     ui.label("House {work.house.number}", style: palette.heading, width: :fill)
     ui.label(words.clock(work.water.now), style: palette.heading)
   })
 
   ui.column(height: :fixed(2), () => ui.text("Stained: {words.stained_rooms(work.house)}"))
+  if work.hose is none {
+    ui.label("Hose: off")
+  } else {
+    ui.label("Hose: on since {words.clock(work.test_began)}", style: Style { color: palette.wet })
+  }
+
   ui.label("Here", style: palette.heading)
   ui.column(height: :fixed(3), () => {
-    for spot in work.spots_in_reach() { ui.label(words.surface(work.house, spot)) }
+    for spot in work.spots_in_reach() { surface_row(work, spot) }
   })
 
   ui.spacer()
-  for line in legend(work.level) { ui.label(line, style: palette.quiet) }
+  for line in legend(sketch) { ui.label(line, style: palette.quiet) }
+  ui.label("≈ wet     ~ damp  · dry", style: palette.quiet)
   ui.separator()
   ui.label("arrows move   u d up, down")
-  ui.label("q quit")
+  ui.label("t touch       w wait")
+  ui.label("h hose        o hose off")
+  ui.label("Tab sketches  q quit")
+}
+
+fn surface_row(work: Job, spot: Spot) {
+  ui.row(() => {
+    ui.label(words.surface(work.house, spot), width: :fill)
+    if work.notes.get(spot) is some(note) {
+      style = Style { color: palette.feel(note.feel).1 }
+      ui.label("{note.feel.name} at {words.clock(note.at)}", style: style)
+    }
+  })
 }

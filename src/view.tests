@@ -46,6 +46,33 @@ test "a refusal is explained until the next key" {
   expect not game.press("u").contains("The ladder goes no further.")
 }
 
+test "h aims the hose without moving her, and Esc cancels" {
+  var game = Game.new(leaky_lean_to())
+  start = game.state.job.square
+  expect game.press("h" + arrow(:north)).count("+") == 9
+  expect game.press("\x1b").contains("Hose: off")
+  expect game.press("h" + arrow(:west) + "\r").contains("Hose: on since 9:01")
+  expect game.state.job.hose?.center == start.step(:west) and game.state.job.square == start
+  expect game.press("o").contains("Hose: off")
+}
+
+test "a touch is reported, and noted on the plan" {
+  var game = Game.new(leaky_lean_to())
+  _ = game.press("u")
+  _ = game.walk_to(square(1))
+  expect game.press("t").lines()[1].contains("@·")
+  screen = game.press("hhwt")
+  expect screen.contains("You feel around: rafter wet, plaster dry.")
+  expect screen.lines()[1].contains("@≈") and screen.contains("wet at 9:")
+}
+
+test "Tab shows her sketch of another level until she next acts" {
+  var game = Game.new(leaky_lean_to())
+  expect game.press("\t").contains("Attic (your sketch)")
+  expect game.press("\t").count("%") == 1  // That's the legend's, since she hasn't been up there.
+  expect game.press("w").contains("Rooms")
+}
+
 test "a screen of any size can be drawn" (columns: u8, rows: u8) {
   var game = Game.new(leaky_lean_to())
   game.session.resize((Int(columns), Int(rows)))

@@ -1,5 +1,6 @@
-// How times and surfaces are put into words.
+// How times, surfaces and findings are put into words.
 import ./house { House }
+import ./job { Job, Level }
 import ./structure { Spot, minute }
 
 const start_of_day = 9 * 60
@@ -22,6 +23,20 @@ table arrow(dx: Int, dy: Int) -> Char {
   -1 | _ => '←'
   _  | 1 => '↓'
   _  | _ => '↑'
+}
+
+pub table arrival(level: Level) -> Str {
+  :rooms => "You're back in the rooms."
+  :attic => "You crawl into the attic. The ridge runs down the middle, and rafters fall away from it."
+  :roof  => "You climb out on the roof. Every hole is at a worn shingle (%), but most of those are sound."
+}
+
+pub fn touch_report(work: Job) -> Text {
+  findings = work.spots_in_reach().map(spot => {
+    "{work.house.structure.at(spot).material.title} {work.notes[spot].feel.name}"
+  })
+
+  "You feel around: {findings.join(", ")}."
 }
 
 // What the owner reports.
