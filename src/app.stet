@@ -13,6 +13,7 @@ pub type Command =
   | start_hose(Patch)
   | stop_hose
   | wait
+  | toggle_pan
 
 pub type Mode = working | aiming(Patch)
 
@@ -33,7 +34,14 @@ pub fn App.new(take home: House) -> App {
 
 pub fn App.perform(edit self, command: Command) {
   @mode = :working
+  started_at = @job.water.now
   @message = @carry_out(command) catch refusal { refusal.message }
+  for pan in @job.pans {
+    if pan.spell is some(spell) and spell.first > started_at {
+      @message = "Plink! Pan {pan.letter} starts to ring. {@message}"
+    }
+  }
+
   @sketch = @job.level
 }
 
@@ -67,6 +75,14 @@ fn App.carry_out(edit self, command: Command) -> Text {
     :wait => {
       @job.wait()
       "You wait two minutes."
+    }
+    :toggle_pan => {
+      @job.toggle_pan()
+      if @job.pan_at(@job.level, @job.square) is some(pan) {
+        "You set pan {pan.letter} here. You'll hear it from anywhere."
+      } else {
+        "You pick up the pan and empty it."
+      }
     }
   }
 }

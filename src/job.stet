@@ -2,20 +2,23 @@
 // only while she does something.
 import ./grid { Direction, Square }
 import ./house { House }
+import ./pans { Pan }
 import ./structure { Layer, Spot, minute }
 import ./water { Dampness, Patch, Water }
 
 const ladder_ticks = minute
 const touch_ticks = 2
+const pan_ticks = 1
 const hose_moving_ticks = minute
 const wait_ticks = 2 * minute
 const torch_reach = 3
 
-// `pace` is the ticks that one step takes, and `in_reach` is what she can touch, from the top down.
-pub table Level | title: Str | pace: Int | in_reach: List<Layer> {
-  rooms         | "Rooms"    | 1         | [:ceiling, :floor]
-  attic         | "Attic"    | 2         | [:framing, :plumbing, :ceiling]
-  roof          | "Roof"     | 1         | [:roof]
+// `pace` is the ticks that one step takes. `in_reach` is what she can touch, from the top down, and
+// `under_drips` is what a drip that she could see or catch lands on.
+pub table Level | title: Str | pace: Int | in_reach: List<Layer>           | under_drips: List<Layer> {
+  rooms         | "Rooms"    | 1         | [:ceiling, :floor]              | [:floor]
+  attic         | "Attic"    | 2         | [:framing, :plumbing, :ceiling] | [:plumbing, :ceiling]
+  roof          | "Roof"     | 1         | [:roof]                         | []
 }
 
 pub table Refusal | message: Str {
@@ -24,6 +27,8 @@ pub table Refusal | message: Str {
   off_ladder      | "You need to be at the ladder to climb."
   no_such_level   | "The ladder goes no further."
   hose_is_off     | "The hose is already off."
+  pan_on_roof     | "A pan would only slide off the roof."
+  out_of_pans     | "All three pans are out. Stand at one and press p to pick it up."
 }
 
 // What a surface felt like when she last touched it. It may have changed since.
@@ -36,6 +41,7 @@ pub type Job {
   pub readonly square: Square,
   pub readonly seen: Set<(Level, Square)> = Set(),
   pub readonly notes: Map<Spot, Note> = Map(),
+  pub readonly pans: List<Pan> = [],
   pub readonly hose: Patch? = none,
   // When the latest hose test began.
   pub readonly test_began: Size = 0,
@@ -68,6 +74,18 @@ pub fn Job.spots_in_reach(self) -> List<Spot> {
   @level.in_reach
     .map(layer => Spot { square: @square, layer })
     .filter(spot => @house.structure.has(spot))
+}
+
+fn drip_spots(level: Level, square: Square) -> List<Spot> {
+  level.under_drips.map(layer => Spot { square, layer })
+}
+
+pub fn Job.sees_drip(self, square: Square) -> Bool {
+  drip_spots(@level, square).any(spot => @water.landings.has(spot)) and @can_see(square)
+}
+
+pub fn Job.pan_at(self, level: Level, square: Square) -> read Pan? {
+  @pans.first_where(pan => pan.covers == drip_spots(level, square))
 }
 
 pub fn Job.walk(edit self, direction: Direction) {
@@ -111,6 +129,20 @@ pub fn Job.stop_hose(edit self) {
   @hose = none
 }
 
+// Sets a pan on her square, or picks up the one that's there.
+pub fn Job.toggle_pan(edit self) {
+  if @level is :roof { fail Refusal.pan_on_roof }
+  covers = drip_spots(@level, @square)
+  if @pans.find_where(pan => pan.covers == covers) is some(index) {
+    _ = @pans.remove(index)
+  } else {
+    letter = pans.spare_letter(@pans) else fail Refusal.out_of_pans
+    @pans.push(Pan { letter, covers })
+  }
+
+  @spend(pan_ticks)
+}
+
 pub fn Job.wait(edit self) { @spend(wait_ticks) }
 
 fn Job.look_around(edit self) {
@@ -120,5 +152,11 @@ fn Job.look_around(edit self) {
 }
 
 fn Job.spend(edit self, ticks: Int) {
-  for _ in 0..ticks { @water.tick(@house, @hose) }
+  covered = @pans.flat_map(pan => pan.covers)
+  for _ in 0..ticks {
+    @water.tick(@house, @hose, covered)
+    for edit pan in @pans {
+      if pan.covers.any(spot => @water.landings.has(spot)) { pan.catch_drip(@water.now) }
+    }
+  }
 }

@@ -80,3 +80,49 @@ test "wood from an earlier test is still wet during the next, when the pipe has 
   job.touch()
   expect feel(job, spot(3, :framing)) == :dry
 }
+
+test "a pan under a drip rings when the water arrives, and keeps what's below it dry" {
+  var job = Job.new(leaky_lean_to())
+  go_to(edit job, :attic, square(3))
+  job.toggle_pan()
+  job.start_hose(Patch { center: square(1) })
+  expect job.pans[0].spell is none and not job.sees_drip(square(3))
+
+  for _ in 0..10 { job.wait() }
+  expect job.pans[0].spell?.first == job.test_began + 11 and job.pans[0].is_ringing(job.water.now)
+  expect job.sees_drip(square(3)) and not job.sees_drip(square(1))
+  expect not job.water.last_wet.has(spot(3, :plumbing)) and job.water.spilled_ticks == 0
+
+  job.toggle_pan()
+  for _ in 0..3 { job.wait() }
+  expect job.pans.is_empty() and job.water.spilled_ticks > 0
+}
+
+test "a pan in a room saves the floor but not the ceiling" {
+  var job = Job.new(leaky_lean_to())
+  go_to(edit job, :rooms, square(2))
+  job.toggle_pan()
+  job.start_hose(Patch { center: square(1) })
+  for _ in 0..10 { job.wait() }
+  expect job.water.last_wet.has(spot(2, :ceiling)) and job.water.spilled_ticks == 0
+  expect job.pans[0].is_ringing(job.water.now) and job.pan_at(:attic, square(2)) is none
+}
+
+test "she has three pans, and none can go on the roof" {
+  var job = Job.new(leaky_lean_to())
+  for x in 0..3 {
+    go_to(edit job, :attic, square(x))
+    job.toggle_pan()
+  }
+
+  job.walk(:south)
+  expect job.toggle_pan() fails :out_of_pans
+  go_to(edit job, :attic, square(1))
+  job.toggle_pan()
+  job.walk(:south)
+  job.toggle_pan()
+  expect job.pans.map(pan => pan.letter) == ['A', 'C', 'B']
+
+  go_to(edit job, :roof, square(0))
+  expect job.toggle_pan() fails :pan_on_roof
+}

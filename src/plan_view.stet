@@ -89,6 +89,14 @@ fn add_findings(edit shown: Tile, work: Job, level: Level, square: Square) {
 
   if note_glyph(work, level, square) is some(note) { shown.right = note }
   if square == work.house.plan.ladder { shown.left = Glyph { char: 'H', color: palette.paper } }
+  if work.pan_at(level, square) is some(pan) {
+    shown.left = Glyph { char: pan.letter, color: palette.paper }
+  }
+
+  if level == work.level and work.sees_drip(square) {
+    shown.right = Glyph { char: '♦', color: palette.wet }
+  }
+
   if square == work.square and level == work.level {
     shown.left = Glyph { char: '@', color: palette.brass }
   }

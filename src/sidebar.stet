@@ -3,6 +3,7 @@ import extra/term_ui as ui
 import extra/tui { Style }
 import ./job { Job, Level }
 import ./palette
+import ./pans
 import ./structure { Spot }
 import ./words
 
@@ -25,6 +26,7 @@ pub fn show(work: Job, sketch: Level) {
     ui.label("Hose: on since {words.clock(work.test_began)}", style: Style { color: palette.wet })
   }
 
+  for letter in pans.letters { pan_row(work, letter) }
   ui.label("Here", style: palette.heading)
   ui.column(height: :fixed(3), () => {
     for spot in work.spots_in_reach() { surface_row(work, spot) }
@@ -32,12 +34,13 @@ pub fn show(work: Job, sketch: Level) {
 
   ui.spacer()
   for line in legend(sketch) { ui.label(line, style: palette.quiet) }
-  ui.label("≈ wet     ~ damp  · dry", style: palette.quiet)
+  ui.label("≈ wet  ~ damp  · dry  ♦ drip", style: palette.quiet)
   ui.separator()
   ui.label("arrows move   u d up, down")
-  ui.label("t touch       w wait")
+  ui.label("t touch       p pan")
   ui.label("h hose        o hose off")
-  ui.label("Tab sketches  q quit")
+  ui.label("w wait        Tab sketches")
+  ui.label("q quit")
 }
 
 fn surface_row(work: Job, spot: Spot) {
@@ -48,4 +51,16 @@ fn surface_row(work: Job, spot: Spot) {
       ui.label("{note.feel.name} at {words.clock(note.at)}", style: style)
     }
   })
+}
+
+fn pan_row(work: Job, letter: Char) {
+  pan = work.pans.first_where(each_pan => each_pan.letter == letter)
+    else return ui.label("Pan {letter}: in hand", style: palette.quiet)
+  spell = pan.spell else return ui.label("Pan {letter}: dry")
+  if pan.is_ringing(work.water.now) {
+    style = Style { color: palette.wet }
+    ui.label("Pan {letter}: ringing since {words.clock(spell.first)}", style: style)
+  } else {
+    ui.label("Pan {letter}: quiet since {words.clock(spell.latest)}")
+  }
 }

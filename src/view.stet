@@ -27,6 +27,7 @@ const command_keys: List<(Char, Command)> = [
   ('t', :touch),
   ('o', :stop_hose),
   ('w', :wait),
+  ('p', :toggle_pan),
 ]
 
 // This runs again after every key or timer, so the state only changes inside a handler.

@@ -73,6 +73,18 @@ test "Tab shows her sketch of another level until she next acts" {
   expect game.press("w").contains("Rooms")
 }
 
+test "a pan is heard when it starts to ring, and its drip is seen" {
+  var game = Game.new(leaky_lean_to())
+  _ = game.press("u")
+  _ = game.walk_to(square(2))
+  expect game.press("phhw").contains("Pan A: dry")
+  screen = game.press("w")
+  expect screen.contains("Plink! Pan A") and screen.contains("Pan A: ringing since")
+  expect game.press(arrow(:south)).lines()[1].contains("A♦•♦")
+  expect not game.press("w").contains("Plink!")
+  expect game.press("owww").contains("Pan A: quiet since")
+}
+
 test "a screen of any size can be drawn" (columns: u8, rows: u8) {
   var game = Game.new(leaky_lean_to())
   game.session.resize((Int(columns), Int(rows)))

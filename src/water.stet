@@ -19,6 +19,10 @@ pub type Water {
   pub readonly drops: List<Drop> = [],
   // The latest tick at which each spot had water on it.
   pub readonly last_wet: Map<Spot, Size> = Map(),
+  // Where the drips of the latest tick landed, or would have but for a pan.
+  pub readonly landings: List<Spot> = [],
+  // The ticks in which water reached the owner's floor.
+  pub readonly spilled_ticks: Size = 0,
 }
   claim every _, tick in @last_wet { tick <= @now }
 
@@ -31,6 +35,8 @@ fn Patch.spots(self) -> List<Spot> {
 
   grid.all_squares().filter(square => @covers(square)).map(square => Spot { square, layer: :roof })
 }
+
+fn Move.is_drip(self) -> Bool { @from.square == @to.square }
 
 pub fn Water.new() -> Water { Water {} }
 
@@ -81,7 +87,8 @@ fn Water.due_moves(self, home: House) -> List<Move> {
   moves
 }
 
-pub fn Water.tick(edit self, home: House, hose: Patch?) {
+// A pan keeps drips off the spots in `covered`, but not water that runs there along a surface.
+pub fn Water.tick(edit self, home: House, hose: Patch?, covered: [Spot]) {
   claim @now == old @now + 1
 
   // Water only comes from the hose, or by one legal move from where it already was.
@@ -101,7 +108,11 @@ pub fn Water.tick(edit self, home: House, hose: Patch?) {
   }
 
   @now += 1
-  var reached = @due_moves(home).map(move => move.to)
+  moves = @due_moves(home)
+  @landings = moves.filter(move => move.is_drip()).map(move => move.to)
+  var reached =
+    moves.filter(move => not (move.is_drip() and covered.has(move.to))).map(move => move.to)
+  if reached.any(spot => spot.layer is :floor) { @spilled_ticks += 1 }
   if hose is some(patch) { reached.append(patch.spots()) }
 
   @drops.retain(drop => drop.leaves_at > @now)

@@ -3,7 +3,7 @@ import ./sample { leaky_lean_to, spot, square }
 import ./structure { minute }
 
 fn Water.run(edit self, home: House, hose: Patch?, ticks: Int) {
-  for _ in 0..ticks { @tick(home, hose) }
+  for _ in 0..ticks { @tick(home, hose, []) }
 }
 
 fn Water.wet_indoors(self) -> Set<Spot> {
@@ -30,10 +30,10 @@ test "water hosed above a hole runs down the roof and gets in" {
 test "water keeps coming after the hose is off, and then drains" {
   home = leaky_lean_to()
   var water = Water.new()
-  water.tick(home, Patch { center: square(1) })
+  water.tick(home, Patch { center: square(1) }, [])
   water.run(home, none, 21)
   expect not water.last_wet.has(spot(2, :floor))
-  water.tick(home, none)
+  water.tick(home, none, [])
   expect water.last_wet.has(spot(2, :floor))
   water.run(home, none, 2)
   expect water.drops.is_empty()
@@ -42,7 +42,7 @@ test "water keeps coming after the hose is off, and then drains" {
 test "a rafter feels wet for 20 minutes and is dry after an hour, whatever is hosed meanwhile" {
   home = leaky_lean_to()
   var water = Water.new()
-  water.tick(home, Patch { center: square(2) })
+  water.tick(home, Patch { center: square(2) }, [])
   water.run(home, none, 3)  // This is the water's last tick on the rafter under the hole.
 
   elsewhere: Patch? = each(none, Patch { center: square(20) })
@@ -61,8 +61,18 @@ test "the hose's water follows a leak's route, and keeps its times" (
   home = House { ..whole, leaks: [leak] }
   var water = Water.new()
   for tick in 0..leak.route[leak.route.size - 1].ticks + minute {
-    water.tick(home, Patch { center: leak.entry })
+    water.tick(home, Patch { center: leak.entry }, [])
     reached = leak.route[1..].filter(stop => stop.ticks <= tick)
     expect water.wet_indoors() == Set.of(reached.map(stop => stop.spot))
   }
+}
+
+test "water that runs along a surface passes under a pan" {
+  home = leaky_lean_to()
+  var water = Water.new()
+  for _ in 0..10 * minute {
+    water.tick(home, Patch { center: square(1) }, [spot(2, :plumbing)])
+  }
+
+  expect water.last_wet.has(spot(2, :floor))
 }
