@@ -1,5 +1,6 @@
 // The screen's colors. Whatever a color shows, a character shows too, for terminals without color.
 import extra/tui { Color, Style }
+import ./job { Job, Note }
 import ./water { Dampness }
 
 pub const night: Color = :numbered(233)
@@ -25,4 +26,10 @@ pub table feel(dampness: Dampness) -> (Char, Color) {
   :dry  => ('·', paper)
   :damp => ('~', damp)
   :wet  => ('≈', wet)
+}
+
+// A note from before the latest test is faded.
+pub fn note_glyph(work: Job, note: Note) -> (Char, Color) {
+  (char, color) = feel(note.feel)
+  (char, if note.at <= work.test_began { slate } else { color })
 }

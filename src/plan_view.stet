@@ -73,12 +73,12 @@ fn add_hose(edit shown: Tile, work: Job, level: Level, square: Square) {
   }
 }
 
-// The wettest thing that she felt on a square. Notes from before the latest test are faded.
+// The wettest thing that she felt on a square.
 fn note_glyph(work: Job, level: Level, square: Square) -> Glyph? {
   notes = level.in_reach.filter_map(layer => work.notes.get(Spot { square, layer }))
   note = try notes.max_by(each_note => (Int(each_note.feel), each_note.at))
-  (char, color) = palette.feel(note.feel)
-  Glyph { char, color: if note.at <= work.test_began { palette.slate } else { color } }
+  (char, color) = palette.note_glyph(work, note)
+  Glyph { char, color }
 }
 
 fn add_findings(edit shown: Tile, work: Job, level: Level, square: Square) {

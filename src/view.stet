@@ -5,6 +5,7 @@ import ./app { App, Command }
 import ./grid { Direction }
 import ./palette
 import ./plan_view
+import ./section_view
 import ./sidebar
 import ./water { Patch }
 
@@ -57,6 +58,10 @@ fn work_screen(state: App) {
     ui.column(width: :fixed(plan_view.columns + 2), () => {
       ui.panel(state.sketch.title + title, height: :fixed(grid.depth + 2), () => {
         ui.canvas((edit frame) => plan_view.draw(edit frame, work, state.sketch, aim))
+      })
+
+      ui.column(height: :fixed(section_view.rows), padding: (1, 0), () => {
+        ui.canvas((edit frame) => section_view.draw(edit frame, work))
       })
     })
 

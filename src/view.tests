@@ -85,6 +85,16 @@ test "a pan is heard when it starts to ring, and its drip is seen" {
   expect game.press("owww").contains("Pan A: quiet since")
 }
 
+test "the side view shows her under the rafter, with what she felt on each surface" {
+  var game = Game.new(leaky_lean_to())
+  _ = game.press("u")
+  _ = game.walk_to(square(3))
+  side_view = game.press("hhwt").lines()[15..22]
+  expect side_view[0].contains("__--‾‾‾‾--__")
+  expect side_view[2].starts_with("     : •·")
+  expect side_view[4].starts_with("     ━━@·━━")
+}
+
 test "a screen of any size can be drawn" (columns: u8, rows: u8) {
   var game = Game.new(leaky_lean_to())
   game.session.resize((Int(columns), Int(rows)))
