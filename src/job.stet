@@ -21,14 +21,15 @@ pub table Level | title: Str | pace: Int | in_reach: List<Layer>           | und
   roof          | "Roof"     | 1         | [:roof]                         | []
 }
 
-pub table Refusal | message: Str {
-  wall            | "There's a wall in the way."
-  edge            | "That's the edge of the house."
-  off_ladder      | "You need to be at the ladder to climb."
-  no_such_level   | "The ladder goes no further."
-  hose_is_off     | "The hose is already off."
-  pan_on_roof     | "A pan would only slide off the roof."
-  out_of_pans     | "All three pans are out. Stand at one and press p to pick it up."
+pub table Refusal   | message: Str {
+  wall              | "There's a wall in the way."
+  edge              | "That's the edge of the house."
+  off_ladder        | "You need to be at the ladder to climb."
+  no_such_level     | "The ladder goes no further."
+  hose_is_off       | "The hose is already off."
+  pan_on_roof       | "A pan would only slide off the roof."
+  out_of_pans       | "All three pans are out. Stand at one and press p to pick it up."
+  roof_out_of_reach | "You can only mark the roof from the attic or from on top."
 }
 
 // What a surface felt like when she last touched it. It may have changed since.
@@ -42,6 +43,8 @@ pub type Job {
   pub readonly seen: Set<(Level, Square)> = Set(),
   pub readonly notes: Map<Spot, Note> = Map(),
   pub readonly pans: List<Pan> = [],
+  // The squares that she has chalked. They aren't patched until the storm.
+  pub readonly repairs: List<Square> = [],
   pub readonly hose: Patch? = none,
   // When the latest hose test began.
   pub readonly test_began: Size = 0,
@@ -141,6 +144,18 @@ pub fn Job.toggle_pan(edit self) {
   }
 
   @spend(pan_ticks)
+}
+
+// Marks her square for repair, or rubs out the mark that's there.
+pub fn Job.toggle_repair(edit self) {
+  claim fails == (@level is :rooms)
+  claim every square: Square {
+    (@repairs.has(square) != (old @repairs).has(square)) == (succeeds and square == @square)
+  }
+
+  if @level is :rooms { fail Refusal.roof_out_of_reach }
+  here = @square
+  if @repairs.has(here) { @repairs.retain(square => square != here) } else { @repairs.push(here) }
 }
 
 pub fn Job.wait(edit self) { @spend(wait_ticks) }

@@ -126,3 +126,13 @@ test "she has three pans, and none can go on the roof" {
   go_to(edit job, :roof, square(0))
   expect job.toggle_pan() fails :pan_on_roof
 }
+
+test "chalk doesn't stop the hose, and can't reach the roof from a room" {
+  var job = Job.new(leaky_lean_to())
+  expect job.toggle_repair() fails :roof_out_of_reach
+  go_to(edit job, :attic, square(1))
+  job.toggle_repair()
+  job.start_hose(Patch { center: square(1) })
+  job.touch()
+  expect feel(job, spot(1, :framing)) == :wet
+}

@@ -1,0 +1,74 @@
+// The test storm, which soaks the whole roof once her repairs are made, and her marks for the job.
+import ./grid { Square }
+import ./house { Leak }
+import ./job { Job }
+import ./structure { minute }
+
+const par_minutes_to_start = 20
+const par_minutes_for_each_leak = 30
+
+pub data Outcome { leak: Leak, is_fixed: Bool }
+
+pub data Report {
+  outcomes: List<Outcome>,
+  wasted_repairs: List<Square>,
+  ticks_taken: Size,
+  spilled_ticks: Size,
+}
+
+pub table Merit | title: Str {
+  watertight    | "Every leak fixed"
+  thrifty       | "No wasted repairs"
+  tidy          | "Floors kept dry"
+  brisk         | "Done within par"
+}
+
+pub fn assess(work: Job) -> Report {
+  // Every leak is reported, and it's fixed just if a repair is on its entry square.
+  claim result.outcomes.size == work.house.leaks.size
+  claim every i, leak in work.house.leaks {
+    result.outcomes[i].leak == leak and result.outcomes[i].is_fixed == work.repairs.has(leak.entry)
+  }
+
+  // A repair is called wasted just if there's no hole under it.
+  claim every square: Square {
+    result.wasted_repairs.has(square)
+      == (work.repairs.has(square) and every leak in work.house.leaks { leak.entry != square })
+  }
+
+  // The owner is never told that the roof is sound while a hole is open, nor the other way round.
+  claim result.has_earned(:watertight)
+    == every leak in work.house.leaks { work.repairs.has(leak.entry) }
+
+  Report {
+    outcomes: work.house.leaks.map(leak => Outcome {
+      leak,
+      is_fixed: work.repairs.has(leak.entry),
+    }),
+    wasted_repairs: work.repairs.filter(square => not work.house.has_hole(square)),
+    ticks_taken: work.water.now,
+    spilled_ticks: work.water.spilled_ticks,
+  }
+}
+
+pub fn par_ticks(leak_count: Int) -> Int {
+  (par_minutes_to_start + par_minutes_for_each_leak * leak_count) * minute
+}
+
+// Leaving at once is cheap, clean and quick, so the other merits need a watertight roof.
+pub fn Report.has_earned(self, merit: Merit) -> Bool {
+  @outcomes.all(outcome => outcome.is_fixed) and match merit {
+    :watertight => true
+    :thrifty => @wasted_repairs.is_empty()
+    :tidy => @spilled_ticks == 0
+    :brisk => @ticks_taken <= par_ticks(@outcomes.size)
+  }
+}
+
+pub fn Report.stars(self) -> Int { Merit.all.count(merit => @has_earned(merit)) }
+
+// How long the slowest leak's water takes to reach the floor.
+pub fn Report.storm_ticks(self) -> Int {
+  @outcomes.flat_map(outcome => outcome.leak.route.map(stop => stop.ticks)).max()
+    else panic("a house has a leak")
+}
