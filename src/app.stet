@@ -2,6 +2,7 @@
 import ./grid { Direction }
 import ./house { House }
 import ./job { Job, Level }
+import ./storm { Outcome, Report }
 import ./water { Patch }
 import ./words
 
@@ -14,8 +15,12 @@ pub type Command =
   | stop_hose
   | wait
   | toggle_pan
+  | toggle_repair
 
-pub type Mode = working | aiming(Patch)
+// The storm as it plays. `selected` is the leak that's being explained.
+pub data Replay { report: Report, tick: Int = 0, selected: Size = 0 }
+
+pub type Mode = working | aiming(Patch) | storm(Replay)
 
 pub data App {
   job: Job,
@@ -84,6 +89,14 @@ fn App.carry_out(edit self, command: Command) -> Text {
         "You pick up the pan and empty it."
       }
     }
+    :toggle_repair => {
+      @job.toggle_repair()
+      if @job.repairs.has(@job.square) {
+        "You chalk this square for repair. When you've marked every leak, press s for the storm."
+      } else {
+        "You rub out the mark."
+      }
+    }
   }
 }
 
@@ -96,3 +109,22 @@ pub fn App.move_aim(edit self, direction: Direction) {
     @mode = :aiming(Patch { center })
   }
 }
+
+// The first leak that she missed is the one that she has most to learn from.
+pub fn App.start_storm(edit self) {
+  report = storm.assess(@job)
+  selected = report.outcomes.find_where(outcome => not outcome.is_fixed) else 0
+  @mode = :storm(Replay { report, selected })
+}
+
+// A watertight job earns a house with one more leak.
+pub fn App.next_house(self, report: Report) -> House {
+  leaks = @job.house.leaks.size + if report.has_earned(:watertight) { 1 } else { 0 }
+  house.generate(@job.house.number +% 1, min(leaks, house.max_leaks))
+}
+
+pub fn Replay.outcome(self) -> read Outcome { @report.outcomes[@selected] }
+
+pub fn Replay.is_over(self) -> Bool { @tick >= @report.storm_ticks() }
+
+pub fn Replay.select_next(edit self) { @selected = (@selected + 1) % @report.outcomes.size }

@@ -17,6 +17,11 @@ pub const wet: Color = :numbered(45)
 pub const damp: Color = :numbered(73)
 pub const spray: Color = :numbered(24)
 pub const aim: Color = :numbered(26)
+pub const good: Color = :numbered(84)
+pub const dark_good: Color = :numbered(22)
+pub const bad: Color = :numbered(210)
+pub const dark_bad: Color = :numbered(88)
+pub const chalk: Color = :numbered(213)
 
 pub const screen = Style { color: paper, background: night }
 pub const quiet = Style { color: gray, background: night }

@@ -11,16 +11,23 @@ import ./water { Patch }
 
 pub const columns = 2 * grid.width
 
-data Glyph { char: Char, color: Color }
+pub data Glyph { char: Char, color: Color }
 
-data Tile { left: Glyph, right: Glyph, background: Color }
+pub data Tile { left: Glyph, right: Glyph, background: Color }
 
 fn tile(pair: Str, color: Color, background: Color) -> Tile {
   chars = pair.char_list()
   Tile { left: Glyph { char: chars[0], color }, right: Glyph { char: chars[1], color }, background }
 }
 
-fn Tile.draw(self, edit frame: Frame, square: Square) {
+pub fn Tile.add_stain(edit self) {
+  @background = palette.stain
+  @right = Glyph { char: '▒', color: palette.timber }
+}
+
+pub fn Tile.add_repair(edit self) { @left = Glyph { char: 'X', color: palette.chalk } }
+
+pub fn Tile.draw(self, edit frame: Frame, square: Square) {
   for offset, glyph in [@left, @right] {
     style = Style { color: glyph.color, background: @background }
     frame.put(2 * square.x + offset, square.y, "{glyph.char}", style)
@@ -82,17 +89,14 @@ fn note_glyph(work: Job, level: Level, square: Square) -> Glyph? {
 }
 
 fn add_findings(edit shown: Tile, work: Job, level: Level, square: Square) {
-  if work.has_seen_stain(square) {
-    shown.background = palette.stain
-    shown.right = Glyph { char: '▒', color: palette.timber }
-  }
-
+  if work.has_seen_stain(square) { shown.add_stain() }
   if note_glyph(work, level, square) is some(note) { shown.right = note }
   if square == work.house.plan.ladder { shown.left = Glyph { char: 'H', color: palette.paper } }
   if work.pan_at(level, square) is some(pan) {
     shown.left = Glyph { char: pan.letter, color: palette.paper }
   }
 
+  if level is not :rooms and work.repairs.has(square) { shown.add_repair() }
   if level == work.level and work.sees_drip(square) {
     shown.right = Glyph { char: '♦', color: palette.wet }
   }
@@ -122,7 +126,7 @@ fn roof_tile(square: Square, is_worn: Bool) -> Tile {
 }
 
 // Where surfaces cross, the one that says most about the water's way is drawn.
-fn attic_tile(home: House, square: Square, background: Color) -> Tile {
+pub fn attic_tile(home: House, square: Square, background: Color) -> Tile {
   built = home.structure
   overhead = Spot { square, layer: :framing }
   pipe = Spot { square, layer: :plumbing }

@@ -34,22 +34,25 @@ pub fn put(edit frame: Frame, spot: Spot, text: Str, color: Color) {
   frame.put(2 * spot.square.x, row_of(spot), text, Style { color })
 }
 
-// Draws the house at one square, leaving out the attic's details unless they're known.
-pub fn draw_slice(edit frame: Frame, home: House, square: Square, is_attic_known: Bool) {
-  overhead = Spot { square, layer: :framing }
-  framing = home.structure.at(overhead)
-  slope = slope_chars[builder.rise(square.x) % slope_chars.size]
-  is_rafter = is_attic_known and framing.material is :rafter
-  put(edit frame, overhead, "{slope}{slope}", if is_rafter { palette.timber } else { palette.gray })
+fn slope(square: Square) -> Text {
+  "{slope_chars[builder.rise(square.x) % slope_chars.size]}".repeat(2)
+}
+
+// Draws the roof, the ceiling and any wall at one square.
+pub fn draw_shell(edit frame: Frame, home: House, square: Square) {
+  put(edit frame, Spot { square, layer: :roof }, slope(square), palette.gray)
   put(edit frame, Spot { square, layer: :ceiling }, "──", palette.gray)
   if home.plan.is_wall(square) {
     put(edit frame, Spot { square, layer: :floor }, "██", palette.slate)
   }
+}
 
-  if not is_attic_known { return }
-
-  if framing.has_nail { put(edit frame, overhead, "•", palette.paper) }
+fn draw_attic(edit frame: Frame, home: House, square: Square) {
+  overhead = Spot { square, layer: :framing }
+  framing = home.structure.at(overhead)
+  if framing.material is :rafter { put(edit frame, overhead, slope(square), palette.timber) }
   if framing.material is :board_seam { put(edit frame, overhead, "↕", palette.timber) }
+  if framing.has_nail { put(edit frame, overhead, "•", palette.paper) }
   pipe = Spot { square, layer: :plumbing }
   if home.structure.has(pipe) { put(edit frame, pipe, "━━", palette.steel) }
 }
@@ -58,7 +61,8 @@ pub fn draw_slice(edit frame: Frame, home: House, square: Square, is_attic_known
 pub fn draw(edit frame: Frame, work: Job) {
   for x in 0..grid.width {
     square = Square { x, y: work.square.y }
-    draw_slice(edit frame, work.house, square, work.seen.has((:attic, square)))
+    draw_shell(edit frame, work.house, square)
+    if work.seen.has((:attic, square)) { draw_attic(edit frame, work.house, square) }
     draw_findings(edit frame, work, square)
   }
 
@@ -73,6 +77,10 @@ pub fn draw(edit frame: Frame, work: Job) {
 fn draw_findings(edit frame: Frame, work: Job, square: Square) {
   if work.has_seen_stain(square) {
     put(edit frame, Spot { square, layer: :ceiling }, "▒▒", palette.timber)
+  }
+
+  if work.repairs.has(square) {
+    put(edit frame, Spot { square, layer: :roof }, "X", palette.chalk)
   }
 
   for layer in Layer.all {

@@ -40,6 +40,7 @@ pub fn show(work: Job, sketch: Level) {
   ui.label("t touch       p pan")
   ui.label("h hose        o hose off")
   ui.label("w wait        Tab sketches")
+  ui.label("x mark repair s storm")
   ui.label("q quit")
 }
 

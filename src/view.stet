@@ -1,16 +1,22 @@
 // What the screen shows, and what each key does.
 import extra/term_ui as ui
-import extra/tui { Key }
-import ./app { App, Command }
+import extra/tui { Frame, Key }
+import ./app { App, Command, Replay }
 import ./grid { Direction }
+import ./job { Job }
 import ./palette
 import ./plan_view
 import ./section_view
 import ./sidebar
+import ./storm_view
 import ./water { Patch }
+import ./words
 
 const least_columns = 80
 const least_rows = 24
+
+// How long one tick of the storm is shown.
+const storm_beat = 80ms
 
 const aiming_help =
   "Which patch of roof? The arrows move it, Enter or h starts the water, and Esc cancels."
@@ -29,6 +35,7 @@ const command_keys: List<(Char, Command)> = [
   ('o', :stop_hose),
   ('w', :wait),
   ('p', :toggle_pan),
+  ('x', :toggle_repair),
 ]
 
 // This runs again after every key or timer, so the state only changes inside a handler.
@@ -41,34 +48,55 @@ pub fn show(edit state: App) {
     }
 
     margins = ((columns - least_columns) / 2, (rows - least_rows) / 2)
-    ui.column(height: :fill, padding: margins, style: palette.screen, () => work_screen(state))
-    if ui.is_pressed(:tab) { state.flip_sketch() }
+    ui.column(height: :fill, padding: margins, style: palette.screen, () => {
+      if state.mode is :storm(replay) {
+        storm_screen(state.job, replay)
+      } else {
+        work_screen(state)
+      }
+    })
+
     match state.mode {
       :working => work_keys(edit state)
       :aiming(patch) => aiming_keys(edit state, patch)
+      :storm(_) => storm_keys(edit state)
     }
   })
+}
+
+fn layout(title: Str, message: Str, plan: fn(edit Frame), section: fn(edit Frame), side: fn()) {
+  ui.row(height: :fixed(least_rows - 2), gap: 1, () => {
+    ui.column(width: :fixed(plan_view.columns + 2), () => {
+      ui.panel(title, height: :fixed(grid.depth + 2), () => ui.canvas(plan))
+      ui.column(height: :fixed(section_view.rows), padding: (1, 0), () => ui.canvas(section))
+    })
+
+    ui.column(width: :fill, side)
+  })
+
+  ui.text(message)
 }
 
 fn work_screen(state: App) {
   work = state.job
   aim = if state.mode is :aiming(patch) { patch } else { none }
-  title = if state.sketch == work.level { "" } else { " (your sketch)" }
-  ui.row(height: :fixed(least_rows - 2), gap: 1, () => {
-    ui.column(width: :fixed(plan_view.columns + 2), () => {
-      ui.panel(state.sketch.title + title, height: :fixed(grid.depth + 2), () => {
-        ui.canvas((edit frame) => plan_view.draw(edit frame, work, state.sketch, aim))
-      })
+  layout(
+    state.sketch.title + if state.sketch == work.level { "" } else { " (your sketch)" },
+    if aim is none { state.message } else { aiming_help },
+    (edit frame) => plan_view.draw(edit frame, work, state.sketch, aim),
+    (edit frame) => section_view.draw(edit frame, work),
+    () => sidebar.show(work, state.sketch),
+  )
+}
 
-      ui.column(height: :fixed(section_view.rows), padding: (1, 0), () => {
-        ui.canvas((edit frame) => section_view.draw(edit frame, work))
-      })
-    })
-
-    ui.column(width: :fill, () => sidebar.show(work, state.sketch))
-  })
-
-  ui.text(if aim is none { state.message } else { aiming_help })
+fn storm_screen(work: Job, replay: Replay) {
+  layout(
+    "Test storm",
+    words.debrief(work, replay.outcome()),
+    (edit frame) => storm_view.draw_plan(edit frame, work, replay),
+    (edit frame) => storm_view.draw_section(edit frame, work, replay),
+    () => storm_view.sidebar(work, replay),
+  )
 }
 
 fn work_keys(edit state: App) {
@@ -81,6 +109,8 @@ fn work_keys(edit state: App) {
   }
 
   if ui.is_pressed(:char('h')) { state.start_aiming() }
+  if ui.is_pressed(:char('s')) { state.start_storm() }
+  if ui.is_pressed(:tab) { state.flip_sketch() }
   if ui.is_pressed(:char('q')) { ui.quit() }
 }
 
@@ -89,6 +119,17 @@ fn aiming_keys(edit state: App, patch: Patch) {
     if ui.is_pressed(key) { state.move_aim(direction) }
   }
 
+  if ui.is_pressed(:tab) { state.flip_sketch() }
   if ui.is_pressed(:enter) or ui.is_pressed(:char('h')) { state.perform(:start_hose(patch)) }
   if ui.is_pressed(:escape) or ui.is_pressed(:char('q')) { state.mode = :working }
+}
+
+fn storm_keys(edit state: App) {
+  if edit state.mode is :storm(replay) {
+    if not replay.is_over() and ui.every("rain", storm_beat) { replay.tick += 1 }
+    if ui.is_pressed(:tab) { replay.select_next() }
+    if ui.is_pressed(:char('r')) { replay.tick = 0 }
+    if ui.is_pressed(:char('q')) { ui.quit() }
+    if ui.is_pressed(:char('n')) { state = App.new(state.next_house(replay.report)) }
+  }
 }

@@ -24,6 +24,16 @@ fn Game.walk_to(edit self, goal: grid.Square) -> Text {
   @press(sample.way_to(@state.job, goal).map(direction => arrow(direction)).join(""))
 }
 
+// Lets the storm play for this many ticks.
+fn Game.watch(edit self, ticks: Int) -> Text {
+  for _ in 0..ticks {
+    _ = @press("")
+    @session.advance(storm_beat)
+  }
+
+  @press("")
+}
+
 test "the first screen names the stained room, and the stain appears when she goes in" {
   var game = Game.new(leaky_lean_to())
   screen = game.press("")
@@ -93,6 +103,48 @@ test "the side view shows her under the rafter, with what she felt on each surfa
   expect side_view[0].contains("__--‾‾‾‾--__")
   expect side_view[2].starts_with("     : •·")
   expect side_view[4].starts_with("     ━━@·━━")
+}
+
+test "the storm traces a missed leak bit by bit, and says how close she was" {
+  var game = Game.new(leaky_lean_to())
+  _ = game.press("u")
+  _ = game.walk_to(square(0))
+  expect game.press("xs").lines()[1].starts_with("│X══1▒▒•━━")
+  expect game.watch(4).lines()[1].starts_with("│X══1▒≈•━━")
+
+  screen = game.watch(18)
+  expect screen.lines()[1].starts_with("│X══1▒≈•≈━")
+  expect screen.contains("Leak 1  MISSED") and screen.contains("The owner calls back.")
+  expect screen.contains("1 square off. Water takes 6 min: rafter → pipe → plaster")
+  expect game.press("r").contains("The rain comes down")
+  expect game.press("n").contains("House 2") and game.state.job.house.leaks.size == 1
+}
+
+test "the storm shows a fixed leak's path too, and the next house has one more leak" {
+  var game = Game.new(leaky_lean_to())
+  _ = game.press("u")
+  _ = game.walk_to(square(1))
+  _ = game.press("xs")
+  screen = game.watch(22)
+  expect screen.lines()[1].starts_with("│══X1▒≈•≈━")
+  expect screen.contains("Leak 1  fixed") and screen.count("★") == 4
+  expect game.press("n").contains("House 2") and game.state.job.house.leaks.size == 2
+}
+
+test "Tab goes through the leaks, and each one's whole path is drawn" {
+  var game = Game.new(house.generate(u32.max_value(), 4))
+  _ = game.press("s")
+  _ = game.watch(120)
+  for index, leak in copy game.state.job.house.leaks {
+    screen = game.press(if index == 0 { "" } else { "\t" })
+    expect screen.contains("▸ Leak {index + 1}  MISSED")
+    for stop in leak.route {
+      drawn = screen.lines()[stop.spot.square.y + 1].char_list()[2 * stop.spot.square.x + 2]
+      expect drawn is '≈' | '1'..='4'
+    }
+  }
+
+  expect game.press("n").contains("House 0")
 }
 
 test "a screen of any size can be drawn" (columns: u8, rows: u8) {

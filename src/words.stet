@@ -1,6 +1,8 @@
 // How times, surfaces and findings are put into words.
+import ./grid { Square }
 import ./house { House }
 import ./job { Job, Level }
+import ./storm { Outcome }
 import ./structure { Spot, minute }
 
 const start_of_day = 9 * 60
@@ -9,6 +11,8 @@ pub fn clock(tick: Int) -> Text {
   minutes = start_of_day + tick / minute
   "{minutes / 60 % 24}:{(minutes % 60).zero_pad(2)}"
 }
+
+pub fn minutes(ticks: Int) -> Text { "{ticks.ceil_div(minute)} min" }
 
 // A surface, with an arrow for the way that it falls.
 pub fn surface(home: House, spot: Spot) -> Text {
@@ -45,6 +49,33 @@ pub fn stained_rooms(home: House) -> Text {
     .filter(room => home.leaks.any(leak => room.holds(leak.stain)))
     .map(room => room.name)
     .join(", ")
+}
+
+pub fn room(home: House, stain: Square) -> Text {
+  (home.plan.room_at(stain) else panic("a stain is in a room")).name
+}
+
+// How her repairs did against a leak, and the surfaces that its water crosses.
+pub fn debrief(work: Job, outcome: Outcome) -> Text {
+  leak = outcome.leak
+  nearest = work.repairs.map(repair => repair.steps_to(leak.entry)).min()
+  opening = match nearest {
+    _ if outcome.is_fixed => "Fixed. Water took"
+    some(steps) => "Your nearest repair is {steps.with_noun("square", "squares")} off. Water takes"
+    none => "You made no repair. Water takes"
+  }
+
+  var surfaces = leak.route[1..].map(stop => work.house.structure.at(stop.spot).material.title)
+  surfaces.dedup()
+  "{opening} {minutes(leak.route[leak.route.size - 1].ticks)}: {surfaces.join(" → ")}."
+}
+
+pub table verdict(stars: Int) -> Str {
+  0    => "The owner calls back."
+  1    => "Dry, at a price."
+  2    => "A sound day's work."
+  3    => "A journeyman's job."
+  else => "A master's job!"
 }
 
 expect clock(0) == "9:00"
