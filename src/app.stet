@@ -20,7 +20,10 @@ pub type Command =
 // The storm as it plays. `selected` is the leak that's being explained.
 pub data Replay { report: Report, tick: Int = 0, selected: Size = 0 }
 
-pub type Mode = working | aiming(Patch) | storm(Replay)
+// These end the job for good, so they're asked about first.
+pub type Ending = storm | quit
+
+pub type Mode = working | aiming(Patch) | reading_help | confirming(Ending) | storm(Replay)
 
 pub data App {
   job: Job,
@@ -33,7 +36,7 @@ pub data App {
 pub fn App.new(take home: House) -> App {
   App {
     job: Job.new(home),
-    message: "Find the stains, and then climb the ladder (H) to the attic.",
+    message: "Find the stains, and then climb the ladder (H) to the attic. Press ? for help.",
   }
 }
 

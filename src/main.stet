@@ -40,7 +40,7 @@ fn run_on_screen(edit app: App) -> ui.Ending {
 fn main() -> u8 {
   options = cli.read<Options>("drip") catch e { return cli.report(e) }
   number = options.house else u32(Random.below(random_houses))
-  var app = App.new(house.generate(number, options.leaks))
+  var app = App { ..App.new(house.generate(number, options.leaks)), mode: :reading_help }
   ending = run_on_screen(edit app) catch e {
     return io.report(1, "drip: can't use the terminal: {e}")
   }

@@ -13,10 +13,23 @@ with Env = FakeEnv.new(),
 test "q quits, and the terminal is put back" {
   // If the q were lost, the program would rightly keep running.
   run_as_written()
-  Stdin.after(1s, "u")
-  Stdin.after(2s, "q")
+  Stdin.after(1s, " u")
+  Stdin.after(2s, "qy")
   expect main() == 0 and Terminal.mode is :normal
   expect Stdout.out.contains("Attic")
+}
+
+test "--house and --leaks choose the house" {
+  run_as_written()
+  Env.arguments = ["--house", "77", "--leaks", "3"]
+  Stdin.after(1s, " sy")
+  Stdin.after(2s, "q")
+  expect main() == 0 and Stdout.out.contains("House 77") and Stdout.out.contains("Leak 3")
+}
+
+test "a number that's out of range is refused" {
+  Env.arguments = each(["--leaks", "0"], ["--leaks", "5"], ["--house", "4294967296"])
+  expect main() == 2 and Terminal.mode is :normal
 }
 
 test "Ctrl-C isn't a success" {

@@ -41,7 +41,7 @@ pub fn show(work: Job, sketch: Level) {
   ui.label("h hose        o hose off")
   ui.label("w wait        Tab sketches")
   ui.label("x mark repair s storm")
-  ui.label("q quit")
+  ui.label("? help        q quit")
 }
 
 fn surface_row(work: Job, spot: Spot) {

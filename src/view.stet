@@ -1,7 +1,7 @@
 // What the screen shows, and what each key does.
 import extra/term_ui as ui
-import extra/tui { Frame, Key }
-import ./app { App, Command, Replay }
+import extra/tui { Frame, Key, Style }
+import ./app { App, Command, Ending, Replay }
 import ./grid { Direction }
 import ./job { Job }
 import ./palette
@@ -17,6 +17,23 @@ const least_rows = 24
 
 // How long one tick of the storm is shown.
 const storm_beat = 80ms
+
+const help = """
+  A ceiling stain is seldom right below its hole. Water creeps down boards
+  and rafters, turns at seams, drips from nails, and rides along pipes.
+
+  1. Walk the rooms (arrows) to find the stains. Set a pan (p) under each.
+  2. Climb the ladder (u, d), and work out what could feed each stain.
+  3. Have your helper hose a patch of roof (h), and wait (w). Start low:
+     the water wets all of the roof below the patch as well.
+  4. Touch the timbers (t), and follow the wet uphill. The hole is over
+     the highest wet one. Turn the hose off (o) when you're done.
+  5. Mark that very square (x), and call the test storm (s).
+
+  Wood stays wet for an hour after a test, and pipes for ten minutes. Only
+  a drip or a ringing pan shows that water is running now. The roof's worn
+  shingles narrow the search. One stain can have two leaks behind it.
+  """
 
 const aiming_help =
   "Which patch of roof? The arrows move it, Enter or h starts the water, and Esc cancels."
@@ -59,6 +76,8 @@ pub fn show(edit state: App) {
     match state.mode {
       :working => work_keys(edit state)
       :aiming(patch) => aiming_keys(edit state, patch)
+      :reading_help => help_dialog(edit state)
+      :confirming(ending) => confirm_dialog(edit state, ending)
       :storm(_) => storm_keys(edit state)
     }
   })
@@ -109,9 +128,10 @@ fn work_keys(edit state: App) {
   }
 
   if ui.is_pressed(:char('h')) { state.start_aiming() }
-  if ui.is_pressed(:char('s')) { state.start_storm() }
+  if ui.is_pressed(:char('s')) { state.mode = :confirming(:storm) }
+  if ui.is_pressed(:char('?')) { state.mode = :reading_help }
   if ui.is_pressed(:tab) { state.flip_sketch() }
-  if ui.is_pressed(:char('q')) { ui.quit() }
+  if ui.is_pressed(:char('q')) { state.mode = :confirming(:quit) }
 }
 
 fn aiming_keys(edit state: App, patch: Patch) {
@@ -132,4 +152,38 @@ fn storm_keys(edit state: App) {
     if ui.is_pressed(:char('q')) { ui.quit() }
     if ui.is_pressed(:char('n')) { state = App.new(state.next_house(replay.report)) }
   }
+}
+
+fn help_dialog(edit state: App) {
+  ui.dialog("help", "Follow the Drip Uphill", width: :fixed(least_columns - 2), gap: 1, () => {
+    ui.text(help)
+    ui.label("Press any key.", style: Style { bold: true })
+    ui.on_event(event => {
+      // Ctrl-C and Ctrl-Z keep their usual meanings.
+      if event is not :key(_, :plain) { return false }
+      state.mode = :working
+      true
+    })
+  })
+}
+
+fn confirm_dialog(edit state: App, ending: Ending) {
+  question = match ending {
+    :storm =>
+      "Make {state.job.repairs.size.with_noun("repair", "repairs")} and call the test storm?"
+    :quit => "Walk off the job? It isn't saved."
+  }
+
+  ui.dialog("confirm", "Are you sure?", gap: 1, () => {
+    ui.text(question)
+    ui.key_help()
+    if ui.is_pressed(:char('y'), help: "yes") {
+      match ending {
+        :storm => state.start_storm()
+        :quit => ui.quit()
+      }
+    }
+
+    if ui.is_pressed(:char('n'), help: "no") or ui.is_pressed(:escape) { state.mode = :working }
+  })
 }

@@ -109,7 +109,7 @@ test "the storm traces a missed leak bit by bit, and says how close she was" {
   var game = Game.new(leaky_lean_to())
   _ = game.press("u")
   _ = game.walk_to(square(0))
-  expect game.press("xs").lines()[1].starts_with("│X══1▒▒•━━")
+  expect game.press("xsy").lines()[1].starts_with("│X══1▒▒•━━")
   expect game.watch(4).lines()[1].starts_with("│X══1▒≈•━━")
 
   screen = game.watch(18)
@@ -124,7 +124,7 @@ test "the storm shows a fixed leak's path too, and the next house has one more l
   var game = Game.new(leaky_lean_to())
   _ = game.press("u")
   _ = game.walk_to(square(1))
-  _ = game.press("xs")
+  _ = game.press("xsy")
   screen = game.watch(22)
   expect screen.lines()[1].starts_with("│══X1▒≈•≈━")
   expect screen.contains("Leak 1  fixed") and screen.count("★") == 4
@@ -133,7 +133,7 @@ test "the storm shows a fixed leak's path too, and the next house has one more l
 
 test "Tab goes through the leaks, and each one's whole path is drawn" {
   var game = Game.new(house.generate(u32.max_value(), 4))
-  _ = game.press("s")
+  _ = game.press("sy")
   _ = game.watch(120)
   for index, leak in copy game.state.job.house.leaks {
     screen = game.press(if index == 0 { "" } else { "\t" })
@@ -145,6 +145,20 @@ test "Tab goes through the leaks, and each one's whole path is drawn" {
   }
 
   expect game.press("n").contains("House 0")
+}
+
+test "a slip of the finger doesn't end the job" {
+  var game = Game.new(leaky_lean_to())
+  expect game.press(each("s", "q")).contains("Are you sure?")
+  _ = game.press(each("n", "\x1b"))
+  expect game.state.mode is :working and not game.session.has_quit()
+}
+
+test "the help fits the screen, and the key that closes it does nothing else" {
+  var game = Game.new(leaky_lean_to())
+  screen = game.press("?")
+  expect help.lines().all(line => screen.contains(line)) and screen.contains("Press any key.")
+  expect game.press("u").contains("Rooms") and game.state.mode is :working
 }
 
 test "a screen of any size can be drawn" (columns: u8, rows: u8) {
