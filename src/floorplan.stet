@@ -16,6 +16,12 @@ pub fn Room.holds(self, square: Square) -> Bool {
   @northwest.x <= square.x <= @southeast.x and @northwest.y <= square.y <= @southeast.y
 }
 
+// Whether the square is in the room, or in one of its walls or doorways.
+pub fn Room.borders(self, square: Square) -> Bool {
+  @northwest.x - 1 <= square.x <= @southeast.x + 1
+    and @northwest.y - 1 <= square.y <= @southeast.y + 1
+}
+
 // Returns none for a wall or a doorway.
 pub fn Floorplan.room_at(self, square: Square) -> read Room? {
   @rooms.first_where(room => room.holds(square))

@@ -61,8 +61,7 @@ pub fn Job.new(take home: House) -> Job {
 // From a doorway she sees into both rooms.
 pub fn Job.can_see(self, square: Square) -> Bool {
   match @level {
-    :rooms => @house.plan.room_at(square) is some(room)
-      and Direction.all.any(side => @square.step(side) is some(beside) and room.holds(beside))
+    :rooms => @house.plan.rooms.any(room => room.borders(@square) and room.borders(square))
     :attic =>
       (square.x - @square.x).pow(2) + (square.y - @square.y).pow(2) <= torch_reach.pow(2) + 1
     :roof => true
@@ -72,6 +71,9 @@ pub fn Job.can_see(self, square: Square) -> Bool {
 pub fn Job.has_seen_stain(self, square: Square) -> Bool {
   @house.has_stain(square) and @seen.has((:rooms, square))
 }
+
+// Whether she made this note since the latest hose test began.
+pub fn Job.is_fresh(self, note: Note) -> Bool { note.at > @test_began }
 
 pub fn Job.spots_in_reach(self) -> List<Spot> {
   @level.in_reach

@@ -40,6 +40,16 @@ test "she finds a stain by going into its room" {
   expect job.has_seen_stain(square(2)) and not job.has_seen_stain(square(1))
 }
 
+test "from a doorway she sees into both rooms, and from a room into no other" {
+  var job = Job.new(leaky_lean_to())
+  rooms = job.house.plan.rooms
+  go_to(edit job, :rooms, job.house.plan.doors[0])
+  expect rooms.filter(room => job.can_see(room.southeast)) == rooms[0..2]
+  job.walk(:west)
+  expect rooms.filter(room => job.can_see(room.southeast) or job.can_see(room.northwest))
+    == rooms[0..1]
+}
+
 test "her torch lights three squares, and she remembers what it lit" {
   var job = Job.new(leaky_lean_to())
   go_to(edit job, :attic, square(0))

@@ -16,6 +16,7 @@ pub const stain: Color = :numbered(94)
 pub const wet: Color = :numbered(45)
 pub const damp: Color = :numbered(73)
 pub const spray: Color = :numbered(24)
+pub const trail: Color = :numbered(18)
 pub const aim: Color = :numbered(26)
 pub const good: Color = :numbered(84)
 pub const dark_good: Color = :numbered(22)
@@ -36,5 +37,5 @@ pub table feel(dampness: Dampness) -> (Char, Color) {
 // A note from before the latest test is faded.
 pub fn note_glyph(work: Job, note: Note) -> (Char, Color) {
   (char, color) = feel(note.feel)
-  (char, if note.at <= work.test_began { slate } else { color })
+  (char, if work.is_fresh(note) { color } else { slate })
 }

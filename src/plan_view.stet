@@ -80,17 +80,20 @@ fn add_hose(edit shown: Tile, work: Job, level: Level, square: Square) {
   }
 }
 
-// The wettest thing that she felt on a square.
-fn note_glyph(work: Job, level: Level, square: Square) -> Glyph? {
+// Shows the wettest thing that she felt on a square. Fresh wet is tinted, so that it forms a trail.
+fn add_note(edit shown: Tile, work: Job, level: Level, square: Square) {
   notes = level.in_reach.filter_map(layer => work.notes.get(Spot { square, layer }))
-  note = try notes.max_by(each_note => (Int(each_note.feel), each_note.at))
+  note = notes.max_by(each_note => (Int(each_note.feel), each_note.at)) else return
   (char, color) = palette.note_glyph(work, note)
-  Glyph { char, color }
+  shown.right = Glyph { char, color }
+  if note.feel is not :dry and work.is_fresh(note) and not work.has_seen_stain(square) {
+    shown.background = palette.trail
+  }
 }
 
 fn add_findings(edit shown: Tile, work: Job, level: Level, square: Square) {
   if work.has_seen_stain(square) { shown.add_stain() }
-  if note_glyph(work, level, square) is some(note) { shown.right = note }
+  add_note(edit shown, work, level, square)
   if square == work.house.plan.ladder { shown.left = Glyph { char: 'H', color: palette.paper } }
   if work.pan_at(level, square) is some(pan) {
     shown.left = Glyph { char: pan.letter, color: palette.paper }

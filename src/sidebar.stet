@@ -8,9 +8,9 @@ import ./structure { Spot }
 import ./words
 
 table legend(level: Level) -> [Str; 3] {
-  :rooms => ["@ you     H ladder", "▒ stain", ""]
-  :attic => ["═ rafter  • nail  ▒ stain", "━ pipe    o its low end", "↑ board seam  ┄ ceiling seam"]
-  :roof  => ["@ you     H hatch", "% worn shingle", "▒ over a stain"]
+  :rooms => ["", "", "@ you  H ladder  ▒ stain"]
+  :attic => ["═ rafter  • nail  H ladder", "━ pipe  o low end  ▒ stain", "↑ board seam  ┄ ceiling seam"]
+  :roof  => ["", "@ you  H hatch  ▒ stain", "% worn shingle  : water"]
 }
 
 pub fn show(work: Job, sketch: Level) {
@@ -40,7 +40,7 @@ pub fn show(work: Job, sketch: Level) {
   ui.label("t touch       p pan")
   ui.label("h hose        o hose off")
   ui.label("w wait        Tab sketches")
-  ui.label("x mark repair s storm")
+  ui.label("x mark        s storm")
   ui.label("? help        q quit")
 }
 

@@ -5,7 +5,7 @@ import ./job { Job }
 import ./structure { minute }
 
 const par_minutes_to_start = 20
-const par_minutes_for_each_leak = 30
+const par_minutes_for_each_leak = 35
 
 pub data Outcome { leak: Leak, is_fixed: Bool }
 

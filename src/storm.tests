@@ -31,7 +31,7 @@ test "a wasted repair, a wet floor and dawdling each cost their star" {
   lost: Merit = each(:thrifty, :tidy, :brisk)
   var work = after_marking(if lost is :thrifty { [square(1), square(2)] } else { [square(1)] })
   if lost is :tidy { work.start_hose(Patch { center: square(1) }) }
-  for _ in 0..(if lost is :brisk { 25 } else { 5 }) { work.wait() }
+  for _ in 0..(if lost is :brisk { 28 } else { 5 }) { work.wait() }
   expect Merit.all.filter(merit => not assess(work).has_earned(merit)) == [lost]
 }
 

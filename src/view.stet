@@ -24,8 +24,8 @@ const help = """
 
   1. Walk the rooms (arrows) to find the stains. Set a pan (p) under each.
   2. Climb the ladder (u, d), and work out what could feed each stain.
-  3. Have your helper hose a patch of roof (h), and wait (w). Start low:
-     the water wets all of the roof below the patch as well.
+  3. Have your helper hose a patch of roof (h), and wait (w). The roof
+     below it gets wet too, so a high patch tests more than a low one.
   4. Touch the timbers (t), and follow the wet uphill. The hole is over
      the highest wet one. Turn the hose off (o) when you're done.
   5. Mark that very square (x), and call the test storm (s).
@@ -35,8 +35,7 @@ const help = """
   shingles narrow the search. One stain can have two leaks behind it.
   """
 
-const aiming_help =
-  "Which patch of roof? The arrows move it, Enter or h starts the water, and Esc cancels."
+const aiming_help = "Aim the hose with the arrows. Enter or h starts the water, and Esc cancels."
 
 const arrow_keys: List<(Key, Direction)> = [
   (:up, :north),

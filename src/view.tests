@@ -161,6 +161,11 @@ test "the help fits the screen, and the key that closes it does nothing else" {
   expect game.press("u").contains("Rooms") and game.state.mode is :working
 }
 
+test "nothing in the sidebar is cut off" {
+  screen = Game.new(house.generate(u32.max_value(), 4)).press(each("t", "ut", "uut"))
+  expect screen.contains("q quit") and not screen.contains("…")
+}
+
 test "a screen of any size can be drawn" (columns: u8, rows: u8) {
   var game = Game.new(leaky_lean_to())
   game.session.resize((Int(columns), Int(rows)))

@@ -71,7 +71,7 @@ pub fn debrief(work: Job, outcome: Outcome) -> Text {
 }
 
 pub table verdict(stars: Int) -> Str {
-  0    => "The owner calls back."
+  0    => "The owner calls back. Stars need every leak fixed."
   1    => "Dry, at a price."
   2    => "A sound day's work."
   3    => "A journeyman's job."
