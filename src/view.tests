@@ -6,12 +6,14 @@ type Game { state: App, session: ui.Session = ui.Session.new((80, 24)) }
 
 fn Game.new(take home: House) -> Game { Game { state: App.new(home) } }
 
-// Returns the text on the screen after these keys.
-fn Game.press(edit self, keys: Str) -> Text {
+fn Game.frame_after(edit self, keys: Str) -> Frame {
   edit state = @state
   @session.send_keys(keys)
-  @session.render((edit provider) => with ui.View = edit provider { show(edit state) }).text()
+  @session.render((edit provider) => with ui.View = edit provider { show(edit state) })
 }
+
+// Returns the text on the screen after these keys.
+fn Game.press(edit self, keys: Str) -> Text { @frame_after(keys).text() }
 
 table arrow(direction: Direction) -> Str {
   :north => "\x1b[A"
@@ -170,4 +172,64 @@ test "a screen of any size can be drawn" (columns: u8, rows: u8) {
   var game = Game.new(leaky_lean_to())
   game.session.resize((Int(columns), Int(rows)))
   expect game.press("u").contains("Attic") == (columns >= 80 and rows >= 24)
+}
+
+table Press | keys: Str {
+  north     | "\x1b[A"
+  south     | "\x1b[B"
+  east      | "\x1b[C"
+  west      | "\x1b[D"
+  up        | "u"
+  down      | "d"
+  touch     | "t"
+  pan       | "p"
+  mark      | "x"
+  wait      | "w"
+  sketch    | "\t"
+  hose_off  | "o"
+  hose      | "h"
+  cancel    | "\x1b"
+  storm     | "sy"
+  replay    | "r"
+  next      | "n"
+}
+
+type Runs = List<List<tui.Run>>
+
+// The two houses differ only in that one's hole is a square further down the same rafter. With the
+// hose off nothing tells them apart. With it running steadily only a touch does, though she could
+// fairly time the last drip after turning it off.
+test "the screen doesn't give the hole away" (presses: List<Press>, is_hosing: Bool) {
+  set_time_limit(120s)
+  var home = leaky_lean_to(), frames = List<List<Runs>>()
+  for hole in [square(1), square(2)] {
+    home.leaks = [house.leak_at(home.structure, hole)]
+    var game = Game.new(home), seen = List<Runs>()
+    _ = game.press("uud")
+    _ = game.walk_to(square(1))
+    if is_hosing { _ = game.press("hhwwww") }
+    for press in presses.first_items(30) {
+      if press is :storm | :hose or (is_hosing and press is :touch | :hose_off) { continue }
+      seen.push(game.frame_after(press.keys).runs())
+    }
+
+    frames.push(seen)
+  }
+
+  expect frames[0] == frames[1]
+}
+
+test "no keys put her inside a wall, or cut off the sidebar" (
+  number: u32,
+  count: house.LeakCount,
+  presses: List<Press>,
+) {
+  set_time_limit(120s)
+  var game = Game.new(house.generate(number, count))
+  for press in presses {
+    game.session.advance(storm_beat)
+    expect game.press(press.keys).contains("q quit")
+    work = game.state.job
+    expect work.level is not :rooms or not work.house.plan.is_wall(work.square)
+  }
 }
