@@ -110,7 +110,7 @@ fn work_screen(state: App) {
 fn storm_screen(work: Job, replay: Replay) {
   layout(
     "Test storm",
-    words.debrief(work, replay.outcome()),
+    words.debrief(work, replay.outcome(), replay.report.wasted_repairs),
     (edit frame) => storm_view.draw_plan(edit frame, work, replay),
     (edit frame) => storm_view.draw_section(edit frame, work, replay),
     () => storm_view.sidebar(work, replay),

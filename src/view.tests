@@ -133,6 +133,14 @@ test "the storm shows a fixed leak's path too, and the next house has one more l
   expect game.press("n").contains("House 2") and game.state.job.house.leaks.size == 2
 }
 
+test "a repair that fixed one leak isn't called a near miss of another" {
+  var game = Game.new(house.generate(12, 2))
+  _ = game.press("u")
+  _ = game.walk_to(game.state.job.house.leaks[0].entry)
+  screen = game.press("xsy")
+  expect screen.contains("▸ Leak 2  MISSED") and screen.contains("You didn't find this one.")
+}
+
 test "Tab goes through the leaks, and each one's whole path is drawn" {
   var game = Game.new(house.generate(u32.max_value(), 4))
   _ = game.press("sy")

@@ -56,13 +56,13 @@ pub fn room(home: House, stain: Square) -> Text {
 }
 
 // How her repairs did against a leak, and the surfaces that its water crosses.
-pub fn debrief(work: Job, outcome: Outcome) -> Text {
+pub fn debrief(work: Job, outcome: Outcome, wasted_repairs: [Square]) -> Text {
   leak = outcome.leak
-  nearest = work.repairs.map(repair => repair.steps_to(leak.entry)).min()
+  nearest = wasted_repairs.map(repair => repair.steps_to(leak.entry)).min()
   opening = match nearest {
     _ if outcome.is_fixed => "Fixed. Water took"
-    some(steps) => "Your nearest repair is {steps.with_noun("square", "squares")} off. Water takes"
-    none => "You made no repair. Water takes"
+    some(steps) => "Your nearest try is {steps.with_noun("square", "squares")} off. Water takes"
+    none => "You didn't find this one. Water takes"
   }
 
   var surfaces = leak.route[1..].map(stop => work.house.structure.at(stop.spot).material.title)
