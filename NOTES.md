@@ -17,3 +17,23 @@
 6. Every house can be solved: each leak has a stain that I can walk to, and the hose and my hands
    can tell me its exact square.
 7. Until the storm, the screen shows only what I've seen, heard or felt.
+
+## Other rules
+- Time passes only when she acts. A step takes 15 seconds, or 30 in the attic, a touch 30, a pan 15,
+  the ladder a minute and moving the hose a minute. There's no deadline.
+- The hose wets three squares by three, and its water runs down the shingles from there. So it finds
+  any hole below the patch too. She can call to the helper from anywhere.
+- Wood dries in an hour, the ceiling in 90 minutes, the floor in 30, and pipes and shingles in 10.
+  Each feels wet for the first third of that and damp for the rest. A house starts dry.
+- She can't see dampness indoors. She sees drips within her torch's three squares, or in her room.
+- A note on the plan shows the wettest surface of its square, as it was when she touched it. It fades
+  when the next hose test begins.
+- She has three pans, which never overflow, and hears them from anywhere. A pan catches what drips
+  on its square, and not what runs by along a pipe or a seam.
+- She can mark a repair from the attic or from the roof.
+- Every hole is at a worn shingle, and is at least four steps from its stain. No hole is above
+  another leak's trail. Of three leaks two may share a stain, and of four at least two do.
+- A job with every leak fixed earns a star, and one more each for no wasted repair, no water on the
+  floors, and finishing within par. Par is 20 minutes, and 35 more for each leak.
+- The next house has the next number, and one more leak, up to four, if every leak was fixed.
+- Nothing is saved.

@@ -1,4 +1,4 @@
-// The screen's colors. Whatever a color shows, a character shows too, for terminals without color.
+// The screen's colors. Each finding has its own character too, for terminals without color.
 import extra/tui { Color, Style }
 import ./job { Job, Note }
 import ./water { Dampness }
