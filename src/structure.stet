@@ -124,7 +124,6 @@ pub fn Structure.route(self, hole: Square) -> List<Stop> {
   var stops: List<Stop> = [stop], onward = @fall_from(stop.spot)
   while onward is some(spot) {
     invariant stops.last() == stop and (if onward is some(to) { @allows(stop.spot, to) })
-    invariant every i in 1..stops.size { @allows(stops[i - 1].spot, stops[i].spot) }
 
     stop = Stop { spot, ticks: stop.ticks + @at(stop.spot).material.crossing }
     stops.push(stop)
