@@ -53,6 +53,8 @@ pub type Job {
   claim every method { @water.follows(old @water) }
 
 pub fn Job.new(take home: House) -> Job {
+  claim result.water.last_wet.is_empty() and result.water.drops.is_empty() and result.hose is none
+
   var job = Job { square: home.plan.ladder, house: home }
   job.look_around()
   job
@@ -114,6 +116,17 @@ fn Job.climb_to(edit self, level: Level?) {
 
 // She touches everything in reach on her square.
 pub fn Job.touch(edit self) {
+  claim every spot in @spots_in_reach() {
+    @notes.get(spot) is some(note)
+      and note.at == @water.now
+      and note.feel == @water.promised_feel(spot, @house.structure.surfaces[spot].material)
+  }
+
+  // She learns nothing about any other square.
+  claim every spot: Spot {
+    if spot.square != @square { @notes.get(spot) == (old @notes).get(spot) }
+  }
+
   @spend(touch_ticks)
   for spot in @spots_in_reach() {
     feel = @water.dampness(spot, @house.structure.at(spot).material)

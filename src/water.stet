@@ -2,7 +2,7 @@
 // leaves.
 import ./grid { Square }
 import ./house { House }
-import ./structure { Material, Spot }
+import ./structure { Material, Spot, minute }
 
 // The part of the roof that the hose wets: a square and the eight around it.
 pub data Patch { center: Square }
@@ -46,9 +46,32 @@ pub spec fn Water.follows(self, before: Water) -> Bool {
     and every spot, then in before.last_wet { @last_wet.has(spot) and @last_wet[spot] >= then }
 }
 
+// The drying times that NOTES.md promises. They don't come from Material's table or from `minute`,
+// so that a slip in either breaks a claim.
+spec fn promised_drying_seconds(material: Material) -> Int {
+  60 * match material {
+    :boards | :board_seam | :rafter => 60
+    :ceiling_seam | :plaster => 90
+    :floor => 30
+    :pipe | :shingles => 10
+  }
+}
+
+// How a spot has to feel. A tick is 15 seconds, and it's wet for those that end in the first third.
+pub spec fn Water.promised_feel(self, spot: Spot, material: Material) -> Dampness {
+  then = @last_wet.get(spot) else return :dry
+  seconds = 15 * (@now - then)
+  if seconds >= promised_drying_seconds(material) { return :dry }
+  if 3 * (seconds + 15) <= promised_drying_seconds(material) { :wet } else { :damp }
+}
+
 pub fn Water.dampness(self, spot: Spot, material: Material) -> Dampness {
-  claim (result is not :dry)
-    == (@last_wet.get(spot) is some(then) and @now < then + material.drying)
+  claim result == @promised_feel(spot, material)
+
+  // She can't take wood that was wetted within the hour for wood that the water never reached.
+  claim if material is :boards | :board_seam | :rafter {
+    (result is :dry) == not (@last_wet.get(spot) is some(then) and @now - then < 60 * minute)
+  }
 
   since = @now - (@last_wet.get(spot) else return :dry)
   if since < material.drying / 3 { :wet } else if since < material.drying { :damp } else { :dry }

@@ -1,6 +1,5 @@
 import ./house { LeakCount }
 import ./sample { leaky_lean_to, spot, square }
-import ./structure { minute }
 
 fn Water.run(edit self, home: House, hose: Patch?, ticks: Int) {
   for _ in 0..ticks { @tick(home, hose, []) }
@@ -50,6 +49,30 @@ test "a rafter feels wet for 20 minutes and is dry after an hour, whatever is ho
     water.run(home, elsewhere, ticks)
     expect water.dampness(spot(1, :framing), :rafter) == feel
   }
+}
+
+test "each material feels wet, and then damp, for as long as the notes say" {
+  home = leaky_lean_to()
+  var water = Water.new(), feels = List<Dampness>()
+  (material, wet_ticks, minutes) = each(
+    (Material.boards, 80, 60),
+    (Material.board_seam, 80, 60),
+    (Material.rafter, 80, 60),
+    (Material.ceiling_seam, 120, 90),
+    (Material.plaster, 120, 90),
+    (Material.floor, 40, 30),
+    (Material.pipe, 13, 10),
+    (Material.shingles, 13, 10),
+  )
+
+  water.tick(home, Patch { center: square(0) }, [])
+  for _ in 0..400 {
+    feels.push(water.dampness(spot(0, :roof), material))
+    water.tick(home, none, [])
+  }
+
+  expect feels.chunks_by(feel => feel).map(spell => (spell[0], spell.size))
+    == [(:wet, wet_ticks), (:damp, 4 * minutes - wet_ticks), (:dry, 400 - 4 * minutes)]
 }
 
 test "the hose's water follows a leak's route, and keeps its times" (
