@@ -1,5 +1,5 @@
 // The state of the interface, and what the player can do to it. It knows nothing of keys or cells.
-import ./grid { Direction }
+import ./grid { Direction, Square }
 import ./house { House }
 import ./job { Job, Level }
 import ./storm { Outcome, Report }
@@ -33,6 +33,11 @@ pub data App {
   message: Text,
 }
 
+// Whether the storm, if it's showing, is the verdict on this job.
+pub spec fn App.reports_truly(self) -> Bool {
+  if @mode is :storm(replay) { replay.report == storm.assess(@job) } else { true }
+}
+
 pub fn App.new(take home: House) -> App {
   App {
     job: Job.new(home),
@@ -41,6 +46,14 @@ pub fn App.new(take home: House) -> App {
 }
 
 pub fn App.perform(edit self, command: Command) {
+  // Only the command to mark changes a mark, and then just the one where she stands.
+  claim every square: Square {
+    (@job.repairs.has(square) != (old @job.repairs).has(square))
+      == (command is :toggle_repair and old @job.level is not :rooms and square == old @job.square)
+  }
+
+  claim @job.continues(old @job)
+
   @mode = :working
   started_at = @job.water.now
   @message = @carry_out(command) catch refusal { refusal.message }
@@ -115,6 +128,9 @@ pub fn App.move_aim(edit self, direction: Direction) {
 
 // The first leak that she missed is the one that she has most to learn from.
 pub fn App.start_storm(edit self) {
+  claim identical(@job, old @job)
+  claim @mode is :storm(_) and @reports_truly()
+
   report = storm.assess(@job)
   selected = report.outcomes.find_where(outcome => not outcome.is_fixed) else 0
   @mode = :storm(Replay { report, selected })

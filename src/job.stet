@@ -49,11 +49,19 @@ pub type Job {
   // When the latest hose test began.
   pub readonly test_began: Size = 0,
 }
-  // Nothing that she does turns the clock back, or makes a surface dry any sooner.
-  claim every method { @water.follows(old @water) }
+  claim every method { @continues(old self) }
+
+  // Her marks stay as she left them, whatever else she does.
+  claim every method except [toggle_repair] { @repairs == old @repairs }
+
+// Since `before`, no hole has moved, the clock hasn't gone back, and nothing has been dried early.
+pub spec fn Job.continues(self, before: Job) -> Bool {
+  identical(@house, before.house) and @water.follows(before.water)
+}
 
 pub fn Job.new(take home: House) -> Job {
   claim result.water.last_wet.is_empty() and result.water.drops.is_empty() and result.hose is none
+  claim result.repairs.is_empty() and identical(result.house, home)
 
   var job = Job { square: home.plan.ladder, house: home }
   job.look_around()

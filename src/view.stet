@@ -56,6 +56,14 @@ const command_keys: List<(Char, Command)> = [
 
 // This runs again after every key or timer, so the state only changes inside a handler.
 pub fn show(edit state: App) {
+  // Until the storm, no key swaps the house or dries anything early, and only x changes a mark.
+  claim if old state.mode is not :storm(_) {
+    state.job.continues(old state.job)
+      and (state.job.repairs == old state.job.repairs or ui.is_pressed(:char('x')) returned true)
+  }
+
+  claim if (old state).reports_truly() { state.reports_truly() }
+
   ui.with_size((columns, rows) => {
     if columns < least_columns or rows < least_rows {
       ui.text("Make the terminal at least {least_columns} by {least_rows}, or press q to quit.")
@@ -118,6 +126,10 @@ fn storm_screen(work: Job, replay: Replay) {
 }
 
 fn work_keys(edit state: App) {
+  proved require state.mode is :working
+  claim state.job.continues(old state.job) and state.mode is not :storm(_)
+  claim state.job.repairs == old state.job.repairs or ui.is_pressed(:char('x')) returned true
+
   for (key, direction) in arrow_keys {
     if ui.is_pressed(key) { state.perform(:walk(direction)) }
   }
@@ -134,6 +146,10 @@ fn work_keys(edit state: App) {
 }
 
 fn aiming_keys(edit state: App, patch: Patch) {
+  proved require state.mode is :aiming(_)
+  claim state.job.continues(old state.job) and state.mode is not :storm(_)
+  claim state.job.repairs == old state.job.repairs
+
   for (key, direction) in arrow_keys {
     if ui.is_pressed(key) { state.move_aim(direction) }
   }

@@ -133,6 +133,18 @@ test "the storm shows a fixed leak's path too, and the next house has one more l
   expect game.press("n").contains("House 2") and game.state.job.house.leaks.size == 2
 }
 
+test "a mark stays on the plan through all that she does next, and counts in the storm" {
+  var game = Game.new(leaky_lean_to())
+  _ = game.press("u")
+  _ = game.walk_to(square(1))
+  _ = game.press("x" + arrow(:south))
+  for keys in ["hh", "w", "o", "o", "t", "p", "p", "u", "\t\t\t", "? ", "sn", "qn", "hq"] {
+    expect game.press(keys).lines()[1].starts_with("│══X")
+  }
+
+  expect game.press("sy").contains("Leak 1  fixed")
+}
+
 test "a repair that fixed one leak isn't called a near miss of another" {
   var game = Game.new(house.generate(12, 2))
   _ = game.press("u")
