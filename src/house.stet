@@ -17,13 +17,21 @@ pub type LeakCount = Int where 1 <= it <= max_leaks
 // `route` is the water's way from `entry`, the hole in the roof, to the floor under `stain`.
 pub data Leak { entry: Square, stain: Square, route: List<Stop> }
 
-pub data House {
-  number: u32,
-  structure: Structure,
-  plan: Floorplan,
-  leaks: List<Leak>,
+pub type House {
+  pub readonly number: u32,
+  pub readonly structure: Structure,
+  pub readonly plan: Floorplan,
+  pub readonly leaks: List<Leak>,
   // The shingles that look worn. Every hole is at one, but most of them are sound.
-  worn_shingles: Set<Square>,
+  pub readonly worn_shingles: Set<Square>,
+}
+  claim every leak in @leaks { leak.runs_through(@structure) }
+
+// Whether the leak's path is this structure's own way down from its hole, and ends at its stain.
+pub spec fn Leak.runs_through(self, built: Structure) -> Bool {
+  built.is_route(@entry, @route)
+    and built.is_lawful(@route)
+    and @route[@route.size - 1].spot.square == @stain
 }
 
 pub fn House.has_hole(self, square: Square) -> Bool { @leaks.any(leak => leak.entry == square) }
@@ -43,7 +51,9 @@ pub fn generate(number: u32, leak_count: LeakCount) -> House {
   }
 }
 
-pub fn leak_at(built: Structure, entry: Square) -> Leak {
+fn leak_at(built: Structure, entry: Square) -> Leak {
+  claim result.entry == entry and result.runs_through(built)
+
   route = built.route(entry)
   Leak { entry, stain: route[route.size - 1].spot.square, route }
 }
@@ -78,6 +88,10 @@ fn suits_lesson(leak: Leak, built: Structure, earlier: [Leak]) -> Bool {
 }
 
 fn choose_leaks(edit rng: Rng, built: Structure, plan: Floorplan, count: LeakCount) -> List<Leak>? {
+  claim if result is some(chosen) {
+    every leak in chosen { leak.runs_through(built) }
+  }
+
   var candidates = grid.all_squares()
     .map(entry => leak_at(built, entry))
     .filter(leak => leak.is_worth_tracing(plan))

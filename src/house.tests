@@ -1,3 +1,11 @@
+// These make the houses that other modules' tests need, and that the generator wouldn't.
+pub fn rebuilt(home: House, take built: Structure, holes: [Square]) -> House {
+  leaks = holes.map(hole => leak_at(built, hole))
+  House { ..home, structure: built, leaks }
+}
+
+pub fn with_holes(home: House, holes: [Square]) -> House { rebuilt(home, home.structure, holes) }
+
 test "each leak stains a room's ceiling, well away from its hole" (number: u32, count: LeakCount) {
   house = generate(number, count)
   expect Set.of(house.leaks.map(leak => leak.entry)).size == count

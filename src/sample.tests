@@ -29,12 +29,12 @@ pub fn lean_to() -> Structure {
 
 // House 1, with the lean-to in place of its northwest corner, and one hole, at 1.
 pub fn leaky_lean_to() -> House {
-  var home = house.generate(1, 1)
-  home.structure.surfaces.retain((at, _) => at.square.y > 0 or at.layer is not :plumbing)
-  for at, surface in lean_to().surfaces { home.structure.surfaces[at] = surface }
-  home.structure.surfaces[spot(5, :roof)].open_sides = [:west]
-  home.leaks = [house.leak_at(home.structure, square(1))]
-  home
+  home = house.generate(1, 1)
+  var built = home.structure
+  built.surfaces.retain((at, _) => at.square.y > 0 or at.layer is not :plumbing)
+  for at, surface in lean_to().surfaces { built.surfaces[at] = surface }
+  built.surfaces[spot(5, :roof)].open_sides = [:west]
+  house.rebuilt(home, built, [square(1)])
 }
 
 // The shortest way for her to get to a square on her level.

@@ -30,6 +30,9 @@ pub fn assess(work: Job) -> Report {
     result.outcomes[i].leak == leak and result.outcomes[i].is_fixed == work.repairs.has(leak.entry)
   }
 
+  // Each path in the report is the way that water goes through this house from that hole.
+  claim every outcome in result.outcomes { outcome.leak.runs_through(work.house.structure) }
+
   // A repair is called wasted just if there's no hole under it.
   claim every square: Square {
     result.wasted_repairs.has(square)

@@ -114,16 +114,32 @@ pub fn Structure.next(self, spot: Spot) -> Spot? {
   @run_from(spot) else @fall_from(spot)
 }
 
+// Whether the stops are the whole way that water takes from a hole.
+pub spec fn Structure.is_route(self, hole: Square, stops: [Stop]) -> Bool {
+  stops.size > 0
+    and stops[0] == Stop { spot: Spot { square: hole, layer: :roof }, ticks: 0 }
+    and stops.get(1)?.spot == @fall_from(stops[0].spot)
+    and every i in 1..stops.size { stops.get(i + 1)?.spot == @next(stops[i].spot) }
+}
+
+// The spec's rules for a whole path: each move is allowed, and takes time.
+pub spec fn Structure.is_lawful(self, stops: [Stop]) -> Bool {
+  every i in 1..stops.size {
+    @allows(stops[i - 1].spot, stops[i].spot) and stops[i - 1].ticks < stops[i].ticks
+  }
+}
+
 // Follows the water that comes through a hole in the roof, from the hole to where it ends up.
 pub fn Structure.route(self, hole: Square) -> List<Stop> {
-  claim result.size > 0 and result[0].spot == Spot { square: hole, layer: :roof }
-  claim every i in 1..result.size { @allows(result[i - 1].spot, result[i].spot) }
-  claim every i in 1..result.size { result[i - 1].ticks < result[i].ticks }
+  claim @is_route(hole, result) and @is_lawful(result)
 
   var stop = Stop { spot: Spot { square: hole, layer: :roof }, ticks: 0 }
   var stops: List<Stop> = [stop], onward = @fall_from(stop.spot)
   while onward is some(spot) {
     invariant stops.last() == stop and (if onward is some(to) { @allows(stop.spot, to) })
+    invariant onward == if stops.size == 1 { @fall_from(stop.spot) } else { @next(stop.spot) }
+    invariant if stops.size > 1 { stops[1].spot == @fall_from(stops[0].spot) }
+    invariant every i in 1..stops.size - 1 { stops[i + 1].spot == @next(stops[i].spot) }
 
     stop = Stop { spot, ticks: stop.ticks + @at(stop.spot).material.crossing }
     stops.push(stop)

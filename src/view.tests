@@ -221,10 +221,9 @@ type Runs = List<List<tui.Run>>
 // fairly time the last drip after turning it off.
 test "the screen doesn't give the hole away" (presses: List<Press>, is_hosing: Bool) {
   set_time_limit(120s)
-  var home = leaky_lean_to(), frames = List<List<Runs>>()
+  var frames = List<List<Runs>>()
   for hole in [square(1), square(2)] {
-    home.leaks = [house.leak_at(home.structure, hole)]
-    var game = Game.new(home), seen = List<Runs>()
+    var game = Game.new(house.with_holes(leaky_lean_to(), [hole])), seen = List<Runs>()
     _ = game.press("uud")
     _ = game.walk_to(square(1))
     if is_hosing { _ = game.press("hhwwww") }

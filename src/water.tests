@@ -81,7 +81,7 @@ test "the hose's water follows a leak's route, and keeps its times" (
 ) {
   whole = house.generate(number, count)
   leak = whole.leaks[count - 1]
-  home = House { ..whole, leaks: [leak] }
+  home = house.with_holes(whole, [leak.entry])
   var water = Water.new()
   for tick in 0..leak.route[leak.route.size - 1].ticks + minute {
     water.tick(home, Patch { center: leak.entry }, [])
