@@ -38,7 +38,25 @@ pub fn House.has_hole(self, square: Square) -> Bool { @leaks.any(leak => leak.en
 
 pub fn House.has_stain(self, square: Square) -> Bool { @leaks.any(leak => leak.stain == square) }
 
+// Whether she can tell each leak from its stain and from the others, as NOTES.md promises.
+spec fn are_fair(leaks: [Leak], plan: Floorplan) -> Bool {
+  every i, leak in leaks {
+    (leak.entry.x - leak.stain.x).abs() + (leak.entry.y - leak.stain.y).abs() >= 4
+      and leak.entry != plan.ladder
+      and (any room in plan.rooms { room.holds(leak.stain) })
+      and every j, other in leaks { i == j or stays_clear(other.route, leak.entry) }
+  }
+}
+
+spec fn stays_clear(route: [Stop], hole: Square) -> Bool {
+  every stop in route { stop.spot != Spot { square: hole, layer: :framing } }
+}
+
 pub fn generate(number: u32, leak_count: LeakCount) -> House {
+  claim result.number == number and result.leaks.size == leak_count
+  claim are_fair(result.leaks, result.plan)
+  claim every leak in result.leaks { result.worn_shingles.has(leak.entry) }
+
   var rng = random.new(number)
   plan = floorplan.generate(edit rng)
 
@@ -67,6 +85,8 @@ fn Leak.passes_under(self, other: Leak) -> Bool {
 }
 
 fn Leak.is_worth_tracing(self, plan: Floorplan) -> Bool {
+  claim if result and @route.size > 0 and @route[0].spot.square == @entry { @entry != plan.ladder }
+
   @entry.steps_to(@stain) >= least_distance_to_stain
     and plan.room_at(@stain) is not none
     and not @route.any(stop => stop.spot.square == plan.ladder)
@@ -92,6 +112,8 @@ fn choose_leaks(edit rng: Rng, built: Structure, plan: Floorplan, count: LeakCou
     every leak in chosen { leak.runs_through(built) }
   }
 
+  claim if result is some(chosen) { chosen.size == count and are_fair(chosen, plan) }
+
   var candidates = grid.all_squares()
     .map(entry => leak_at(built, entry))
     .filter(leak => leak.is_worth_tracing(plan))
@@ -99,6 +121,9 @@ fn choose_leaks(edit rng: Rng, built: Structure, plan: Floorplan, count: LeakCou
 
   var leaks = List<Leak>()
   while leaks.size < count {
+    invariant leaks.size <= count and are_fair(leaks, plan)
+    invariant every leak in leaks { leak.runs_through(built) }
+
     chosen = try candidates.first_where(leak => {
       suits_lesson(leak, built, leaks) and leaks.all(other => can_tell_apart(leak, other))
     })
@@ -111,9 +136,13 @@ fn choose_leaks(edit rng: Rng, built: Structure, plan: Floorplan, count: LeakCou
 
 // Decoys cluster around each hole, but off center, so that looking at the roof isn't enough.
 fn wear_shingles(edit rng: Rng, leaks: [Leak], hatch: Square) -> Set<Square> {
+  claim every leak in leaks { result.has(leak.entry) }
+
   squares = grid.all_squares().filter(square => square != hatch)
   var worn = rng.sample(squares, decoys_anywhere)
-  for leak in leaks {
+  for at, leak in leaks {
+    invariant every i in 0..at { worn.has(leaks[i].entry) }
+
     worn.push(leak.entry)
     nearby = squares.filter(square => 1 <= square.steps_to(leak.entry) <= 4)
     worn.extend(rng.sample(nearby, decoys_near_each_leak))

@@ -17,6 +17,44 @@ test "each leak stains a room's ceiling, well away from its hole" (number: u32, 
   }
 }
 
+test "a look at the roof doesn't find a hole, since sound shingles are worn near it and far off" (
+  number: u32,
+  count: LeakCount,
+) {
+  house = generate(number, count)
+  holes = house.leaks.map(leak => leak.entry)
+  sound = house.worn_shingles.keys().filter(square => not holes.has(square))
+  expect sound.size >= 10 and not sound.has(house.plan.ladder)
+  for hole in holes {
+    // A worn shingle near one hole can happen to be another hole.
+    expect house.worn_shingles.count(square => 1 <= square.steps_to(hole) <= 4) >= 4
+    expect sound.any(square => square.steps_to(hole) <= 4)
+  }
+}
+
+// A decoy is no use if it stands out, so this tries some guesses that need no hose.
+test "in most houses, the hole doesn't stand out from the other worn shingles" {
+  var guessed_right = [0; 4], elsewhere = 0
+  for number in 0..40 {
+    house = generate(u32(number), 1)
+    leak = house.leaks[0]
+    worn = grid.all_squares().filter(square => house.worn_shingles.has(square))
+    guesses = [
+      worn.min_by(square => square.steps_to(leak.stain)),
+      worn.max_by(square => builder.rise(square.x)),
+      worn.max_by(square => worn.count(other => other.steps_to(square) <= 1)),
+      worn.max_by(square => worn.count(other => other.steps_to(square) <= 4)),
+    ]
+    for i, guess in guesses {
+      if guess == leak.entry { guessed_right[i] += 1 }
+    }
+
+    elsewhere += worn.count(square => square.steps_to(leak.entry) > 4)
+  }
+
+  expect guessed_right.all(times => times < 20) and elsewhere >= 10 * 40
+}
+
 test "no leak's water runs under another's hole" (number: u32) {
   leaks = generate(number, max_leaks).leaks
   for leak in leaks {
