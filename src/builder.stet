@@ -25,6 +25,8 @@ pub fn uphill(x: grid.Column) -> Direction {
 fn roof_height(x: grid.Column) -> Int { eave_height + rise_per_square * rise(x) }
 
 pub fn build(edit rng: Rng) -> Structure {
+  claim result.is_shingled()
+
   var house = Structure {}
   for square in grid.all_squares() { add_shell(edit house, square) }
   for y in 0..grid.depth by rafter_spacing {
@@ -54,6 +56,8 @@ fn column_on(slope: Direction, from_eave: Int) -> grid.Column {
 }
 
 fn add_shell(edit house: Structure, square: Square) {
+  claim if (old house).is_shingled() { house.is_shingled() }
+
   top = roof_height(square.x)
   along_slope: List<Direction> = [:east, :west]
   framing = if square.y % rafter_spacing == 0 {
@@ -80,6 +84,8 @@ fn add_shell(edit house: Structure, square: Square) {
 // A seam crosses the bay south of the rafter in row `rafter`. It catches what comes down the
 // boards, and sags toward one of the two rafters.
 fn add_board_seam(edit house: Structure, edit rng: Rng, x: grid.Column, rafter: grid.Row) {
+  claim if (old house).is_shingled() { house.is_shingled() }
+
   toward: Direction = if rng.chance(0.5) { :north } else { :south }
   for along in 1..rafter_spacing {
     y = if toward is :south { rafter + along } else { rafter + rafter_spacing - along }
@@ -107,6 +113,8 @@ fn drip_points(house: Structure) -> List<Square> {
 
 // A pipe has one bend.
 fn add_pipe(edit house: Structure, edit rng: Rng, start: Square) {
+  claim if (old house).is_shingled() { house.is_shingled() }
+
   var legs: List<Direction> = [
     if rng.chance(0.7) { uphill(start.x) } else { grid.opposite(uphill(start.x)) },
     if rng.below(grid.depth) < start.y { :north } else { :south },
@@ -117,6 +125,8 @@ fn add_pipe(edit house: Structure, edit rng: Rng, start: Square) {
 }
 
 fn add_ceiling_seam(edit house: Structure, edit rng: Rng, start: Square) {
+  claim if (old house).is_shingled() { house.is_shingled() }
+
   course = List.filled(rng.between(2, 4), Direction.all[rng.below(4)])
   lay_run(
     edit house,
@@ -130,6 +140,9 @@ fn add_ceiling_seam(edit house: Structure, edit rng: Rng, start: Square) {
 // Lays a run that falls along `course`. It ends early at an outside wall or at another run, and is
 // left out if it can't leave its first square.
 fn lay_run(edit house: Structure, start: Spot, course: [Direction], material: Material, top: Int) {
+  proved require start.layer is not :roof
+  claim if (old house).is_shingled() { house.is_shingled() }
+
   if is_taken(house, start, material) { return }
   var end = start, surface = Surface { material, height: top }
   for direction in course {

@@ -25,6 +25,7 @@ pub type House {
   // The shingles that look worn. Every hole is at one, but most of them are sound.
   pub readonly worn_shingles: Set<Square>,
 }
+  claim @structure.is_shingled()
   claim every leak in @leaks { leak.runs_through(@structure) }
 
 // Whether the leak's path is this structure's own way down from its hole, and ends at its stain.
@@ -32,6 +33,13 @@ pub spec fn Leak.runs_through(self, built: Structure) -> Bool {
   built.is_route(@entry, @route)
     and built.is_lawful(@route)
     and @route[@route.size - 1].spot.square == @stain
+}
+
+// Whether the spot is out on the roof, or on a path that the storm will show.
+pub spec fn House.is_exposed(self, spot: Spot) -> Bool {
+  spot.layer is :roof or any leak in @leaks {
+    any stop in leak.route { stop.spot == spot }
+  }
 }
 
 pub fn House.has_hole(self, square: Square) -> Bool { @leaks.any(leak => leak.entry == square) }

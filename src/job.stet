@@ -49,6 +49,7 @@ pub type Job {
   // When the latest hose test began.
   pub readonly test_began: Size = 0,
 }
+  claim @water.keeps_to_paths(@house)
   claim every method { @continues(old self) }
 
   // Her marks stay as she left them, whatever else she does.

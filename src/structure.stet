@@ -75,6 +75,11 @@ spec fn Structure.is_straight_fall(self, from: Spot, to: Spot) -> Bool {
   }
 }
 
+// Shingles shed water, so this is what keeps it out of a sound roof.
+pub spec fn Structure.is_shingled(self) -> Bool {
+  every spot, surface in @surfaces { spot.layer is not :roof or surface.material is :shingles }
+}
+
 // Returns the neighbor on this side, if it's joined to `spot` and lower.
 fn Structure.downhill_neighbor(self, spot: Spot, side: Direction) -> Spot? {
   claim if result is some(to) { @is_lower(to, spot) and @are_joined(spot, to) }
@@ -88,7 +93,7 @@ fn Structure.downhill_neighbor(self, spot: Spot, side: Direction) -> Spot? {
 
 // Returns the steepest way down along the surface.
 pub fn Structure.run_from(self, spot: Spot) -> Spot? {
-  claim if result is some(to) { @allows(spot, to) }
+  claim if result is some(to) { @allows(spot, to) and to.layer == spot.layer }
 
   Direction.all.filter_map(side => @downhill_neighbor(spot, side)).min_by(to => @at(to).height)
 }
@@ -107,6 +112,7 @@ pub fn Structure.fall_from(self, spot: Spot) -> Spot? {
 // Returns where water goes from `spot`, or none at the gutter and the floor.
 pub fn Structure.next(self, spot: Spot) -> Spot? {
   claim if result is some(to) { @allows(spot, to) }
+  claim if @is_shingled() and spot.layer is :roof and result is some(to) { to.layer is :roof }
 
   here = try @surfaces.get(spot)
   if here.material is :shingles { return @run_from(spot) }

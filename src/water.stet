@@ -38,6 +38,12 @@ fn Patch.spots(self) -> List<Spot> {
 
 fn Move.is_drip(self) -> Bool { @from.square == @to.square }
 
+// Whether all the water indoors, and all that it has ever wetted, is on the house's leaks' paths.
+pub spec fn Water.keeps_to_paths(self, home: House) -> Bool {
+  (every drop in @drops { home.is_exposed(drop.spot) })
+    and every spot, _ in @last_wet { home.is_exposed(spot) }
+}
+
 pub fn Water.new() -> Water { Water {} }
 
 // Whether the clock, and each spot's last wetting, are no earlier than they were in `before`.
@@ -80,6 +86,9 @@ pub fn Water.dampness(self, spot: Spot, material: Material) -> Dampness {
 // At a hole, some of the water goes in and the rest runs on down the roof.
 fn moves_from(home: House, from: Spot) -> List<Move> {
   claim every move in result { move.from == from and home.structure.allows(from, move.to) }
+  claim if home.is_exposed(from) {
+    every move in result { home.is_exposed(move.to) }
+  }
 
   var moves = List<Move>()
   if home.structure.next(from) is some(to) { moves.push(Move { from, to }) }
@@ -101,6 +110,9 @@ spec fn can_feed(drops: [Drop], now: Int, home: House, spot: Spot) -> Bool {
 
 fn Water.due_moves(self, home: House) -> List<Move> {
   claim every move in result { can_feed(@drops, @now, home, move.to) }
+  claim if every drop in @drops { home.is_exposed(drop.spot) } {
+    every move in result { home.is_exposed(move.to) }
+  }
 
   var moves = List<Move>()
   for drop in @drops {
@@ -120,6 +132,8 @@ pub fn Water.tick(edit self, home: House, hose: Patch?, covered: [Spot]) {
       or (drop.spot.layer is :roof and hose is some(patch) and patch.covers(drop.spot.square))
       or can_feed(old @drops, @now, home, drop.spot)
   }
+
+  claim if (old self).keeps_to_paths(home) { @keeps_to_paths(home) }
 
   // Water that has just arrived can't go on until a later tick.
   claim every drop in @drops { drop.leaves_at > @now }
