@@ -27,9 +27,19 @@ pub table opposite(direction: Direction) -> Direction {
 pub fn square_at(x: Int, y: Int) -> Square? { Square { x: try Column.of(x), y: try Row.of(y) } }
 
 pub fn all_squares() -> List<Square> {
+  claim every square: Square { result.has(square) }
+
   var squares = List<Square>()
   for y in 0..depth {
-    for x in 0..width { squares.push(Square { x, y }) }
+    invariant every square: Square { square.y >= y or squares.has(square) }
+
+    for x in 0..width {
+      invariant every square: Square {
+        square.y > y or (square.y == y and square.x >= x) or squares.has(square)
+      }
+
+      squares.push(Square { x, y })
+    }
   }
 
   squares

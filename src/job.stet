@@ -52,6 +52,14 @@ pub type Job {
   claim @water.keeps_to_paths(@house)
   claim every method { @continues(old self) }
 
+  // With the hose off and the house drained, nothing that she does wets anything.
+  claim every method {
+    if old @hose is none and (old @water.drops).is_empty() {
+      @water.drops.is_empty()
+        and every spot: Spot { @water.last_wet.get(spot) == (old @water.last_wet).get(spot) }
+    }
+  }
+
   // Her marks stay as she left them, whatever else she does.
   claim every method except [toggle_repair] { @repairs == old @repairs }
 

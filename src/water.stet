@@ -32,6 +32,9 @@ pub fn Patch.covers(self, square: Square) -> Bool {
 
 fn Patch.spots(self) -> List<Spot> {
   claim every spot in result { spot.layer is :roof and @covers(spot.square) }
+  claim every square: Square {
+    not @covers(square) or result.has(Spot { square, layer: :roof })
+  }
 
   grid.all_squares().filter(square => @covers(square)).map(square => Spot { square, layer: :roof })
 }
@@ -43,6 +46,8 @@ pub spec fn Water.keeps_to_paths(self, home: House) -> Bool {
   (every drop in @drops { home.is_exposed(drop.spot) })
     and every spot, _ in @last_wet { home.is_exposed(spot) }
 }
+
+spec fn Water.is_on(self, spot: Spot) -> Bool { @drops.any(drop => drop.spot == spot) }
 
 pub fn Water.new() -> Water { Water {} }
 
@@ -84,7 +89,13 @@ pub fn Water.dampness(self, spot: Spot, material: Material) -> Dampness {
 }
 
 // At a hole, some of the water goes in and the rest runs on down the roof.
+spec fn leads_to(home: House, from: Spot, to: Spot) -> Bool {
+  is_hole = from.layer is :roof and any leak in home.leaks { leak.entry == from.square }
+  home.structure.next(from) == to or (is_hole and home.structure.fall_from(from) == to)
+}
+
 fn moves_from(home: House, from: Spot) -> List<Move> {
+  claim every to: Spot { result.has(Move { from, to }) == leads_to(home, from, to) }
   claim every move in result { move.from == from and home.structure.allows(from, move.to) }
   claim if home.is_exposed(from) {
     every move in result { home.is_exposed(move.to) }
@@ -110,6 +121,14 @@ spec fn can_feed(drops: [Drop], now: Int, home: House, spot: Spot) -> Bool {
 
 fn Water.due_moves(self, home: House) -> List<Move> {
   claim every move in result { can_feed(@drops, @now, home, move.to) }
+  claim every drop in @drops {
+    every to: Spot {
+      if drop.leaves_at <= @now and leads_to(home, drop.spot, to) {
+        result.has(Move { from: drop.spot, to })
+      }
+    }
+  }
+
   claim if every drop in @drops { home.is_exposed(drop.spot) } {
     every move in result { home.is_exposed(move.to) }
   }
@@ -133,6 +152,21 @@ pub fn Water.tick(edit self, home: House, hose: Patch?, covered: [Spot]) {
       or can_feed(old @drops, @now, home, drop.spot)
   }
 
+  // None is lost. A drop stays until it's due, and then goes on, unless it drips into a pan.
+  claim every drop in old @drops { drop.leaves_at <= @now or @drops.has(drop) }
+  claim every drop in old @drops {
+    every to: Spot {
+      is_caught = to.square == drop.spot.square and covered.has(to)
+      if drop.leaves_at <= @now and leads_to(home, drop.spot, to) and not is_caught { @is_on(to) }
+    }
+  }
+
+  // The hose wets the whole of its patch.
+  claim every square: Square {
+    if hose is some(patch) and patch.covers(square) { @is_on(Spot { square, layer: :roof }) }
+  }
+
+  // It gets in nowhere but at a hole.
   claim if (old self).keeps_to_paths(home) { @keeps_to_paths(home) }
 
   // Water that has just arrived can't go on until a later tick.
@@ -140,8 +174,7 @@ pub fn Water.tick(edit self, home: House, hose: Patch?, covered: [Spot]) {
 
   // A spot gets wet just when water is on it, and nothing else changes how long it has been drying.
   claim every spot: Spot {
-    @last_wet.get(spot)
-      == if @drops.any(drop => drop.spot == spot) { @now } else { (old @last_wet).get(spot) }
+    @last_wet.get(spot) == if @is_on(spot) { @now } else { (old @last_wet).get(spot) }
   }
 
   @now += 1
@@ -157,5 +190,16 @@ pub fn Water.tick(edit self, home: House, hose: Patch?, covered: [Spot]) {
     @drops.push_unique(Drop { spot, leaves_at: @now + home.structure.at(spot).material.crossing })
   }
 
-  for drop in @drops { @last_wet[drop.spot] = @now }
+  for at, drop in @drops {
+    invariant every spot: Spot {
+      @last_wet.get(spot)
+        == if @drops[..at].any(done => done.spot == spot) {
+          @now
+        } else {
+          (old @last_wet).get(spot)
+        }
+    }
+
+    @last_wet[drop.spot] = @now
+  }
 }
