@@ -31,6 +31,30 @@ test "the ladder joins the three levels, and climbing and crawling take time" {
   expect job.level is :roof and job.water.now == 3 * minute
 }
 
+fn seconds_for<E>(edit job: Job, action: fn(edit Job) fails E) -> Int {
+  before = job.water.now
+  action(edit job)
+  15 * (job.water.now - before)
+}
+
+test "each thing that she does takes as long as the notes say" {
+  var job = Job.new(leaky_lean_to())
+  for (level, seconds) in [(Level.rooms, 15), (Level.attic, 30), (Level.roof, 15)] {
+    go_to(edit job, level, job.house.plan.ladder)
+    expect seconds_for(edit job, (edit it) => it.walk(:north)) == seconds
+    expect seconds_for(edit job, (edit it) => it.touch()) == 30
+  }
+
+  job.walk(:south)
+  expect seconds_for(edit job, (edit it) => it.climb_down()) == 60
+  expect seconds_for(edit job, (edit it) => it.toggle_pan()) == 15
+  expect seconds_for(edit job, (edit it) => it.start_hose(Patch { center: square(9) })) == 60
+  expect seconds_for(edit job, (edit it) => it.wait()) == 120
+  expect seconds_for(edit job, (edit it) => it.stop_hose()) == 0
+  expect seconds_for(edit job, (edit it) => it.toggle_repair()) == 0
+  expect seconds_for(edit job, (edit it) => it.climb_up()) == 60
+}
+
 test "she finds a stain by going into its room" {
   var job = Job.new(leaky_lean_to())
   expect not job.has_seen_stain(square(2))

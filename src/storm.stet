@@ -3,6 +3,7 @@ import ./grid { Square }
 import ./house { Leak }
 import ./job { Job }
 import ./structure { minute }
+import ./water
 
 const par_minutes_to_start = 20
 const par_minutes_for_each_leak = 35
@@ -42,6 +43,18 @@ pub fn assess(work: Job) -> Report {
   // The owner is never told that the roof is sound while a hole is open, nor the other way round.
   claim result.has_earned(:watertight)
     == every leak in work.house.leaks { work.repairs.has(leak.entry) }
+
+  // The other stars need that one too. Par is 20 minutes and 35 for each leak, in ticks of 15
+  // seconds.
+  spec is_sound = result.has_earned(:watertight)
+  claim result.has_earned(:thrifty)
+    == (is_sound and every square in work.repairs {
+      any leak in work.house.leaks { leak.entry == square }
+    })
+
+  claim result.has_earned(:tidy) == (is_sound and not water.has_floor(work.water.last_wet))
+  claim result.has_earned(:brisk)
+    == (is_sound and 15 * work.water.now <= 60 * (20 + 35 * work.house.leaks.size))
 
   Report {
     outcomes: work.house.leaks.map(leak => Outcome {

@@ -25,6 +25,12 @@ pub type Water {
   pub readonly spilled_ticks: Size = 0,
 }
   claim every _, tick in @last_wet { tick <= @now }
+  claim every drop in @drops { @last_wet.has(drop.spot) }
+  claim (@spilled_ticks > 0) == has_floor(@last_wet)
+
+pub spec fn has_floor(wetted: Map<Spot, Size>) -> Bool {
+  any spot, _ in wetted { spot.layer is :floor }
+}
 
 pub fn Patch.covers(self, square: Square) -> Bool {
   (square.x - @center.x).abs() <= 1 and (square.y - @center.y).abs() <= 1
@@ -190,6 +196,9 @@ pub fn Water.tick(edit self, home: House, hose: Patch?, covered: [Spot]) {
     @drops.push_unique(Drop { spot, leaves_at: @now + home.structure.at(spot).material.crossing })
   }
 
+  prove every spot in reached { @drops.any(drop => drop.spot == spot) }
+  prove every drop in @drops { reached.has(drop.spot) or (old @last_wet).has(drop.spot) }
+
   for at, drop in @drops {
     invariant every spot: Spot {
       @last_wet.get(spot)
@@ -202,4 +211,9 @@ pub fn Water.tick(edit self, home: House, hose: Patch?, covered: [Spot]) {
 
     @last_wet[drop.spot] = @now
   }
+
+  prove every spot in reached { @last_wet.has(spot) }
+  prove every spot, _ in old @last_wet { @last_wet.has(spot) }
+  prove every spot, _ in @last_wet { reached.has(spot) or (old @last_wet).has(spot) }
+  prove (@spilled_ticks > old @spilled_ticks) == any spot in reached { spot.layer is :floor }
 }
