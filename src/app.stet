@@ -138,7 +138,7 @@ pub fn App.start_storm(edit self) {
 
 // A watertight job earns a house with one more leak.
 pub fn App.next_house(self, report: Report) -> House {
-  leaks = @job.house.leaks.size + if report.has_earned(:watertight) { 1 } else { 0 }
+  leaks = report.outcomes.size + if report.has_earned(:watertight) { 1 } else { 0 }
   house.generate(@job.house.number +% 1, min(leaks, house.max_leaks))
 }
 

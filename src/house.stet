@@ -1,7 +1,7 @@
 // A whole house, with the leaks that there are to find. A number always gives the same house.
 import random { Rng }
 import ./builder
-import ./floorplan { Floorplan }
+import ./floorplan { Floorplan, Room }
 import ./grid { Square }
 import ./structure { Material, Spot, Stop, Structure }
 
@@ -21,7 +21,7 @@ pub type House {
   pub readonly number: u32,
   pub readonly structure: Structure,
   pub readonly plan: Floorplan,
-  pub readonly leaks: List<Leak>,
+  leaks: List<Leak>,
   // The shingles that look worn. Every hole is at one, but most of them are sound.
   pub readonly worn_shingles: Set<Square>,
 }
@@ -42,9 +42,14 @@ pub spec fn House.is_exposed(self, spot: Spot) -> Bool {
   }
 }
 
+// This and `has_hole` give the answer away, so package.stet says which modules may call them.
+pub fn House.secret_leaks(self) -> [Leak] { @leaks }
+
 pub fn House.has_hole(self, square: Square) -> Bool { @leaks.any(leak => leak.entry == square) }
 
 pub fn House.has_stain(self, square: Square) -> Bool { @leaks.any(leak => leak.stain == square) }
+
+pub fn House.is_stained(self, room: Room) -> Bool { @leaks.any(leak => room.holds(leak.stain)) }
 
 // Whether she can tell each leak from its stain and from the others, as NOTES.md promises.
 spec fn are_fair(leaks: [Leak], plan: Floorplan) -> Bool {

@@ -26,8 +26,8 @@ pub table Merit | title: Str {
 
 pub fn assess(work: Job) -> Report {
   // Every leak is reported, and it's fixed just if a repair is on its entry square.
-  claim result.outcomes.size == work.house.leaks.size
-  claim every i, leak in work.house.leaks {
+  claim result.outcomes.size == work.house.secret_leaks().size
+  claim every i, leak in work.house.secret_leaks() {
     result.outcomes[i].leak == leak and result.outcomes[i].is_fixed == work.repairs.has(leak.entry)
   }
 
@@ -37,30 +37,29 @@ pub fn assess(work: Job) -> Report {
   // A repair is called wasted just if there's no hole under it.
   claim every square: Square {
     result.wasted_repairs.has(square)
-      == (work.repairs.has(square) and every leak in work.house.leaks { leak.entry != square })
+      == (work.repairs.has(square)
+        and every leak in work.house.secret_leaks() { leak.entry != square })
   }
 
   // The owner is never told that the roof is sound while a hole is open, nor the other way round.
   claim result.has_earned(:watertight)
-    == every leak in work.house.leaks { work.repairs.has(leak.entry) }
+    == every leak in work.house.secret_leaks() { work.repairs.has(leak.entry) }
 
   // The other stars need that one too. Par is 20 minutes and 35 for each leak, in ticks of 15
   // seconds.
   spec is_sound = result.has_earned(:watertight)
   claim result.has_earned(:thrifty)
     == (is_sound and every square in work.repairs {
-      any leak in work.house.leaks { leak.entry == square }
+      any leak in work.house.secret_leaks() { leak.entry == square }
     })
 
   claim result.has_earned(:tidy) == (is_sound and not water.has_floor(work.water.last_wet))
   claim result.has_earned(:brisk)
-    == (is_sound and 15 * work.water.now <= 60 * (20 + 35 * work.house.leaks.size))
+    == (is_sound and 15 * work.water.now <= 60 * (20 + 35 * work.house.secret_leaks().size))
 
   Report {
-    outcomes: work.house.leaks.map(leak => Outcome {
-      leak,
-      is_fixed: work.repairs.has(leak.entry),
-    }),
+    outcomes: work.house.secret_leaks()
+      .map(leak => Outcome { leak, is_fixed: work.repairs.has(leak.entry) }),
     wasted_repairs: work.repairs.filter(square => not work.house.has_hole(square)),
     ticks_taken: work.water.now,
     spilled_ticks: work.water.spilled_ticks,

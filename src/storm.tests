@@ -37,7 +37,7 @@ test "a wasted repair, a wet floor and dawdling each cost their star" {
 
 test "of two leaks behind one stain, fixing one leaves the other" {
   var work = Job.new(house.generate(1, 4))
-  for leak in work.house.leaks.first_items(3).map(leak => leak.entry) {
+  for leak in work.house.secret_leaks().first_items(3).map(leak => leak.entry) {
     go_to(edit work, :attic, leak)
     work.toggle_repair()
   }

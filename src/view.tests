@@ -119,7 +119,7 @@ test "the storm traces a missed leak bit by bit, and says how close she was" {
   expect screen.contains("Leak 1  MISSED") and screen.contains("The owner calls back.")
   expect screen.contains("1 square off. Water takes 6 min: rafter → pipe → plaster")
   expect game.press("r").contains("The rain comes down")
-  expect game.press("n").contains("House 2") and game.state.job.house.leaks.size == 1
+  expect game.press("n").contains("House 2") and game.state.job.house.secret_leaks().size == 1
 }
 
 test "the storm shows a fixed leak's path too, and the next house has one more leak" {
@@ -130,7 +130,7 @@ test "the storm shows a fixed leak's path too, and the next house has one more l
   screen = game.watch(22)
   expect screen.lines()[1].starts_with("│══X1▒≈•≈━")
   expect screen.contains("Leak 1  fixed") and screen.count("★") == 4
-  expect game.press("n").contains("House 2") and game.state.job.house.leaks.size == 2
+  expect game.press("n").contains("House 2") and game.state.job.house.secret_leaks().size == 2
 }
 
 test "a mark stays on the plan through all that she does next, and counts in the storm" {
@@ -148,7 +148,7 @@ test "a mark stays on the plan through all that she does next, and counts in the
 test "a repair that fixed one leak isn't called a near miss of another" {
   var game = Game.new(house.generate(12, 2))
   _ = game.press("u")
-  _ = game.walk_to(game.state.job.house.leaks[0].entry)
+  _ = game.walk_to(game.state.job.house.secret_leaks()[0].entry)
   screen = game.press("xsy")
   expect screen.contains("▸ Leak 2  MISSED") and screen.contains("You didn't find this one.")
 }
@@ -157,7 +157,7 @@ test "Tab goes through the leaks, and each one's whole path is drawn" {
   var game = Game.new(house.generate(u32.max_value(), 4))
   _ = game.press("sy")
   _ = game.watch(120)
-  for index, leak in copy game.state.job.house.leaks {
+  for index, leak in copy game.state.job.house.secret_leaks() {
     screen = game.press(if index == 0 { "" } else { "\t" })
     expect screen.contains("▸ Leak {index + 1}  MISSED")
     for stop in leak.route {

@@ -96,7 +96,7 @@ pub fn Water.dampness(self, spot: Spot, material: Material) -> Dampness {
 
 // At a hole, some of the water goes in and the rest runs on down the roof.
 spec fn leads_to(home: House, from: Spot, to: Spot) -> Bool {
-  is_hole = from.layer is :roof and any leak in home.leaks { leak.entry == from.square }
+  is_hole = from.layer is :roof and any leak in home.secret_leaks() { leak.entry == from.square }
   home.structure.next(from) == to or (is_hole and home.structure.fall_from(from) == to)
 }
 

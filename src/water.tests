@@ -18,7 +18,7 @@ test "water hosed below a hole never gets in" {
 
 test "water hosed above a hole runs down the roof and gets in" {
   home = house.generate(3, 1)
-  leak = home.leaks[0]
+  leak = home.secret_leaks()[0]
   var water = Water.new()
   ridge = Square { x: if leak.entry.x < 12 { 11 } else { 12 }, y: leak.entry.y }
   water.run(home, Patch { center: ridge }, 40 * minute)
@@ -80,7 +80,7 @@ test "the hose's water follows a leak's route, and keeps its times" (
   count: LeakCount,
 ) {
   whole = house.generate(number, count)
-  leak = whole.leaks[count - 1]
+  leak = whole.secret_leaks()[count - 1]
   home = house.with_holes(whole, [leak.entry])
   var water = Water.new()
   for tick in 0..leak.route[leak.route.size - 1].ticks + minute {

@@ -45,10 +45,7 @@ pub fn touch_report(work: Job) -> Text {
 
 // What the owner reports.
 pub fn stained_rooms(home: House) -> Text {
-  home.plan.rooms
-    .filter(room => home.leaks.any(leak => room.holds(leak.stain)))
-    .map(room => room.name)
-    .join(", ")
+  home.plan.rooms.filter(room => home.is_stained(room)).map(room => room.name).join(", ")
 }
 
 pub fn room(home: House, stain: Square) -> Text {
