@@ -6,6 +6,16 @@ pub fn rebuilt(home: House, take built: Structure, holes: [Square]) -> House {
 
 pub fn with_holes(home: House, holes: [Square]) -> House { rebuilt(home, home.structure, holes) }
 
+// This one needn't keep a House's claims, so it's no use for a storm.
+pub fn made_up(
+  home: House,
+  take built: Structure,
+  take leaks: List<Leak>,
+  take worn: Set<Square>,
+) -> House {
+  House { ..home, structure: built, leaks, worn_shingles: worn }
+}
+
 test "each leak stains a room's ceiling, well away from its hole" (number: u32, count: LeakCount) {
   house = generate(number, count)
   expect Set.of(house.leaks.map(leak => leak.entry)).size == count

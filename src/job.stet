@@ -63,6 +63,9 @@ pub type Job {
   // Her marks stay as she left them, whatever else she does.
   claim every method except [toggle_repair] { @repairs == old @repairs }
 
+  // She only learns how wet something is by touching it.
+  claim every method except [touch] { identical(@notes, old @notes) }
+
 // Since `before`, no hole has moved, the clock hasn't gone back, and nothing has been dried early.
 pub spec fn Job.continues(self, before: Job) -> Bool {
   identical(@house, before.house) and @water.follows(before.water)

@@ -1,5 +1,10 @@
 import ./sample { go_to, leaky_lean_to, spot, square }
 
+// The same apprentice, with all that she has found out, in another house.
+pub fn made_up(job: Job, take home: House, take wet: Water) -> Job {
+  Job { ..job, house: home, water: wet }
+}
+
 test "walls stop her in the rooms, and the attic is open" {
   var job = Job.new(leaky_lean_to())
   corner = job.house.plan.rooms[0].southeast

@@ -2,11 +2,11 @@
 import ./house { House }
 import ./sample { leaky_lean_to, square }
 
-type Game { state: App, session: ui.Session = ui.Session.new((80, 24)) }
+pub data Game { state: App, session: ui.Session = ui.Session.new((80, 24)) }
 
 fn Game.new(take home: House) -> Game { Game { state: App.new(home) } }
 
-fn Game.frame_after(edit self, keys: Str) -> Frame {
+pub fn Game.frame_after(edit self, keys: Str) -> Frame {
   edit state = @state
   @session.send_keys(keys)
   @session.render((edit provider) => with ui.View = edit provider { show(edit state) })

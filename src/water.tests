@@ -1,6 +1,11 @@
 import ./house { LeakCount }
 import ./sample { leaky_lean_to, spot, square }
 
+// Water that has left no dampness behind, for the tests of what the screen may know.
+pub fn made_up(now: Size, take drops: List<Drop>, take landings: List<Spot>) -> Water {
+  Water { now, drops, landings }
+}
+
 fn Water.run(edit self, home: House, hose: Patch?, ticks: Int) {
   for _ in 0..ticks { @tick(home, hose, []) }
 }
