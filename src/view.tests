@@ -169,6 +169,54 @@ test "Tab goes through the leaks, and each one's whole path is drawn" {
   expect game.press("n").contains("House 0")
 }
 
+// The squares of the plan whose left (0) or right (1) cell is one of these characters.
+fn squares_showing(screen: Str, side: Int, chars: Str) -> Set<grid.Square> {
+  rows = screen.lines().map(line => line.char_list())
+  wanted = chars.char_list()
+  Set.of(grid.all_squares().filter(at => wanted.has(rows[at.y + 1][2 * at.x + 1 + side])))
+}
+
+test "the owner names just the stained rooms, and the roof shows every worn shingle" (
+  number: u32,
+  count: house.LeakCount,
+) {
+  home = house.generate(number, count)
+  screen = Game.new(home).press("uu")
+  expect squares_showing(screen, 0, "%") == home.worn_shingles
+  for room in home.plan.rooms {
+    expect screen.contains(room.name) == home.secret_leaks().any(leak => room.holds(leak.stain))
+  }
+}
+
+test "the storm draws just the squares that the hose wets, and numbers each hole" (
+  number: u32,
+  count: house.LeakCount,
+) {
+  set_time_limit(120s)
+  home = house.generate(number, count)
+  holes = home.secret_leaks().map(leak => leak.entry)
+  var game = Game.new(home)
+  _ = game.press("sy")
+  if edit game.state.mode is :storm(replay) { replay.tick = replay.report.storm_ticks() }
+  for index, hole in holes {
+    screen = game.press(if index == 0 { "" } else { "\t" })
+    expect squares_showing(screen, 1, "{index + 1}") == Set.of([hole])
+    expect squares_showing(screen, 1, "≈")
+      == hosed_squares(house.with_holes(home, [hole])).difference(Set.of(holes))
+    if index == 0 {
+      expect squares_showing(screen, 1, "≈~1234") == hosed_squares(home)
+    }
+  }
+}
+
+// Where it gets wet indoors if each hole is hosed for a moment.
+fn hosed_squares(home: House) -> Set<grid.Square> {
+  var wet = water.Water.new()
+  for leak in home.secret_leaks() { wet.tick(home, Patch { center: leak.entry }, []) }
+  while not wet.drops.is_empty() { wet.tick(home, none, []) }
+  Set.of(wet.last_wet.keys().filter(at => at.layer is not :roof).map(at => at.square))
+}
+
 test "a slip of the finger doesn't end the job" {
   var game = Game.new(leaky_lean_to())
   expect game.press(each("s", "q")).contains("Are you sure?")
