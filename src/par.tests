@@ -1,0 +1,146 @@
+// A brisk apprentice, who works uphill from each stain and only tests the worn shingles that could
+// feed one. She doesn't know how many leaks there are, or anything about a square she hasn't seen.
+import ./builder
+import ./grid { Direction, Square }
+import ./house { LeakCount }
+import ./job { Job }
+import ./sample { go_to, way_to }
+import ./storm { Merit }
+import ./structure { Layer, Spot }
+import ./water { Patch }
+
+fn seen_stains(work: Job) -> List<Square> {
+  grid.all_squares().filter(square => work.has_seen_stain(square))
+}
+
+// She looks into each room that the owner names.
+fn pan_every_stain(edit work: Job) {
+  loop {
+    unvisited = work.house.plan.rooms.filter(
+      room => work.house.is_stained(room) and not work.seen.has((:rooms, room.northwest))
+    )
+    doors = work.house.plan.doors.filter(door => unvisited.any(room => room.borders(door)))
+    bare = seen_stains(work).filter(stain => work.pan_at(:rooms, stain) is none)
+    goal = (bare + doors).min_by(square => way_to(work, square).size) else return
+    go_to(edit work, :rooms, goal)
+    if bare.has(goal) { work.toggle_pan() }
+  }
+}
+
+type Errand = look_at(Square) | test(Square) | rub_out(Square)
+
+fn Errand.square(self) -> Square {
+  match self {
+    :look_at(square) | :test(square) | :rub_out(square) => square
+  }
+}
+
+// What's left to do above a spot, and whether she has found a hole there.
+data Catchment { errands: List<Errand> = [], has_hole: Bool = false }
+
+// Water comes down the boards, and a seam can take it as far as the nearest rafter on either side.
+fn is_below_worn_shingle(work: Job, square: Square) -> Bool {
+  rafter = square.y - square.y % 3
+  (north, south) = if square.y == rafter {
+    (rafter - 2, rafter + 2)
+  } else {
+    (rafter + 1, rafter + 2)
+  }
+
+  work.house.worn_shingles.any(worn => {
+    builder.uphill(worn.x) == builder.uphill(square.x)
+      and builder.rise(worn.x) >= builder.rise(square.x)
+      and north <= worn.y <= south
+  })
+}
+
+fn survey(work: Job, spot: Spot) -> Catchment {
+  if spot.layer is :framing and not is_below_worn_shingle(work, spot.square) { return Catchment {} }
+  if not work.seen.has((:attic, spot.square)) {
+    return Catchment { errands: [:look_at(spot.square)] }
+  }
+
+  built = work.house.structure
+  overhead = [Layer.framing, :plumbing, :ceiling].map(layer => Spot { square: spot.square, layer })
+  beside = built.at(spot).open_sides
+    .filter_map(side => spot.square.step(side))
+    .map(square => Spot { square, layer: spot.layer })
+  feeders = (overhead + beside).filter(from => {
+    if work.seen.has((:attic, from.square)) {
+      built.next(from) == spot
+    } else {
+      built.run_from(spot) != from  // She can only tell that it isn't the way down.
+    }
+  })
+
+  above = feeders.map(from => survey(work, from))
+  var found = Catchment {
+    errands: above.flat_map(it => it.errands),
+    has_hole: above.any(it => it.has_hole),
+  }
+
+  if spot.layer is :framing and work.house.worn_shingles.has(spot.square) {
+    // Wet timber means a hole here or higher up, and no hole is above another leak's trail.
+    if work.repairs.has(spot.square) {
+      if found.has_hole { found.errands.push(:rub_out(spot.square)) }
+      found.has_hole = true
+    } else if not found.has_hole and not work.notes.has(spot) {
+      found.errands.push(:test(spot.square))
+    }
+  }
+
+  found
+}
+
+fn test_overhead(edit work: Job) {
+  work.start_hose(Patch { center: work.square })
+  work.touch()
+  work.stop_hose()
+  if work.notes[Spot { square: work.square, layer: :framing }].feel is not :dry {
+    work.toggle_repair()
+  }
+}
+
+fn toward(from: Square, to: Square) -> Direction {
+  Direction.all.max_by(side => side.dx * (to.x - from.x) + side.dy * (to.y - from.y))
+    else panic("there are four")
+}
+
+fn solve(edit work: Job) {
+  pan_every_stain(edit work)
+  go_to(edit work, :roof, work.house.plan.ladder)
+  work.climb_down()
+  stains = seen_stains(work)
+  loop {
+    errands = stains.flat_map(square => survey(work, Spot { square, layer: :floor }).errands)
+    errand = errands.min_by(it => it.square().steps_to(work.square)) else return
+    match errand {
+      :look_at(square) => work.walk(toward(work.square, square))
+      :test(square) => {
+        go_to(edit work, :attic, square)
+        test_overhead(edit work)
+      }
+      :rub_out(square) => {
+        go_to(edit work, :attic, square)
+        work.toggle_repair()
+      }
+    }
+  }
+}
+
+fn merits_missed(number: u32, count: LeakCount) -> List<Merit> {
+  var work = Job.new(house.generate(number, count))
+  solve(edit work)
+  report = storm.assess(work)
+  Merit.all.filter(merit => not report.has_earned(merit))
+}
+
+test "all four stars can be earned in one job" (number: u32, count: LeakCount) {
+  set_time_limit(120s)
+  expect merits_missed(number, count) == []
+}
+
+// Par is tightest with one leak. These took her the longest of the houses from 0 to 99,999.
+test "par can be met in the hardest houses" {
+  expect merits_missed(each(16527, 77650, 32301, 57027, 11715, 88897, 77093), 1) == []
+}
