@@ -103,6 +103,19 @@ test "she feels the water only once it has arrived" {
   expect job.notes.size == 3
 }
 
+fn layers_felt(level: Level) -> List<Layer> {
+  var job = Job.new(leaky_lean_to())
+  go_to(edit job, level, square(3))
+  job.touch()
+  job.notes.keys().map(at => at.layer)
+}
+
+test "from each level she feels only what her hands can reach" {
+  expect layers_felt(:rooms) == [:ceiling, :floor]
+  expect layers_felt(:attic) == [:framing, :plumbing, :ceiling]
+  expect layers_felt(:roof) == [:roof]
+}
+
 test "wood from an earlier test is still wet during the next, when the pipe has dried" {
   var job = Job.new(leaky_lean_to())
   go_to(edit job, :attic, square(3))

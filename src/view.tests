@@ -145,6 +145,26 @@ test "a mark stays on the plan through all that she does next, and counts in the
   expect game.press("sy").contains("Leak 1  fixed")
 }
 
+test "the storm gives each leak its own verdict, and fills in just the stars that she earned" {
+  home = house.generate(12, 3)
+  is_marked = [each(false, true), each(false, true), each(false, true)]
+  var game = Game.new(home)
+  _ = game.press("ux")  // There's never a hole at the ladder, so this one is wasted.
+  for index, leak in home.secret_leaks() {
+    _ = game.walk_to(leak.entry)
+    if is_marked[index] { _ = game.press("x") }
+  }
+
+  _ = game.press("sy")
+  screen = game.watch(120)
+  for index, marked in is_marked {
+    expect screen.contains("Leak {index + 1}  {if marked { "fixed" } else { "MISSED" }}")
+  }
+
+  expect screen.contains("☆ No wasted repairs") and screen.contains("Wasted repairs: 1")
+  expect screen.count("★") == if is_marked.has(false) { 0 } else { 3 }
+}
+
 test "a repair that fixed one leak isn't called a near miss of another" {
   var game = Game.new(house.generate(12, 2))
   _ = game.press("u")
@@ -201,10 +221,18 @@ test "the storm draws just the squares that the hose wets, and numbers each hole
   for index, hole in holes {
     screen = game.press(if index == 0 { "" } else { "\t" })
     expect squares_showing(screen, 1, "{index + 1}") == Set.of([hole])
-    expect squares_showing(screen, 1, "≈")
-      == hosed_squares(house.with_holes(home, [hole])).difference(Set.of(holes))
+    wetted = hosed_squares(house.with_holes(home, [hole]))
+    expect squares_showing(screen, 1, "≈") == wetted.difference(Set.of(holes))
     if index == 0 {
       expect squares_showing(screen, 1, "≈~1234") == hosed_squares(home)
+    }
+
+    // The side view has the same path.
+    side_view = screen.lines()[15..22].map(line => line.pad_end(80).char_list())
+    columns = Set.of(wetted.keys().map(at => at.x))
+    for x in 0..grid.width {
+      expect side_view.any(row => row[2 * x + 1..2 * x + 3].any(cell => cell is '≈' | '♦'))
+        == columns.has(x)
     }
   }
 }

@@ -33,6 +33,9 @@ pub spec fn has_floor(wetted: Map<Spot, Size>) -> Bool {
 }
 
 pub fn Patch.covers(self, square: Square) -> Bool {
+  claim result
+    == (@center.x - 1 <= square.x <= @center.x + 1 and @center.y - 1 <= square.y <= @center.y + 1)
+
   (square.x - @center.x).abs() <= 1 and (square.y - @center.y).abs() <= 1
 }
 
