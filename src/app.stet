@@ -52,7 +52,8 @@ pub fn App.perform(edit self, command: Command) {
       == (command is :toggle_repair and old @job.level is not :rooms and square == old @job.square)
   }
 
-  claim @job.continues(old @job)
+  claim command is :toggle_repair or @job.repairs == old @job.repairs
+  claim @job.continues(old @job) and @mode is :working
 
   @mode = :working
   started_at = @job.water.now
