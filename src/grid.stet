@@ -31,15 +31,7 @@ pub fn all_squares() -> List<Square> {
 
   var squares = List<Square>()
   for y in 0..depth {
-    invariant every square: Square { square.y >= y or squares.has(square) }
-
-    for x in 0..width {
-      invariant every square: Square {
-        square.y > y or (square.y == y and square.x >= x) or squares.has(square)
-      }
-
-      squares.push(Square { x, y })
-    }
+    for x in 0..width { squares.push(Square { x, y }) }
   }
 
   squares

@@ -131,17 +131,15 @@ fn work_keys(edit state: App) {
   claim state.job.repairs == old state.job.repairs or ui.is_pressed(:char('x')) returned true
 
   for (key, direction) in arrow_keys {
-    // These invariants are only here to keep the proof short.
+    // This invariant is only here to keep the proof short.
     invariant state.job.continues(old state.job) and state.mode is :working
-    invariant state.job.repairs == old state.job.repairs
 
     if ui.is_pressed(key) { state.perform(:walk(direction)) }
   }
 
   for (letter, command) in command_keys {
-    // So are these.
+    // So is this one.
     invariant state.job.continues(old state.job) and state.mode is :working
-    invariant state.job.repairs == old state.job.repairs or ui.is_pressed(:char('x')) returned true
 
     if ui.is_pressed(:char(letter)) { state.perform(command) }
   }
