@@ -33,6 +33,7 @@
 - She can mark a repair from the attic or from the roof.
 - Every hole is at a worn shingle, and is at least four steps from its stain. No hole is above
   another leak's trail. Of three leaks two may share a stain, and of four at least two do.
+- At least ten worn shingles are sound, and one or more of those is within four steps of each hole.
 - A job with every leak fixed earns a star, and one more each for no wasted repair, no water on the
   floors, and finishing within par. Par is 20 minutes, and 35 more for each leak.
 - The next house has the next number, and one more leak, up to four, if every leak was fixed.

@@ -31,21 +31,46 @@ uphill. The hole is over the highest wet square. Beware of wood that's still wet
 
 ## What's proved
 
-- Water only comes from the hose, and only moves to a lower surface that's joined to the one it's
-  on, or straight down to the first surface below. The storm's paths obey the same rule.
-- Water takes time: it makes at most one move in each quarter of a minute, and each step of a storm's
-  path comes later than the one before.
-- A surface gets wet only when water is on it, and isn't dry again until its material's drying time
-  has passed. Nothing that you do during a job makes it dry sooner.
-- The storm's report has every leak, and counts it as fixed just if its entry square is marked. It
-  calls a mark wasted just if there's no hole under it. Marking changes only the square that you're
-  on.
+The proofs are about the program's state, for calls that return. None is about how it's drawn.
+
+- **Water runs downhill, and takes time.** It only comes from the hose, and only moves to a lower
+  surface that's joined to the one it's on, or straight down to the first surface below. It makes at
+  most one move in each quarter of a minute.
+- **None is lost.** In each such moment the hose wets its whole patch, and water that's due to move
+  goes on to its next surface, and in at a hole, unless it drips into a pan. Choosing the steepest
+  way, and finding one whenever there is one, are only tested.
+- **Things dry in their own time.** A house starts dry, and a surface gets wet only when water is on
+  it. A touch finds wood dry just if no water has been on it for an hour. That's 90 minutes for a
+  ceiling, 30 for a floor and 10 for pipes and shingles, and each feels wet for the first third. No
+  key dries anything sooner, or moves a hole, before the storm.
+- **Your marks stay put.** Before the storm only `x` changes one, and marking changes only the square
+  that you're on. The storm judges the job as you left it.
+- **A repair counts just on the entry square.** The storm's report has every leak, and counts it as
+  fixed just if that square is marked. It calls a mark wasted just if there's no hole under it. Each
+  star is earned just if every leak is fixed and the star's own condition is met.
+- **The storm's paths are the real ones.** Each path in the report is that house's own way down from
+  that hole to its stain. Each step obeys the downhill rule, and comes later than the one before. The
+  hose's water never wets anything indoors that's off those paths.
+- **A generated house is fair.** It has as many leaks as were asked for. Each hole is at a worn
+  shingle, off the ladder, at least four steps from a stain that's in a room, and not above another
+  leak's trail.
+
+The compiler also checks that only the storm asks a house for its list of leaks, and that only the
+storm and the water ask whether a square has a hole (see package.stet).
 
 ## What's only tested
 
-- That water does arrive, gets in only at holes, is caught by pans, and keeps to the path and the
-  times that the storm shows.
-- That houses are well built, and can be solved. A scripted apprentice solves generated ones by hose
-  and touch, with no wasted repair or wet floor. She doesn't try to beat par.
-- That the screen doesn't give a hole away, which is tried on one pair of houses with random keys.
-- What a touch reports, the other three stars, the keys and all of the drawing.
+- That the hose's water reaches the end of each path, on the floor, at the times that the storm
+  shows, and that pans catch it and ring.
+- That the generator finishes, and that its houses are well built, with sound worn shingles both
+  near each hole and elsewhere.
+- That houses can be solved within par. A scripted apprentice, who goes only by what she has seen and
+  felt, earns all four stars in generated houses of 1 to 4 leaks. A slower one solves them by hosing
+  the ridge.
+- That the screen gives nothing away. At each step of random jobs in generated houses, the holes and
+  their number, the hidden water, and the unseen stains, timbers and shingles are all swapped for
+  others. The screen has to stay the same, and so does a key's effect, apart from what you feel or
+  hear.
+- That the storm draws just the report's paths, verdicts and stars.
+- How long each action takes, what you can reach and see, what the keys do, and the rest of the
+  drawing.
