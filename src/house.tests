@@ -73,6 +73,15 @@ test "no leak's water runs under another's hole" (number: u32) {
   }
 }
 
+// Left to chance, house 93 would have a hole over the other leak's pipe, and 252 one over its
+// stain.
+test "a hole isn't put over another leak's pipe or stain" {
+  leaks = generate(each(93, 252), 2).leaks
+  for (leak, other) in [(leaks[0], leaks[1]), (leaks[1], leaks[0])] {
+    expect not other.route.any(stop => stop.spot.square == leak.entry)
+  }
+}
+
 test "of four leaks, two share a stain" {
   leaks = generate(u32(each(1..20)), 4).leaks
   expect Set.of(leaks.map(leak => leak.stain)).size < 4
