@@ -61,14 +61,18 @@ spec fn are_fair(leaks: [Leak], plan: Floorplan) -> Bool {
   }
 }
 
+// Whether the route keeps out of the hole's square, all the way from the roof to the floor.
 spec fn stays_clear(route: [Stop], hole: Square) -> Bool {
-  every stop in route { stop.spot != Spot { square: hole, layer: :framing } }
+  every stop in route { stop.spot.square != hole }
 }
 
 pub fn generate(number: u32, leak_count: LeakCount) -> House {
   claim result.number == number and result.leaks.size == leak_count
   claim are_fair(result.leaks, result.plan)
   claim every leak in result.leaks { result.worn_shingles.has(leak.entry) }
+
+  // Marking the square over a stain never fixes anything.
+  claim every leak in result.leaks { not result.has_stain(leak.entry) }
 
   var rng = random.new(number)
   plan = floorplan.generate(edit rng)

@@ -68,8 +68,7 @@ test "in most houses, the hole doesn't stand out from the other worn shingles" {
 test "no leak's water runs under another's hole" (number: u32) {
   leaks = generate(number, max_leaks).leaks
   for leak in leaks {
-    under_hole = Spot { square: leak.entry, layer: :framing }
-    expect leaks.count(other => other.route.any(stop => stop.spot == under_hole)) == 1
+    expect leaks.count(other => other.route.any(stop => stop.spot.square == leak.entry)) == 1
   }
 }
 

@@ -182,7 +182,7 @@ test "Tab goes through the leaks, and each one's whole path is drawn" {
     expect screen.contains("▸ Leak {index + 1}  MISSED")
     for stop in leak.route {
       drawn = screen.lines()[stop.spot.square.y + 1].char_list()[2 * stop.spot.square.x + 2]
-      expect drawn is '≈' | '1'..='4'
+      expect "{drawn}" == if stop.spot.square == leak.entry { "{index + 1}" } else { "≈" }
     }
   }
 
@@ -222,7 +222,7 @@ test "the storm draws just the squares that the hose wets, and numbers each hole
     screen = game.press(if index == 0 { "" } else { "\t" })
     expect squares_showing(screen, 1, "{index + 1}") == Set.of([hole])
     wetted = hosed_squares(house.with_holes(home, [hole]))
-    expect squares_showing(screen, 1, "≈") == wetted.difference(Set.of(holes))
+    expect squares_showing(screen, 1, "≈") == wetted.difference(Set.of([hole]))
     if index == 0 {
       expect squares_showing(screen, 1, "≈~1234") == hosed_squares(home)
     }
