@@ -98,7 +98,7 @@ fn Leak.crosses(self, built: Structure, material: Material) -> Bool {
 }
 
 fn Leak.passes_under(self, other: Leak) -> Bool {
-  @route.any(stop => stop.spot == Spot { square: other.entry, layer: :framing })
+  @route.any(stop => stop.spot.square == other.entry)
 }
 
 fn Leak.is_worth_tracing(self, plan: Floorplan) -> Bool {
