@@ -78,6 +78,37 @@ test "a touch is reported, and noted on the plan" {
   expect screen.lines()[1].contains("@≈") and screen.contains("wet at 9:")
 }
 
+// What a terminal with no color shows in one cell.
+fn uncolored_cell(frame: Frame, column: Int, row: Int) -> (Char, Style) {
+  cells = frame.runs()[row].flat_map(run => run.text.char_list().map(char => (char, run.style)))
+  (char, style) = cells[column]
+  (char, Style { ..style, color: :usual, background: :usual })
+}
+
+// The right-hand cell of a square of the plan, where her findings go.
+fn uncolored_finding(frame: Frame, at: grid.Square) -> (Char, Style) {
+  uncolored_cell(frame, 2 * at.x + 2, at.y + 1)
+}
+
+test "without color, a stain that she has touched still stands out from a clean ceiling" {
+  var game = Game.new(leaky_lean_to())
+  for x in [2, 3] {
+    _ = game.walk_to(square(x))
+    _ = game.press("t")
+  }
+
+  frame = game.frame_after("")
+  expect uncolored_finding(frame, square(2)) != uncolored_finding(frame, square(3))
+}
+
+test "without color, a note still fades when the next test begins" {
+  var game = Game.new(leaky_lean_to())
+  _ = game.press("u")
+  _ = game.walk_to(square(1))
+  fresh = uncolored_finding(game.frame_after("hht"), square(1))
+  expect uncolored_finding(game.frame_after("hh"), square(1)) != fresh
+}
+
 test "Tab shows her sketch of another level until she next acts" {
   var game = Game.new(leaky_lean_to())
   expect game.press("\t").contains("Attic (your sketch)")
