@@ -79,16 +79,17 @@ test "a touch is reported, and noted on the plan" {
 }
 
 // What a terminal with no color shows in one cell.
-fn uncolored_cell(frame: Frame, column: Int, row: Int) -> (Char, Style) {
-  cells = frame.runs()[row].flat_map(run => run.text.char_list().map(char => (char, run.style)))
-  (char, style) = cells[column]
-  (char, Style { ..style, color: :usual, background: :usual })
+type Look = (Char, Style)
+
+fn uncolored(frame: Frame) -> List<List<Look>> {
+  frame.runs().map(runs => runs.flat_map(run => {
+    style = Style { ..run.style, color: :usual, background: :usual }
+    run.text.char_list().map(char => (char, style))
+  }))
 }
 
 // The right-hand cell of a square of the plan, where her findings go.
-fn uncolored_finding(frame: Frame, at: grid.Square) -> (Char, Style) {
-  uncolored_cell(frame, 2 * at.x + 2, at.y + 1)
-}
+fn finding(cells: [List<Look>], at: grid.Square) -> Look { cells[at.y + 1][2 * at.x + 2] }
 
 test "without color, a stain that she has touched still stands out from a clean ceiling" {
   var game = Game.new(leaky_lean_to())
@@ -97,16 +98,63 @@ test "without color, a stain that she has touched still stands out from a clean 
     _ = game.press("t")
   }
 
-  frame = game.frame_after("")
-  expect uncolored_finding(frame, square(2)) != uncolored_finding(frame, square(3))
+  cells = uncolored(game.frame_after(""))
+  expect finding(cells, square(2)) != finding(cells, square(3))
 }
 
 test "without color, a note still fades when the next test begins" {
   var game = Game.new(leaky_lean_to())
   _ = game.press("u")
   _ = game.walk_to(square(1))
-  fresh = uncolored_finding(game.frame_after("hht"), square(1))
-  expect uncolored_finding(game.frame_after("hh"), square(1)) != fresh
+  fresh = finding(uncolored(game.frame_after("hht")), square(1))
+  expect finding(uncolored(game.frame_after("hh")), square(1)) != fresh
+}
+
+// Whether no stained square of the plan looks like one without a stain.
+fn stains_stand_out(frame: Frame, stains: [grid.Square]) -> Bool {
+  cells = uncolored(frame)
+  looks = stains.map(stain => finding(cells, stain))
+  grid.all_squares().all(at => stains.has(at) == looks.has(finding(cells, at)))
+}
+
+// The notes on the plan and in the side view.
+fn note_looks(frame: Frame) -> List<Look> {
+  uncolored(frame)[..22].flat_map(row => row[..50].filter(look => look.0 is '·' | '~' | '≈'))
+}
+
+test "without color, every stain stands out on every plan, and no old note looks fresh" (
+  number: u32,
+  count: house.LeakCount,
+) {
+  set_time_limit(120s)
+  var game = Game.new(house.generate(number, count)), fresh = List<Look>()
+  leaks = copy game.state.job.house.secret_leaks()
+  stains = leaks.map(leak => leak.stain)
+  for level in job.Level.all {
+    // She touches each stain and what's over it, and then the ladder, which is never stained.
+    for goal in stains + [game.state.job.house.plan.ladder] {
+      sample.go_to(edit game.state.job, level, goal)
+      game.state.perform(:touch)
+    }
+
+    frame = game.frame_after("")
+    expect stains_stand_out(frame, stains)
+    fresh.append(note_looks(frame))
+  }
+
+  game.state.perform(:start_hose(Patch { center: leaks[0].entry }))
+  for _ in 0..10 { game.state.perform(:wait) }
+  for _ in job.Level.all {
+    frame = game.frame_after("\t")
+    expect stains_stand_out(frame, stains)
+    expect not note_looks(frame).is_empty() and not note_looks(frame).any(look => fresh.has(look))
+  }
+
+  // She makes the beginner's mistake, and marks the roof right over a stain.
+  sample.go_to(edit game.state.job, :roof, stains[0])
+  _ = game.press("xsy")
+  if edit game.state.mode is :storm(replay) { replay.tick = replay.report.storm_ticks() }
+  expect stains_stand_out(game.frame_after(""), stains)
 }
 
 test "Tab shows her sketch of another level until she next acts" {
