@@ -28,6 +28,8 @@
 - She can't see dampness indoors. She sees drips within her torch's three squares, or in her room.
 - A note on the plan shows the wettest surface of its square, as it was when she touched it. It fades
   when the next hose test begins.
+- A stain that she has seen is underlined on the plan, whatever else is drawn there. That, and a
+  note's fading, show on a terminal without color too.
 - She has three pans, which never overflow, and hears them from anywhere. A pan catches what drips
   on its square, and not what runs by along a pipe or a seam.
 - She can mark a repair from the attic or from the roof.

@@ -1,4 +1,5 @@
-// The screen's colors. Each finding has its own character too, for terminals without color.
+// The screen's colors. Each finding has its own character or style too, for terminals without
+// color.
 import extra/tui { Color, Style }
 import ./job { Job, Note }
 import ./water { Dampness }
@@ -35,7 +36,7 @@ pub table feel(dampness: Dampness) -> (Char, Color) {
 }
 
 // A note from before the latest test is faded.
-pub fn note_glyph(work: Job, note: Note) -> (Char, Color) {
+pub fn note_glyph(work: Job, note: Note) -> (Char, Style) {
   (char, color) = feel(note.feel)
-  (char, if work.is_fresh(note) { color } else { slate })
+  (char, if work.is_fresh(note) { Style { color } } else { Style { color: gray, dim: true } })
 }

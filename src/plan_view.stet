@@ -11,9 +11,10 @@ import ./water { Patch }
 
 pub const columns = 2 * grid.width
 
-pub data Glyph { char: Char, color: Color }
+pub data Glyph { char: Char, color: Color, is_faded: Bool = false }
 
-pub data Tile { left: Glyph, right: Glyph, background: Color }
+// A stained square is underlined, which shows whatever is drawn on it, and needs no color.
+pub data Tile { left: Glyph, right: Glyph, background: Color, is_stained: Bool = false }
 
 fn tile(pair: Str, color: Color, background: Color) -> Tile {
   chars = pair.char_list()
@@ -21,6 +22,7 @@ fn tile(pair: Str, color: Color, background: Color) -> Tile {
 }
 
 pub fn Tile.add_stain(edit self) {
+  @is_stained = true
   @background = palette.stain
   @right = Glyph { char: '▒', color: palette.timber }
 }
@@ -29,7 +31,13 @@ pub fn Tile.add_repair(edit self) { @left = Glyph { char: 'X', color: palette.ch
 
 pub fn Tile.draw(self, edit frame: Frame, square: Square) {
   for offset, glyph in [@left, @right] {
-    style = Style { color: glyph.color, background: @background }
+    style = Style {
+      color: glyph.color,
+      background: @background,
+      dim: glyph.is_faded,
+      underline: @is_stained,
+    }
+
     frame.put(2 * square.x + offset, square.y, "{glyph.char}", style)
   }
 }
@@ -84,8 +92,8 @@ fn add_hose(edit shown: Tile, work: Job, level: Level, square: Square) {
 fn add_note(edit shown: Tile, work: Job, level: Level, square: Square) {
   notes = level.in_reach.filter_map(layer => work.notes.get(Spot { square, layer }))
   note = notes.max_by(each_note => (Int(each_note.feel), each_note.at)) else return
-  (char, color) = palette.note_glyph(work, note)
-  shown.right = Glyph { char, color }
+  (char, style) = palette.note_glyph(work, note)
+  shown.right = Glyph { char, color: style.color, is_faded: style.dim }
   if note.feel is not :dry and work.is_fresh(note) and not work.has_seen_stain(square) {
     shown.background = palette.trail
   }

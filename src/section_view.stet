@@ -86,8 +86,8 @@ fn draw_findings(edit frame: Frame, work: Job, square: Square) {
   for layer in Layer.all {
     spot = Spot { square, layer }
     if work.notes.get(spot) is some(note) {
-      (char, color) = palette.note_glyph(work, note)
-      put_beside(edit frame, spot, char, color)
+      (char, style) = palette.note_glyph(work, note)
+      put_beside(edit frame, spot, char, style)
     }
   }
 
@@ -97,11 +97,12 @@ fn draw_findings(edit frame: Frame, work: Job, square: Square) {
   }
 
   if work.sees_drip(square) {
-    put_beside(edit frame, Spot { square, layer: standing_layer(work.level) }, '♦', palette.wet)
+    spot = Spot { square, layer: standing_layer(work.level) }
+    put_beside(edit frame, spot, '♦', Style { color: palette.wet })
   }
 }
 
 // Draws in a square's right-hand cell, as the plan does for findings.
-fn put_beside(edit frame: Frame, spot: Spot, char: Char, color: Color) {
-  frame.put(2 * spot.square.x + 1, row_of(spot), "{char}", Style { color })
+fn put_beside(edit frame: Frame, spot: Spot, char: Char, style: Style) {
+  frame.put(2 * spot.square.x + 1, row_of(spot), "{char}", style)
 }
