@@ -92,10 +92,23 @@ fn survey(work: Job, spot: Spot) -> Catchment {
   found
 }
 
+// Of the patches that cover her square, the one with the most worn shingles that are still
+// untested.
+fn best_patch(work: Job) -> Patch {
+  untested = work.house.worn_shingles.keys()
+    .filter(square => not work.notes.has(Spot { square, layer: :framing }))
+  grid.all_squares()
+      .map(center => Patch { center })
+      .filter(patch => patch.covers(work.square))
+      .max_by(patch => untested.count(square => patch.covers(square)))
+    else panic("a patch covers its own center")
+}
+
+// Moving the hose takes a minute, so she leaves it running while it covers the next shingle.
 fn test_overhead(edit work: Job) {
-  work.start_hose(Patch { center: work.square })
+  is_hosed = work.hose is some(patch) and patch.covers(work.square)
+  if not is_hosed { work.start_hose(best_patch(work)) }
   work.touch()
-  work.stop_hose()
   if work.notes[Spot { square: work.square, layer: :framing }].feel is not :dry {
     work.toggle_repair()
   }
@@ -140,7 +153,8 @@ test "all four stars can be earned in one job" (number: u32, count: LeakCount) {
   expect merits_missed(number, count) == []
 }
 
-// Par is tightest with one leak. These took her the longest of the houses from 0 to 99,999.
+// Par is tightest with one leak. These are among the slowest of the houses from 0 to 999,999.
 test "par can be met in the hardest houses" {
-  expect merits_missed(each(16527, 77650, 32301, 57027, 11715, 88897, 77093), 1) == []
+  number: u32 = each(16527, 77650, 32301, 57027, 11715, 88897, 77093, 794437, 915694, 942053)
+  expect merits_missed(number, 1) == []
 }
