@@ -151,7 +151,7 @@ fn choose_leaks(edit rng: Rng, built: Structure, plan: Floorplan, count: LeakCou
   leaks
 }
 
-// Decoys cluster around each hole, but off center, so that looking at the roof isn't enough.
+// Decoys lie around each hole, so that a worn shingle in about the right place needn't be the one.
 fn wear_shingles(edit rng: Rng, leaks: [Leak], hatch: Square) -> Set<Square> {
   claim every leak in leaks { result.has(leak.entry) }
 
