@@ -36,9 +36,8 @@ The proofs are about the program's state, for calls that return. None is about h
 - **Water runs downhill, and takes time.** It only comes from the hose, and only moves to a lower
   surface that's joined to the one it's on, or straight down to the first surface below. It makes at
   most one move in each quarter of a minute.
-- **None is lost.** In each such moment the hose wets its whole patch, and water that's due to move
-  goes on to its next surface, and in at a hole, unless it drips into a pan. Choosing the steepest
-  way, and finding one whenever there is one, are only tested.
+- **None is lost.** When water is due to move, it goes on to its next surface, unless it drips into
+  a pan. At a hole, some goes in. When it's due, and which surface is next, are only tested.
 - **Things dry in their own time.** A house starts dry, and a surface gets wet only when water is on
   it. A touch finds wood dry just if no water has been on it for an hour. That's 90 minutes for a
   ceiling, 30 for a floor and 10 for pipes and shingles, and each feels wet for the first third. No
@@ -46,31 +45,34 @@ The proofs are about the program's state, for calls that return. None is about h
 - **Your marks stay put.** Before the storm only `x` changes one, and marking changes only the square
   that you're on. The storm judges the job as you left it.
 - **A repair counts just on the entry square.** The storm's report has every leak, and counts it as
-  fixed just if that square is marked. It calls a mark wasted just if there's no hole under it. Each
-  star is earned just if every leak is fixed and the star's own condition is met.
+  fixed just if that square is marked. It calls a mark wasted just if there's no hole under it.
+- **Stars are earned.** You get one just if every leak is fixed. Then you get one more each if no
+  mark is wasted, if no water has reached a floor by the time that you call the storm, and if you're
+  within par.
 - **The storm's paths are the real ones.** Each path in the report is that house's own way down from
   that hole to its stain. Each step obeys the downhill rule, and comes later than the one before. The
   hose's water never wets anything indoors that's off those paths.
-- **A generated house is fair.** It has as many leaks as were asked for. Each hole is at a worn
-  shingle, off the ladder, at least four steps from a stain that's in a room, and not above another
-  leak's trail.
+- **Holes are fairly placed.** A house has as many leaks as were asked for. Each hole is at a worn
+  shingle, off the ladder, and at least four steps from its own stain, which is in a room. No hole is
+  above a stain, or any other part of another leak's path.
 
 The compiler also checks that only the storm asks a house for its list of leaks, and that only the
 storm and the water ask whether a square has a hole (see package.stet).
 
 ## What's only tested
 
-- That the hose's water reaches the end of each path, on the floor, at the times that the storm
-  shows, and that pans catch it and ring.
+- That the hose wets the patch that you aimed at, and that its water takes the steepest way down. It
+  reaches the floor at the times that the storm shows, and the pans that you set catch it and ring.
 - That the generator finishes, and that its houses are well built, with sound worn shingles both
   near each hole and elsewhere.
 - That houses can be solved within par. A scripted apprentice, who goes only by what she has seen and
-  felt, earns all four stars in generated houses of 1 to 4 leaks. A slower one solves them by hosing
-  the ridge.
+  felt, earns all four stars in a sample of houses with 1 to 4 leaks. A slower one solves them by
+  hosing the ridge. The generator doesn't check par, so a very rare house may not allow it.
 - That the screen gives nothing away. At each step of random jobs in generated houses, the holes and
   their number, the hidden water, and the unseen stains, timbers and shingles are all swapped for
   others. The screen has to stay the same, and so does a key's effect, apart from what you feel or
   hear.
 - That the storm draws just the report's paths, verdicts and stars.
+- That stains and old notes stand out on a terminal without color.
 - How long each action takes, what you can reach and see, what the keys do, and the rest of the
   drawing.
