@@ -6,6 +6,8 @@
 - **How large is a repair?** One square. She may mark as many as she likes, and the report counts
   each that covers no hole against her.
 - **Is she told how many leaks there are?** She's told of the stains, and two leaks can share one.
+- **Should guessing pay as well as it does?** REVIEWS.md has that and a few more choices about the
+  stars.
 
 ## Rules that must always hold
 1. Water only runs downhill to a surface that's joined to the one it's on, or falls straight down.
@@ -33,8 +35,9 @@
 - She has three pans, which never overflow, and hears them from anywhere. A pan catches what drips
   on its square, and not what runs by along a pipe or a seam.
 - She can mark a repair from the attic or from the roof.
-- Every hole is at a worn shingle, and is at least four steps from its stain. No hole is above
-  another leak's trail. Of three leaks two may share a stain, and of four at least two do.
+- Every hole is at a worn shingle, and is at least four steps from its stain. No hole is above any
+  part of another leak's trail, even its stain. Of three leaks two may share a stain, and of four at
+  least two do.
 - At least ten worn shingles are sound, and one or more of those is within four steps of each hole.
 - A job with every leak fixed earns a star, and one more each for no wasted repair, no water on the
   floors, and finishing within par. Par is 20 minutes, and 35 more for each leak.

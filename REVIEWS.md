@@ -1,0 +1,38 @@
+# Reviews
+
+## Independent review, 2027-01-08
+
+**Tried.** I read the code, the claims and the guards against SPEC.md and NOTES.md. I played the
+built program with and without color, and gave it bad options, a hangup, and 36,000 random keys,
+pastes and clicks at sizes from 0 by 0 to 500 by 300. I ran `stet test --for 2m`, and swept generated
+houses for the rules about holes and par. Nothing panicked or hung.
+
+### Bugs, both fixed
+1. **A hole could be above another leak's trail.** `--house 252 --leaks 2` had one right over the
+   other leak's stain, and house 93 one over its pipe. NOTES.md rules that out, and README.md called
+   it proved, but the claim only covered timbers. It hit 2% of houses with two leaks, and 12% with
+   four.
+2. **Without color, the plan lost findings.** With `NO_COLOR=1`, touching a stain wiped it off the
+   plan, and a note didn't fade when the next test began, as NOTES.md says that it does.
+
+### For the owner to decide
+The spec is silent on these, so they're as they were.
+
+1. **Should marking every worn shingle earn three stars?** It did in all of 1,000 houses with one
+   leak and 1,000 with four, with no hose and no touch. The verdict is "A journeyman's job", and the
+   next house is harder. A limit on repairs, or time for each, would stop it.
+2. **Should the roof give the hole away so often?** Decoys are centered on a hole. So the worn
+   shingle with the most others within four steps was the hole in 45% of 5,000 one-leak houses, where
+   a blind guess gets about 5%. Moving each cluster off center would help, and would change the roof
+   of every numbered house.
+3. **Should water that's on its way cost the star for dry floors?** In house 12 you can hose the
+   hole, mark it and call the storm with the hose on and no pan set, and earn all four stars. The
+   storm could let the house drain first.
+4. **Should par depend on the house?** The scripted apprentice averages 22 of 55 minutes with one
+   leak, and 55 of 160 with four. But she needs all 55 in house 915694, the worst of the first
+   million.
+5. **Should a mark stop the hose?** It doesn't, so she can't check a repair before the storm. This is
+   NOTES.md's first question.
+
+Two small things are also left. "Press any key" ignores keys with a modifier, such as Shift-Tab. And
+Esc with another key within 50 ms is read as Alt, so both are dropped.
