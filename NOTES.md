@@ -1,13 +1,7 @@
 # Notes
 
 ## Open questions about the spec
-- **Does a marked repair stop the hose?** The spec has her mark repairs and then face the storm. So
-  here a mark is only chalk until the storm, and she can't use the hose to check a guess.
-- **How large is a repair?** One square. She may mark as many as she likes, and the report counts
-  each that covers no hole against her.
-- **Is she told how many leaks there are?** She's told of the stains, and two leaks can share one.
-- **Should guessing pay as well as it does?** REVIEWS.md has that and a few more choices about the
-  stars.
+None.
 
 ## Rules that must always hold
 1. Water only runs downhill to a surface that's joined to the one it's on, or falls straight down.
@@ -19,6 +13,9 @@
 6. Every house can be solved: each leak has a stain that I can walk to, and the hose and my hands
    can tell me its exact square.
 7. Until the storm, the screen shows only what I've seen, heard or felt.
+8. I never get the star for dry floors if any of my hose's water reaches a floor, however soon I call
+   the storm.
+9. With more wasted repairs than leaks, I never get more than one star, or a harder house.
 
 ## Other rules
 - Time passes only when she acts. A step takes 15 seconds, or 30 in the attic, a touch 30, a pan 15,
@@ -34,12 +31,21 @@
   note's fading, show on a terminal without color too.
 - She has three pans, which never overflow, and hears them from anywhere. A pan catches what drips
   on its square, and not what runs by along a pipe or a seam.
-- She can mark a repair from the attic or from the roof.
+- She can mark a repair from the attic or from the roof. A repair is one square, and she may mark as
+  many as she likes. A mark is only chalk, and doesn't stop the hose.
+- Until the storm, she isn't told how many leaks there are, or whether she has marked too many squares.
 - Every hole is at a worn shingle, and is at least four steps from its stain. No hole is above any
   part of another leak's trail, even its stain. Of three leaks two may share a stain, and of four at
   least two do.
 - At least ten worn shingles are sound, and one or more of those is within four steps of each hole.
+- A hole isn't the middle of its cluster of worn shingles. In houses 0 to 999 with one leak, the worn
+  shingle with the most others within N steps is the hole at most one time in five, for each N from 1
+  to 6. A tie counts as an even chance among those tied.
 - A job with every leak fixed earns a star, and one more each for no wasted repair, no water on the
-  floors, and finishing within par. Par is 20 minutes, and 35 more for each leak.
-- The next house has the next number, and one more leak, up to four, if every leak was fixed.
+  floors, and finishing within par. Par is 20 minutes, and 35 more for each leak, whatever the house.
+- A job is guesswork if, when she calls the storm, it has more wasted repairs than the house has
+  leaks. Guesswork that fixes every leak earns that star and no other, and its verdict is "Too many
+  wasted repairs to earn more stars." The help gives this rule.
+- The next house has the next number. It has one more leak, up to four, if every leak was fixed and
+  the job wasn't guesswork, and otherwise as many as this one.
 - Nothing is saved.
