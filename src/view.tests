@@ -407,3 +407,38 @@ test "no keys put her inside a wall, or cut off the sidebar" (
     expect work.level is not :rooms or not work.house.plan.is_wall(work.square)
   }
 }
+
+// Crawls from the ladder of house 12 to its hole, hoses that, and feels the rafter.
+fn Game.hose_the_hole(edit self) {
+  _ = @press("u" + arrow(:north).repeat(5) + arrow(:east) + "hht")
+}
+
+// Calls the storm, and returns the screen once it's over.
+fn Game.sit_out_storm(edit self) -> Text {
+  _ = @press("sy")
+  if edit @state.mode is :storm(replay) { replay.tick = replay.report.storm_ticks() }
+  @press("")
+}
+
+test "water that's still on its way when she calls the storm costs the star for dry floors" {
+  (wait, dripped, took) = each(("", 1, 6), ("w", 3, 8))
+  var game = Game.new(house.generate(12, 1))
+  game.hose_the_hole()
+  _ = game.press("{wait}x")
+  screen = game.sit_out_storm()
+  expect screen.count("★") == 3 and screen.contains("☆ Floors kept dry")
+  expect screen.contains("Dripped on floors: {dripped} min")
+  expect screen.contains("Took {took} min, par 55 min")
+}
+
+test "a pan that she left under the stain catches the water that's still on its way" {
+  var game = Game.new(house.generate(12, 1))
+  _ = game.walk_to(grid.Square { x: 3, y: 3 })
+  _ = game.press("p")
+  _ = game.walk_to(grid.Square { x: 9, y: 5 })
+  game.hose_the_hole()
+  _ = game.press("wx")
+  screen = game.sit_out_storm()
+  expect screen.count("★") == 4 and screen.contains("Dripped on floors: 0 min")
+  expect screen.contains("Took 12 min, par 55 min")
+}
