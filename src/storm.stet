@@ -3,7 +3,6 @@ import ./grid { Square }
 import ./house { Leak }
 import ./job { Job }
 import ./structure { minute }
-import ./water
 
 const par_minutes_to_start = 20
 const par_minutes_for_each_leak = 35
@@ -53,7 +52,9 @@ pub fn assess(work: Job) -> Report {
       any leak in work.house.secret_leaks() { leak.entry == square }
     })
 
-  claim result.has_earned(:tidy) == (is_sound and not water.has_floor(work.water.last_wet))
+  // Water that's still on its way counts as much as water that has arrived.
+  spec covered = work.pans.flat_map(pan => pan.covers)
+  claim result.has_earned(:tidy) == (is_sound and not work.water.ever_spills(work.house, covered))
   claim result.has_earned(:brisk)
     == (is_sound and 15 * work.water.now <= 60 * (20 + 35 * work.house.secret_leaks().size))
 

@@ -1,3 +1,4 @@
+import random
 import ./sample { go_to, leaky_lean_to, square }
 import ./water { Patch }
 
@@ -43,4 +44,44 @@ test "of two leaks behind one stain, fixing one leaves the other" {
   }
 
   expect assess(work).outcomes.map(outcome => outcome.is_fixed) == [true, true, true, false]
+}
+
+// She marks every hole, sets pans along the leaks' paths, and hoses at or above some of the holes.
+fn after_hosing(number: u32, count: house.LeakCount) -> Job {
+  var rng = random.stream(number, count), work = Job.new(house.generate(number, count))
+  leaks = copy work.house.secret_leaks()
+  for leak in leaks {
+    go_to(edit work, :attic, leak.entry)
+    work.toggle_repair()
+  }
+
+  for _ in 0..rng.between(1, 3) {
+    leak = leaks[rng.below(count)]
+    if rng.chance(0.5) {
+      go_to(edit work, :attic, leak.route[rng.below(leak.route.size)].spot.square)
+    } else {
+      go_to(edit work, :rooms, leak.stain)
+    }
+
+    if rng.chance(0.7) { work.toggle_pan() }
+    ridge = Square { x: 11, y: leak.entry.y }
+    work.start_hose(Patch { center: if rng.chance(0.5) { leak.entry } else { ridge } })
+    for _ in 0..rng.below(6) { work.touch() }
+  }
+
+  work
+}
+
+test "calling the storm early spills just as much as waiting for the house to drain" (
+  number: u32,
+  count: house.LeakCount,
+) {
+  set_time_limit(120s)
+  var work = after_hosing(number, count)
+  (report, called_at) = (assess(work), work.water.now)
+  work.stop_hose()
+  for _ in 0..30 { work.wait() }
+  expect work.water.drops.is_empty()
+  expect report.spilled_ticks == work.water.spilled_ticks and report.ticks_taken == called_at
+  expect report.has_earned(:tidy) == not work.water.last_wet.keys().any(at => at.layer is :floor)
 }

@@ -103,6 +103,24 @@ spec fn leads_to(home: House, from: Spot, to: Spot) -> Bool {
   home.structure.next(from) == to or (is_hole and home.structure.fall_from(from) == to)
 }
 
+// Whether water goes from one spot to the next, and doesn't drip into a pan on the way.
+spec fn flows_to(home: House, covered: [Spot], from: Spot, to: Spot) -> Bool {
+  leads_to(home, from, to) and not (to.square == from.square and covered.has(to))
+}
+
+spec fn flows_to_floor(home: House, covered: [Spot], from: Spot) -> Bool {
+  decreases (home.structure.surfaces.get(from)?.height else 0) - Int.min_value()
+
+  from.layer is :floor or any to: Spot {
+    flows_to(home, covered, from, to) and flows_to_floor(home, covered, to)
+  }
+}
+
+// Whether any of this water has reached a floor, or will if the pans stay over `covered`.
+pub spec fn Water.ever_spills(self, home: House, covered: [Spot]) -> Bool {
+  has_floor(@last_wet) or any drop in @drops { flows_to_floor(home, covered, drop.spot) }
+}
+
 fn moves_from(home: House, from: Spot) -> List<Move> {
   claim every to: Spot { result.has(Move { from, to }) == leads_to(home, from, to) }
   claim every move in result { move.from == from and home.structure.allows(from, move.to) }
