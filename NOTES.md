@@ -43,6 +43,10 @@ None.
   to 6. A tie counts as an even chance among those tied.
 - A job with every leak fixed earns a star, and one more each for no wasted repair, no water on the
   floors, and finishing within par. Par is 20 minutes, and 35 more for each leak, whatever the house.
+- When she calls the storm, the hose goes off and all of its water, on the roof or indoors, runs its
+  course. Her pans catch as usual, and her marks don't stop it. Whatever reaches a floor counts in
+  "Dripped on floors". That adds nothing to her time, and the storm's own rain never counts against
+  her. A hose that's turned off before any time has passed has let out no water.
 - A job is guesswork if, when she calls the storm, it has more wasted repairs than the house has
   leaks. Guesswork that fixes every leak earns that star and no other, and its verdict is "Too many
   wasted repairs to earn more stars." The help gives this rule.

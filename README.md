@@ -47,8 +47,9 @@ The proofs are about the program's state, for calls that return. None is about h
 - **A repair counts just on the entry square.** The storm's report has every leak, and counts it as
   fixed just if that square is marked. It calls a mark wasted just if there's no hole under it.
 - **Stars are earned.** You get one just if every leak is fixed. Then you get one more each if no
-  mark is wasted, if no water has reached a floor by the time that you call the storm, and if you're
-  within par.
+  mark is wasted, if the floors stay dry, and if you're within par.
+- **Calling the storm early doesn't save the floors.** They count as dry just if none of your hose's
+  water has reached one, and none that's still on the roof or indoors has a way to one past your pans.
 - **The storm's paths are the real ones.** Each path in the report is that house's own way down from
   that hole to its stain. Each step obeys the downhill rule, and comes later than the one before. The
   hose's water never wets anything indoors that's off those paths.
@@ -56,13 +57,15 @@ The proofs are about the program's state, for calls that return. None is about h
   shingle, off the ladder, and at least four steps from its own stain, which is in a room. No hole is
   above a stain, or any other part of another leak's path.
 
-The compiler also checks that only the storm asks a house for its list of leaks, and that only the
-storm and the water ask whether a square has a hole (see package.stet).
+The compiler also checks that only the storm asks a house for its list of leaks or drains it ahead of
+time, and that only the storm and the water ask whether a square has a hole (see package.stet).
 
 ## What's only tested
 
 - That the hose wets the patch that you aimed at, and that its water takes the steepest way down. It
   reaches the floor at the times that the storm shows, and the pans that you set catch it and ring.
+- That the house finishes draining when you call the storm, and that "Dripped on floors" is then what
+  you'd have got by turning the hose off and waiting.
 - That the generator finishes, and that its houses are well built, with sound worn shingles both
   near each hole and elsewhere.
 - That houses can be solved within par. A scripted apprentice, who goes only by what she has seen and

@@ -9,4 +9,5 @@ limits src/main.stet
   only src/storm may use src/house.House.secret_leaks
   only src/water, src/storm may use src/house.House.has_hole
   only src/job may use src/water.Water.dampness
+  only src/storm may use src/water.Water.drained
   only src/app may use src/storm.assess

@@ -115,6 +115,9 @@ pub fn Job.pan_at(self, level: Level, square: Square) -> read Pan? {
   @pans.first_where(pan => pan.covers == drip_spots(level, square))
 }
 
+// The spots that her pans keep drips off.
+pub fn Job.covered_spots(self) -> List<Spot> { @pans.flat_map(pan => pan.covers) }
+
 pub fn Job.walk(edit self, direction: Direction) {
   to = @square.step(direction) else fail Refusal.edge
   if @level is :rooms and @house.plan.is_wall(to) { fail Refusal.wall }
@@ -202,7 +205,7 @@ fn Job.look_around(edit self) {
 }
 
 fn Job.spend(edit self, ticks: Int) {
-  covered = @pans.flat_map(pan => pan.covers)
+  covered = @covered_spots()
   for _ in 0..ticks {
     @water.tick(@house, @hose, covered)
     for edit pan in @pans {

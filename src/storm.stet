@@ -58,12 +58,15 @@ pub fn assess(work: Job) -> Report {
   claim result.has_earned(:brisk)
     == (is_sound and 15 * work.water.now <= 60 * (20 + 35 * work.house.secret_leaks().size))
 
+  // The hose goes off and its water runs its course, which takes none of her time.
+  drained = work.water.drained(work.house, work.covered_spots())
+
   Report {
     outcomes: work.house.secret_leaks()
       .map(leak => Outcome { leak, is_fixed: work.repairs.has(leak.entry) }),
     wasted_repairs: work.repairs.filter(square => not work.house.has_hole(square)),
     ticks_taken: work.water.now,
-    spilled_ticks: work.water.spilled_ticks,
+    spilled_ticks: drained.spilled_ticks,
   }
 }
 

@@ -148,6 +148,7 @@ spec fn can_feed(drops: [Drop], now: Int, home: House, spot: Spot) -> Bool {
 
 fn Water.due_moves(self, home: House) -> List<Move> {
   claim every move in result { can_feed(@drops, @now, home, move.to) }
+  claim every move in result { @is_on(move.from) and leads_to(home, move.from, move.to) }
   claim every drop in @drops {
     every to: Spot {
       if drop.leaves_at <= @now and leads_to(home, drop.spot, to) {
@@ -179,12 +180,19 @@ pub fn Water.tick(edit self, home: House, hose: Patch?, covered: [Spot]) {
       or can_feed(old @drops, @now, home, drop.spot)
   }
 
+  // With the hose off, it only goes where the house leads it, and never gets past a pan.
+  claim if hose is none {
+    every drop in @drops {
+      (old @drops).has(drop)
+        or any source in old @drops { flows_to(home, covered, source.spot, drop.spot) }
+    }
+  }
+
   // None is lost. A drop stays until it's due, and then goes on, unless it drips into a pan.
   claim every drop in old @drops { drop.leaves_at <= @now or @drops.has(drop) }
   claim every drop in old @drops {
     every to: Spot {
-      is_caught = to.square == drop.spot.square and covered.has(to)
-      if drop.leaves_at <= @now and leads_to(home, drop.spot, to) and not is_caught { @is_on(to) }
+      if drop.leaves_at <= @now and flows_to(home, covered, drop.spot, to) { @is_on(to) }
     }
   }
 
@@ -237,4 +245,18 @@ pub fn Water.tick(edit self, home: House, hose: Patch?, covered: [Spot]) {
   prove every spot, _ in old @last_wet { @last_wet.has(spot) }
   prove every spot, _ in @last_wet { reached.has(spot) or (old @last_wet).has(spot) }
   prove (@spilled_ticks > old @spilled_ticks) == any spot in reached { spot.layer is :floor }
+}
+
+// The water once it has all run its course with the hose off. That ends, since it only goes down.
+pub fn Water.drained(self, home: House, covered: [Spot]) -> Water {
+  claim (result.spilled_ticks > 0) == @ever_spills(home, covered)
+
+  var water = self
+  while not water.drops.is_empty() {
+    invariant water.ever_spills(home, covered) == @ever_spills(home, covered)
+
+    water.tick(home, none, covered)
+  }
+
+  water
 }
