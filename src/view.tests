@@ -442,3 +442,10 @@ test "a pan that she left under the stain catches the water that's still on its 
   expect screen.count("★") == 4 and screen.contains("Dripped on floors: 0 min")
   expect screen.contains("Took 12 min, par 55 min")
 }
+
+test "Shift-Tab and Shift-Up close the help, and do nothing else" {
+  var game = Game.new(leaky_lean_to())
+  before = game.press("")
+  _ = game.press("?")
+  expect game.press(each("\x1b[Z", "\x1b[1;2A")) == before
+}
