@@ -449,3 +449,23 @@ test "Shift-Tab and Shift-Up close the help, and do nothing else" {
   _ = game.press("?")
   expect game.press(each("\x1b[Z", "\x1b[1;2A")) == before
 }
+
+test "any key closes the help and does nothing else, but for Ctrl-C and Ctrl-Z" (drawn: Key) {
+  set_time_limit(120s)
+  var working = Game.new(leaky_lean_to())
+  before = working.press("u")
+  _ = working.press("?")
+  for key in [drawn, :char('c'), :char('z')] {
+    for mods in tui.Mods.all {
+      var game = Game { state: working.state }
+      _ = game.press("")
+      game.session.send_event(:key(key, mods))
+      screen = game.press("")
+      if mods is :ctrl and key is :char('c' | 'z') {
+        expect game.state.mode is :reading_help and game.session.has_quit() == (key is :char('c'))
+      } else {
+        expect screen == before and not game.session.has_quit()
+      }
+    }
+  }
+}
