@@ -52,4 +52,6 @@ None.
   wasted repairs to earn more stars." The help gives this rule.
 - The next house has the next number. It has one more leak, up to four, if every leak was fixed and
   the job wasn't guesswork, and otherwise as many as this one.
+- Any key closes the help and does nothing else, but for Ctrl-C and Ctrl-Z, which keep their
+  meanings. A click or a paste isn't a key. Esc followed at once by another key is read as Alt.
 - Nothing is saved.

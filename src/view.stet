@@ -1,6 +1,6 @@
 // What the screen shows, and what each key does.
 import extra/term_ui as ui
-import extra/tui { Frame, Key, Style }
+import extra/tui { Event, Frame, Key, Style }
 import ./app { App, Command, Ending, Replay }
 import ./grid { Direction }
 import ./job { Job }
@@ -180,12 +180,19 @@ fn help_dialog(edit state: App) {
     ui.text(help)
     ui.label("Press any key.", style: Style { bold: true })
     ui.on_event(event => {
-      // Ctrl-C and Ctrl-Z keep their usual meanings.
-      if event is not :key(_, :plain) { return false }
+      if not closes_help(event) { return false }
       state.mode = :working
       true
     })
   })
+}
+
+// Ctrl-C and Ctrl-Z keep their usual meanings. A key with no name, such as the middle one of the
+// keypad, arrives as `unknown`.
+table closes_help(event: Event) -> Bool {
+  :key(:char('c' | 'z'), :ctrl) => false
+  :key(_, _) or :unknown(_)     => true
+  else                          => false
 }
 
 fn confirm_dialog(edit state: App, ending: Ending) {

@@ -443,11 +443,11 @@ test "a pan that she left under the stain catches the water that's still on its 
   expect screen.contains("Took 12 min, par 55 min")
 }
 
-test "Shift-Tab and Shift-Up close the help, and do nothing else" {
+test "Shift-Tab, Shift-Up and the keypad's middle key close the help, and do nothing else" {
   var game = Game.new(leaky_lean_to())
   before = game.press("")
   _ = game.press("?")
-  expect game.press(each("\x1b[Z", "\x1b[1;2A")) == before
+  expect game.press(each("\x1b[Z", "\x1b[1;2A", "\x1b[E")) == before
 }
 
 test "any key closes the help and does nothing else, but for Ctrl-C and Ctrl-Z" (drawn: Key) {

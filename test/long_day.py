@@ -10,7 +10,7 @@ if pid == 0:
 fcntl.ioctl(terminal, termios.TIOCSWINSZ, struct.pack("HHHH", 70, 240, 0, 0))
 
 
-def wait_for(text):
+def wait_for(text, may_redraw=True):
     # Only changed cells are sent, so Ctrl-L asks for the whole screen whenever output pauses.
     output, deadline = b"", time.monotonic() + 60
     while text.encode() not in output:
@@ -19,11 +19,11 @@ def wait_for(text):
             sys.exit(f"it didn't show {text}")
         if select.select([terminal], [], [], 0.2)[0]:
             output += os.read(terminal, 1 << 16)
-        else:
+        elif may_redraw:
             os.write(terminal, b"\x0c")
 
 
-wait_for("Press any key")
+wait_for("Press any key", may_redraw=False)  # Ctrl-L would close the help.
 for keys, text in [
     (" uhh", "Hose: on since 9:02"),
     ("w" * 300, "19:02"),
