@@ -137,10 +137,10 @@ pub fn App.start_storm(edit self) {
   @mode = :storm(Replay { report, selected })
 }
 
-// A watertight job earns a house with one more leak.
 pub fn App.next_house(self, report: Report) -> House {
-  leaks = report.outcomes.size + if report.has_earned(:watertight) { 1 } else { 0 }
-  house.generate(@job.house.number +% 1, min(leaks, house.max_leaks))
+  claim result.secret_leaks().size == report.next_leak_count()
+
+  house.generate(@job.house.number +% 1, report.next_leak_count())
 }
 
 pub fn Replay.outcome(self) -> read Outcome { @report.outcomes[@selected] }

@@ -50,6 +50,7 @@ pub type Job {
   pub readonly test_began: Size = 0,
 }
   claim @water.keeps_to_paths(@house)
+  claim every square in @repairs { @repairs.count_of(square) == 1 }
   claim every method { @continues(old self) }
 
   // With the hose off and the house drained, nothing that she does wets anything.

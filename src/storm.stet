@@ -44,9 +44,18 @@ pub fn assess(work: Job) -> Report {
   claim result.has_earned(:watertight)
     == every leak in work.house.secret_leaks() { work.repairs.has(leak.entry) }
 
-  // The other stars need that one too. Par is 20 minutes and 35 for each leak, in ticks of 15
-  // seconds.
-  spec is_sound = result.has_earned(:watertight)
+  // With more wasted repairs than leaks, she never gets a second star or a harder house.
+  spec leak_count = work.house.secret_leaks().size
+  spec has_guessed = work.repairs.count(square => not work.house.has_hole(square)) > leak_count
+  claim result.is_guesswork() == has_guessed
+  claim if has_guessed {
+    result.stars() <= 1 and result.next_leak_count() <= leak_count
+  }
+
+  // The other stars and a harder house need a sound roof, found without guesswork. Par is 20
+  // minutes and 35 for each leak, in ticks of 15 seconds.
+  spec is_sound = result.has_earned(:watertight) and not has_guessed
+  claim result.next_leak_count() == min(if is_sound { leak_count + 1 } else { leak_count }, 4)
   claim result.has_earned(:thrifty)
     == (is_sound and every square in work.repairs {
       any leak in work.house.secret_leaks() { leak.entry == square }
@@ -56,7 +65,7 @@ pub fn assess(work: Job) -> Report {
   spec covered = work.pans.flat_map(pan => pan.covers)
   claim result.has_earned(:tidy) == (is_sound and not work.water.ever_spills(work.house, covered))
   claim result.has_earned(:brisk)
-    == (is_sound and 15 * work.water.now <= 60 * (20 + 35 * work.house.secret_leaks().size))
+    == (is_sound and 15 * work.water.now <= 60 * (20 + 35 * leak_count))
 
   // The hose goes off and its water runs its course, which takes none of her time.
   drained = work.water.drained(work.house, work.covered_spots())
@@ -74,8 +83,12 @@ pub fn par_ticks(leak_count: Int) -> Int {
   (par_minutes_to_start + par_minutes_for_each_leak * leak_count) * minute
 }
 
-// Leaving at once is cheap, clean and quick, so the other merits need a watertight roof.
+pub fn Report.is_guesswork(self) -> Bool { @wasted_repairs.size > @outcomes.size }
+
+// Leaving at once is cheap, clean and quick, so the other merits need a watertight roof. Marking
+// every worn shingle is clean and quick too, so guesswork earns none of them.
 pub fn Report.has_earned(self, merit: Merit) -> Bool {
+  if merit is not :watertight and @is_guesswork() { return false }
   @outcomes.all(outcome => outcome.is_fixed) and match merit {
     :watertight => true
     :thrifty => @wasted_repairs.is_empty()
@@ -85,6 +98,12 @@ pub fn Report.has_earned(self, merit: Merit) -> Bool {
 }
 
 pub fn Report.stars(self) -> Int { Merit.all.count(merit => @has_earned(merit)) }
+
+// A watertight job earns a house with one more leak, unless it was guesswork.
+pub fn Report.next_leak_count(self) -> Int {
+  is_promoted = @has_earned(:watertight) and not @is_guesswork()
+  min(@outcomes.size + if is_promoted { 1 } else { 0 }, house.max_leaks)
+}
 
 // How long the slowest leak's water takes to reach the floor.
 pub fn Report.storm_ticks(self) -> Int {

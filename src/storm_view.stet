@@ -110,5 +110,5 @@ fn report_card(report: Report) {
     "Took {words.minutes(report.ticks_taken)}, par {words.minutes(storm.par_ticks(report.outcomes.size))}"
   )
   ui.label("")
-  ui.text(words.verdict(report.stars()), style: palette.heading)
+  ui.text(words.verdict(report.stars(), report.is_guesswork()), style: palette.heading)
 }

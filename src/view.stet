@@ -28,7 +28,9 @@ const help = """
      below it gets wet too, so a high patch tests more than a low one.
   4. Touch the timbers (t), and follow the wet uphill. The hole is over
      the highest wet one. Turn the hose off (o) when you're done.
-  5. Mark that very square (x), and call the test storm (s).
+  5. Mark that very square (x), and call the test storm (s). Don't guess:
+     with more wasted repairs than the house has leaks, you earn one star
+     at most, and don't move up to a harder house.
 
   Wood stays wet for an hour after a test, and pipes for ten minutes. Only
   a drip or a ringing pan shows that water is running now. The roof's worn

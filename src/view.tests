@@ -335,6 +335,7 @@ test "the help fits the screen, and the key that closes it does nothing else" {
   var game = Game.new(leaky_lean_to())
   screen = game.press("?")
   expect help.lines().all(line => screen.contains(line)) and screen.contains("Press any key.")
+  expect screen.contains("more wasted repairs than the house has leaks")
   expect game.press("u").contains("Rooms") and game.state.mode is :working
 }
 
@@ -468,4 +469,89 @@ test "any key closes the help and does nothing else, but for Ctrl-C and Ctrl-Z" 
       }
     }
   }
+}
+
+// Climbs to the roof of house 12, and presses x on each of these squares in turn.
+fn marked_from_roof(count: house.LeakCount, squares: [grid.Square]) -> Game {
+  var game = Game.new(house.generate(12, count))
+  _ = game.press("uu")
+  for at in squares {
+    _ = game.walk_to(at)
+    _ = game.press("x")
+  }
+
+  game
+}
+
+fn Game.leaks_in_next_house(edit self) -> Int {
+  _ = @press("n")
+  @state.job.house.secret_leaks().size
+}
+
+// The sidebar's words, whichever lines they were wrapped onto.
+fn sidebar_words(screen: Str) -> Text {
+  rows = screen.lines()[..22].map(line => line.pad_end(80).char_list()[51..].map(char => "{char}"))
+  rows.map(row => row.join("")).join(" ").words().list().join(" ")
+}
+
+const guesswork_verdict = "Too many wasted repairs to earn more stars."
+
+// Marks these squares, and returns the stars, the wasted repairs, whether the verdict is the one
+// for guesswork, and the leaks in the next house.
+fn judged(count: house.LeakCount, marks: [(Int, Int)]) -> (Int, Int?, Bool, Int) {
+  var game = marked_from_roof(count, marks.map(((x, y)) => grid.Square { x, y }))
+  card = sidebar_words(game.sit_out_storm())
+  wasted = card.cut_text("Wasted repairs: ").1?.cut(' ').0.to_int()
+  (card.count("★"), wasted, card.contains(guesswork_verdict), game.leaks_in_next_house())
+}
+
+test judged {
+  1, [(10, 0), (9, 0)]                          => (3, 1, false, 2)
+  1, [(10, 0), (9, 0), (8, 0)]                  => (1, 2, true, 1)
+  1, [(10, 0), (9, 0), (8, 0), (8, 0)]          => (3, 1, false, 2)  // The third mark is rubbed out.
+  2, [(13, 4), (10, 0), (9, 0), (8, 0)]         => (3, 2, false, 3)
+  2, [(13, 4), (10, 0), (9, 0), (8, 0), (7, 0)] => (1, 3, true, 2)
+}
+
+test "guesswork that misses the leak is judged like any other miss" {
+  var game = marked_from_roof(1, [square(9), square(8), square(7)])
+  screen = game.sit_out_storm()
+  expect screen.count("★") == 0 and screen.contains("The owner calls back.")
+  expect not sidebar_words(screen).contains(guesswork_verdict) and game.leaks_in_next_house() == 1
+}
+
+test "one star that wasn't guesswork keeps its own verdict, and earns a harder house" {
+  var game = marked_from_roof(1, [square(9), square(10)])
+  _ = game.press("hh" + "w".repeat(30))
+  screen = game.sit_out_storm()
+  expect screen.count("★") == 1 and screen.contains("Dry, at a price.")
+  expect game.leaks_in_next_house() == 2
+}
+
+test "marking every worn shingle earns one star, and no harder house" {
+  count: house.LeakCount = each(1..=4)
+  var game = marked_from_roof(count, house.generate(12, count).worn_shingles.keys())
+  screen = game.sit_out_storm()
+  expect screen.count("★") == 1 and screen.contains("★ Every leak fixed")
+  expect sidebar_words(screen).contains(guesswork_verdict)
+  expect screen.contains("q quit") and game.leaks_in_next_house() == count
+}
+
+test "nothing before the storm tells her that she has wasted too many repairs" {
+  keys = each("", "t", "s", "?", "h", "\t")
+  var frames = List<List<Runs>>()
+
+  // Her two marks are guesswork just if neither is on the hole.
+  for hole in [square(1), square(2)] {
+    var game = Game.new(house.with_holes(leaky_lean_to(), [hole])), seen = List<Runs>()
+    _ = game.press("uu")
+    for x in [1, 0] {
+      _ = game.walk_to(square(x))
+      seen.push(game.frame_after("x").runs())
+    }
+
+    frames.push(seen + [game.frame_after(keys).runs()])
+  }
+
+  expect frames[0] == frames[1]
 }

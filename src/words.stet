@@ -67,12 +67,13 @@ pub fn debrief(work: Job, outcome: Outcome, wasted_repairs: [Square]) -> Text {
   "{opening} {minutes(leak.route[leak.route.size - 1].ticks)}: {surfaces.join(" → ")}."
 }
 
-pub table verdict(stars: Int) -> Str {
-  0    => "The owner calls back. Stars need every leak fixed."
-  1    => "Dry, at a price."
-  2    => "A sound day's work."
-  3    => "A journeyman's job."
-  else => "A master's job!"
+pub table verdict(stars: Int, is_guesswork: Bool) -> Str {
+  0 | _    => "The owner calls back. Stars need every leak fixed."
+  _ | true => "Too many wasted repairs to earn more stars."
+  1 | _    => "Dry, at a price."
+  2 | _    => "A sound day's work."
+  3 | _    => "A journeyman's job."
+  _ | _    => "A master's job!"
 }
 
 expect clock(0) == "9:00"
