@@ -1,3 +1,6 @@
+import codec
+import sha256
+
 // These make the houses that other modules' tests need, and that the generator wouldn't.
 pub fn rebuilt(home: House, take built: Structure, holes: [Square]) -> House {
   leaks = holes.map(hole => leak_at(built, hole))
@@ -89,4 +92,25 @@ test "of four leaks, two share a stain" {
 test "a number always gives the same house, and another number a different one" {
   expect generate(7, 2) == generate(7, 2)
   expect generate(7, 2).leaks != generate(8, 2).leaks
+}
+
+test "a numbered house keeps its hole and its stain" {
+  (number, entry, stain) = each(
+    (7, Square { x: 12, y: 7 }, Square { x: 13, y: 4 }),
+    (12, Square { x: 10, y: 0 }, Square { x: 3, y: 3 }),
+    (300, Square { x: 7, y: 5 }, Square { x: 0, y: 0 }),
+  )
+
+  expect generate(u32(number), 1).leaks.map(leak => (leak.entry, leak.stain)) == [(entry, stain)]
+}
+
+// People pass house numbers on, so only the worn shingles are free to change.
+test "numbered houses keep their rooms, timbers, pipes, holes and stains" {
+  var hash = sha256.Sha256.new()
+  for number in 0..100 {
+    house = generate(u32(number), 1 + number % max_leaks)
+    hash.add("{house.plan} {house.structure} {house.leaks}")
+  }
+
+  expect codec.hex(hash.digest()[..8]) == "d5df0ca165ee7a1b"
 }
