@@ -71,7 +71,8 @@ time, and that only the storm and the water ask whether a square has a hole (see
 - That the house finishes draining when you call the storm, and that "Dripped on floors" is then what
   you'd have got by turning the hose off and waiting.
 - That the generator finishes, and that its houses are well built, with sound worn shingles both
-  near each hole and elsewhere.
+  near each hole and elsewhere. In houses 0 to 999 with one leak, the most crowded worn shingle is the
+  hole at most one time in five.
 - That houses can be solved within par. A scripted apprentice, who goes only by what she has seen and
   felt, earns all four stars in a sample of houses with 1 to 4 leaks. A slower one solves them by
   hosing the ridge. The generator doesn't check par, so a very rare house may not allow it.

@@ -10,6 +10,7 @@ pub const max_leaks = 4
 // In steps across the plan.
 const least_distance_to_stain = 4
 const decoys_near_each_leak = 4
+const cluster_radius = 2
 const decoys_anywhere = 14
 
 pub type LeakCount = Int where 1 <= it <= max_leaks
@@ -152,6 +153,7 @@ fn choose_leaks(edit rng: Rng, built: Structure, plan: Floorplan, count: LeakCou
 }
 
 // Decoys lie around each hole, so that a worn shingle in about the right place needn't be the one.
+// The hole is in their cluster, but never at its middle, which would give it away.
 fn wear_shingles(edit rng: Rng, leaks: [Leak], hatch: Square) -> Set<Square> {
   claim every leak in leaks { result.has(leak.entry) }
 
@@ -161,8 +163,11 @@ fn wear_shingles(edit rng: Rng, leaks: [Leak], hatch: Square) -> Set<Square> {
     invariant every i in 0..at { worn.has(leaks[i].entry) }
 
     worn.push(leak.entry)
-    nearby = squares.filter(square => 1 <= square.steps_to(leak.entry) <= 4)
-    worn.extend(rng.sample(nearby, decoys_near_each_leak))
+    around = grid.all_squares().filter(square => 1 <= square.steps_to(leak.entry) <= cluster_radius)
+    middle = rng.choice(around) else panic("every square has neighbors")
+    cluster =
+      squares.filter(square => square != leak.entry and square.steps_to(middle) <= cluster_radius)
+    worn.extend(rng.sample(cluster, decoys_near_each_leak))
   }
 
   Set.of(worn)

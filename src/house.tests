@@ -68,6 +68,28 @@ test "in most houses, the hole doesn't stand out from the other worn shingles" {
   expect guessed_right.all(times => times < 20) and elsewhere >= 10 * 40
 }
 
+// The chance of finding the hole by picking the worn shingle with the most others within `reach`
+// steps. A tie is an even chance among those tied.
+fn chance_by_crowding(house: House, reach: Int) -> F64 {
+  worn = house.worn_shingles.keys()
+  crowds = worn.map(square => worn.count(other => other.steps_to(square) <= reach))
+  hole = worn.find(house.leaks[0].entry) else panic("a hole is at a worn shingle")
+  if crowds[hole] == crowds.max() { 1.0 / F64(crowds.count(it => it == crowds[hole])) } else { 0.0 }
+}
+
+test "the most crowded worn shingle is the hole at most one time in five" {
+  set_time_limit(120s)
+  var found = Map<Int, F64>()
+  for number in 0..1000 {
+    house = generate(u32(number), 1)
+    for reach in 1..=6 {
+      found.get_or_insert(reach, 0.0) += chance_by_crowding(house, reach)
+    }
+  }
+
+  expect found.entry_list().filter(it => it.value > 1000.0 / 5.0) == []
+}
+
 test "no leak's water runs under another's hole" (number: u32) {
   leaks = generate(number, max_leaks).leaks
   for leak in leaks {

@@ -153,8 +153,27 @@ test "all four stars can be earned in one job" (number: u32, count: LeakCount) {
   expect merits_missed(number, count) == []
 }
 
-// Par is tightest with one leak. These are among the slowest of the houses from 0 to 999,999.
+// Par is tightest with one leak. Of the houses from 0 to 999,999, these are among the slowest, or
+// were with other decoys.
 test "par can be met in the hardest houses" {
-  number: u32 = each(16527, 77650, 32301, 57027, 11715, 88897, 77093, 794437, 915694, 942053)
+  number: u32 = each(
+    16527,
+    77650,
+    32301,
+    57027,
+    11715,
+    88897,
+    77093,
+    794437,
+    915694,
+    942053,
+    1639,
+    64647,
+    128227,
+    230897,
+    311876,
+    800057,
+    871805,
+  )
   expect merits_missed(number, 1) == []
 }
