@@ -41,8 +41,9 @@ None.
 - A hole isn't the middle of its cluster of worn shingles. In houses 0 to 999 with one leak, the worn
   shingle with the most others within N steps is the hole at most one time in five, for each N from 1
   to 6. A tie counts as an even chance among those tied.
-- A job with every leak fixed earns a star, and one more each for no wasted repair, no water on the
-  floors, and finishing within par. Par is 20 minutes, and 35 more for each leak, whatever the house.
+- A job with every leak fixed earns a star. Unless it's guesswork, it earns one more each for no
+  wasted repair, no water on the floors, and finishing within par. Par is 20 minutes, and 35 more for
+  each leak, whatever the house.
 - When she calls the storm, the hose goes off and all of its water, on the roof or indoors, runs its
   course. Her pans catch as usual, and her marks don't stop it. Whatever reaches a floor counts in
   "Dripped on floors". That adds nothing to her time, and the storm's own rain never counts against

@@ -49,9 +49,9 @@ The proofs are about the program's state, for calls that return. None is about h
   fixed just if that square is marked. It calls a mark wasted just if there's no hole under it.
 - **Stars are earned.** You get one just if every leak is fixed. Then, unless it was guesswork, you
   get one more each if no mark is wasted, if the floors stay dry, and if you're within par.
-- **Guessing doesn't pay.** With more wasted repairs than leaks, you never get more than one star or
-  a harder house. The house that follows a report has one more leak, up to four, just if every leak
-  was fixed without guesswork. That `n` takes you to that house is only tested.
+- **Guesswork earns one star at most.** A job is guesswork just if it has more wasted repairs than
+  leaks. The next house has one more leak, up to four, if every leak was fixed without guesswork, and
+  otherwise no more than this one. That `n` takes you to that house is only tested.
 - **Calling the storm early doesn't save the floors.** They count as dry just if none of your hose's
   water has reached one, and none that's still on the roof or indoors has a way to one past your pans.
 - **The storm's paths are the real ones.** Each path in the report is that house's own way down from

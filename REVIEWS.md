@@ -16,7 +16,8 @@ houses for the rules about holes and par. Nothing panicked or hung.
    plan, and a note didn't fade when the next test began, as NOTES.md says that it does.
 
 ### For the owner to decide
-The spec is silent on these, so they're as they were.
+The spec is silent on these, so the review left them as they were. The owner has since settled them
+all, and NOTES.md has today's rules.
 
 1. **Should marking every worn shingle earn three stars?** It did in all of 1,000 houses with one
    leak and 1,000 with four, with no hose and no touch. The verdict is "A journeyman's job", and the
