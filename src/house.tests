@@ -126,13 +126,14 @@ test "a numbered house keeps its hole and its stain" {
   expect generate(u32(number), 1).leaks.map(leak => (leak.entry, leak.stain)) == [(entry, stain)]
 }
 
-// People pass house numbers on, so only the worn shingles are free to change.
-test "numbered houses keep their rooms, timbers, pipes, holes and stains" {
+// People pass house numbers on.
+test "numbered houses keep their rooms, timbers, pipes, holes, stains and worn shingles" {
   var hash = sha256.Sha256.new()
   for number in 0..100 {
     house = generate(u32(number), 1 + number % max_leaks)
-    hash.add("{house.plan} {house.structure} {house.leaks}")
+    leaks = house.leaks.map(leak => (leak.entry, leak.stain, leak.route))
+    hash.add("{house.plan} {house.structure} {leaks} {house.worn_shingles.keys()}")
   }
 
-  expect codec.hex(hash.digest()[..8]) == "d5df0ca165ee7a1b"
+  expect codec.hex(hash.digest()[..8]) == "7fb10207165ec95b"
 }
