@@ -11,7 +11,7 @@ const pipe_height = 3000
 const ceiling_height = 2400
 const sag_per_square = 5
 
-const rafter_spacing = 3
+pub const rafter_spacing = 3
 const pipe_count = 5
 const ceiling_seam_count = 9
 
