@@ -1,6 +1,7 @@
 // Builds a random structure: a gable roof whose ridge runs from north to south, with pipes and a
 // seamed ceiling below it. It only lays out surfaces. The water's way follows from their heights.
 import random { Rng }
+import ./fittings { Chimney, Fittings }
 import ./grid { Direction, Square }
 import ./structure { Layer, Material, Spot, Structure, Surface }
 
@@ -24,7 +25,8 @@ pub fn uphill(x: grid.Column) -> Direction {
 
 fn roof_height(x: grid.Column) -> Int { eave_height + rise_per_square * rise(x) }
 
-pub fn build(edit rng: Rng) -> Structure {
+// A chimney's squares have no surfaces, so water has no way into it.
+pub fn build(edit rng: Rng, fitted: Fittings? = none) -> Structure {
   claim result.is_shingled()
 
   var house = Structure {}
@@ -43,6 +45,7 @@ pub fn build(edit rng: Rng) -> Structure {
     }
   }
 
+  if fitted is some(found) { add_fittings(edit house, edit rng, found) }
   for start in rng.sample(drip_points(house), pipe_count) { add_pipe(edit house, edit rng, start) }
   for start in rng.sample(drip_points(house), ceiling_seam_count) {
     add_ceiling_seam(edit house, edit rng, start)
@@ -99,6 +102,34 @@ fn add_board_seam(edit house: Structure, edit rng: Rng, x: grid.Column, rafter: 
   }
 }
 
+fn add_fittings(edit house: Structure, edit rng: Rng, fitted: Fittings) {
+  claim if (old house).is_shingled() { house.is_shingled() }
+
+  for square in grid.all_squares().filter(square => fitted.is_flashing(square)) {
+    house.surfaces[Spot { square, layer: :roof }].material = :flashing
+  }
+
+  lead_round(edit house, edit rng, fitted.chimney)
+  house.surfaces.retain((spot, _) => not fitted.chimney.holds(spot.square))
+}
+
+// The flashing above a chimney is raised a little, and sheds into the row on each side. Under it, a
+// seam in the boards leads to a rafter.
+fn lead_round(edit house: Structure, edit rng: Rng, chimney: Chimney) {
+  claim if (old house).is_shingled() { house.is_shingled() }
+
+  (x, north) = (chimney.uphill_column(), chimney.northwest.y)
+  for (y, side) in [(north, Direction.north), (north + 1, Direction.south)] {
+    edit raised = house.surfaces[Spot { square: Square { x, y }, layer: :roof }]
+    raised.height += sag_per_square
+    raised.open_sides = [uphill(x), side]
+    beside = Spot { square: Square { x, y: y + side.dy }, layer: :roof }
+    house.surfaces[beside].open_sides.push(grid.opposite(side))
+  }
+
+  add_board_seam(edit house, edit rng, x, north - 1)
+}
+
 // The nails and the low ends of pipes that have nothing between them and the ceiling.
 fn drip_points(house: Structure) -> List<Square> {
   grid.all_squares().filter(square => {
@@ -106,7 +137,7 @@ fn drip_points(house: Structure) -> List<Square> {
     if house.has(pipe) {
       house.run_from(pipe) is none
     } else {
-      house.at(Spot { square, layer: :framing }).has_nail
+      house.surfaces.get(Spot { square, layer: :framing }) is some(timber) and timber.has_nail
     }
   })
 }
@@ -137,8 +168,8 @@ fn add_ceiling_seam(edit house: Structure, edit rng: Rng, start: Square) {
   )
 }
 
-// Lays a run that falls along `course`. It ends early at an outside wall or at another run, and is
-// left out if it can't leave its first square.
+// Lays a run that falls along `course`. It ends early at an outside wall, a chimney or another run,
+// and is left out if it can't leave its first square.
 fn lay_run(edit house: Structure, start: Spot, course: [Direction], material: Material, top: Int) {
   proved require start.layer is not :roof
   claim if (old house).is_shingled() { house.is_shingled() }
@@ -147,7 +178,7 @@ fn lay_run(edit house: Structure, start: Spot, course: [Direction], material: Ma
   var end = start, surface = Surface { material, height: top }
   for direction in course {
     next = Spot { square: end.square.step(direction) else break, layer: start.layer }
-    if is_taken(house, next, material) { break }
+    if is_taken(house, next, material) or not has_floor(house, next.square) { break }
     surface.open_sides.push(direction)
     house.surfaces[end] = surface
     end = next
@@ -164,3 +195,6 @@ fn lay_run(edit house: Structure, start: Spot, course: [Direction], material: Ma
 fn is_taken(house: Structure, spot: Spot, material: Material) -> Bool {
   house.has(spot) and house.at(spot).material == material
 }
+
+// Every square but a chimney's has one.
+fn has_floor(house: Structure, square: Square) -> Bool { house.has(Spot { square, layer: :floor }) }

@@ -1,12 +1,26 @@
-fn built(seed: u32) -> Structure {
+import ./floorplan
+
+fn built(seed: u32, fitted: Fittings? = none) -> Structure {
   var rng = random.new(seed)
-  build(edit rng)
+  build(edit rng, fitted)
 }
 
-test "the layers of every square are stacked in order" (seed: u32) {
-  house = built(seed)
+fn placed(seed: u32) -> Fittings {
+  var rng = random.stream(seed, 1)
+  plan = floorplan.generate(edit rng)
+  fittings.place(edit rng, plan)
+}
+
+test "the layers of every square are stacked in order, and a chimney has none" (seed: u32) {
+  fitted: Fittings? = each(none, placed(seed))
+  house = built(seed, fitted)
   for square in grid.all_squares() {
     layers = Layer.all.filter(layer => house.has(Spot { square, layer }))
+    if fittings.is_chimney(fitted, square) {
+      expect layers == []
+      continue
+    }
+
     expect layers.filter(layer => layer is not :plumbing) == [:roof, :framing, :ceiling, :floor]
     heights = layers.map(layer => house.at(Spot { square, layer }).height)
     for i in 1..heights.size { expect heights[i] < heights[i - 1] }
@@ -20,7 +34,7 @@ test "the shingles shed water straight to the nearer eave" {
 }
 
 test "a board seam leads to a rafter" (seed: u32) {
-  house = built(seed)
+  house = built(seed, each(none, placed(seed)))
   for spot, surface in house.surfaces {
     if surface.material is :board_seam {
       next = house.next(spot) else panic("the water stopped")
@@ -35,7 +49,52 @@ test "water from any hole comes through the ceiling to the floor" (seed: u32, ho
   expect layers.first_items(2) == [:roof, :framing] and layers.last_items(2) == [:ceiling, :floor]
 }
 
-test "a house has every material" {
-  house = built(u32(each(1..20)))
-  expect Material.all.all(material => house.surfaces.any((_, it) => it.material == material))
+fn missing_materials(house: Structure) -> List<Material> {
+  Material.all.filter(material => not house.surfaces.any((_, it) => it.material == material))
+}
+
+test "a house has every material, but for flashing in a plain one" {
+  seed = u32(each(1..20))
+  expect missing_materials(built(seed)) == [:flashing]
+  expect missing_materials(built(seed, placed(seed))) == []
+}
+
+// The squares that water crosses from a spot on the roof to the gutter.
+fn runoff(house: Structure, from: Square) -> List<Square> {
+  next = house.next(Spot { square: from, layer: :roof }) else return [from]
+  [from] + runoff(house, next.square)
+}
+
+test "on the roof, water goes round the chimney and stays in the rows beside it" (seed: u32) {
+  fitted = placed(seed)
+  house = built(seed, fitted)
+  corner = fitted.chimney.northwest
+  for from in grid.all_squares().filter(square => not fitted.chimney.holds(square)) {
+    is_above = uphill(from.x) == uphill(corner.x) and rise(from.x) > rise(corner.x)
+    row = match from.y - corner.y {
+      0 if is_above => from.y - 1
+      1 if is_above => from.y + 1
+      else => from.y
+    }
+
+    way = runoff(house, from)
+    expect way.last() == Square { x: if from.x < 12 { 0 } else { 23 }, y: row }
+    expect way.size == rise(from.x) + 1 + (row - from.y).abs()
+    expect not way.any(square => fitted.chimney.holds(square))
+    material = house.at(Spot { square: from, layer: :roof }).material
+    expect (material is :flashing) == fitted.is_flashing(from)
+  }
+}
+
+test "indoors, water goes round the chimney, and only leaves the timber at a nail or an eave" (
+  seed: u32,
+) {
+  fitted = placed(seed)
+  house = built(seed, fitted)
+  for hole in grid.all_squares().filter(square => not fitted.chimney.holds(square)) {
+    spots = house.route(hole).map(stop => stop.spot)
+    expect spots.last()?.layer == :floor and not spots.any(it => fitted.chimney.holds(it.square))
+    drip = spots.last_where(spot => spot.layer is :framing) else panic("it missed the timber")
+    expect house.at(drip).has_nail or rise(drip.square.x) == 0
+  }
 }

@@ -20,6 +20,11 @@ pub fn Chimney.holds(self, square: Square) -> Bool {
   0 <= square.x - @northwest.x <= 1 and 0 <= square.y - @northwest.y <= 1
 }
 
+// The column beside the chimney that's nearer the ridge.
+pub fn Chimney.uphill_column(self) -> grid.Column {
+  if builder.uphill(@northwest.x) is :east { @northwest.x + 2 } else { @northwest.x - 1 }
+}
+
 // Whether the square is the chimney's, or touches it, if only at a corner.
 fn Chimney.borders(self, square: Square) -> Bool {
   -1 <= square.x - @northwest.x <= 2 and -1 <= square.y - @northwest.y <= 2
@@ -31,6 +36,10 @@ fn Chimney.shares_side(self, square: Square) -> Bool {
 
 pub fn Fittings.is_flashing(self, square: Square) -> Bool {
   @vents.has(square) or @chimney.shares_side(square)
+}
+
+pub fn is_chimney(fitted: Fittings?, square: Square) -> Bool {
+  fitted is some(found) and found.chimney.holds(square)
 }
 
 fn is_mid_slope(x: Int) -> Bool {

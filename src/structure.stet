@@ -13,6 +13,7 @@ pub data Spot { square: Square, layer: Layer }
 // the material stays wet once the water has gone.
 pub table Material | title: Str     | crossing: Int | drying: Int {
   shingles         | "shingles"     | 1             | 10 * minute
+  flashing         | "flashing"     | 1             | 10 * minute
   boards           | "boards"       | 4             | 60 * minute
   board_seam       | "board seam"   | 4             | 60 * minute
   rafter           | "rafter"       | 3             | 60 * minute
@@ -75,9 +76,11 @@ spec fn Structure.is_straight_fall(self, from: Spot, to: Spot) -> Bool {
   }
 }
 
-// Shingles shed water, so this is what keeps it out of a sound roof.
+// Shingles and flashing shed water, so this is what keeps it out of a sound roof.
 pub spec fn Structure.is_shingled(self) -> Bool {
-  every spot, surface in @surfaces { spot.layer is not :roof or surface.material is :shingles }
+  every spot, surface in @surfaces {
+    spot.layer is not :roof or surface.material is :shingles | :flashing
+  }
 }
 
 // Returns the neighbor on this side, if it's joined to `spot` and lower.
@@ -115,7 +118,7 @@ pub fn Structure.next(self, spot: Spot) -> Spot? {
   claim if @is_shingled() and spot.layer is :roof and result is some(to) { to.layer is :roof }
 
   here = try @surfaces.get(spot)
-  if here.material is :shingles { return @run_from(spot) }
+  if here.material is :shingles | :flashing { return @run_from(spot) }
   if here.has_nail { return @fall_from(spot) }
   @run_from(spot) else @fall_from(spot)
 }

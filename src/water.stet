@@ -73,7 +73,7 @@ spec fn promised_drying_seconds(material: Material) -> Int {
     :boards | :board_seam | :rafter => 60
     :ceiling_seam | :plaster => 90
     :floor => 30
-    :pipe | :shingles => 10
+    :pipe | :shingles | :flashing => 10
   }
 }
 

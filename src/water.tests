@@ -68,6 +68,7 @@ test "each material feels wet, and then damp, for as long as the notes say" {
     (Material.floor, 40, 30),
     (Material.pipe, 13, 10),
     (Material.shingles, 13, 10),
+    (Material.flashing, 13, 10),
   )
 
   water.tick(home, Patch { center: square(0) }, [])
