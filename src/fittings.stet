@@ -42,6 +42,10 @@ pub fn is_chimney(fitted: Fittings?, square: Square) -> Bool {
   fitted is some(found) and found.chimney.holds(square)
 }
 
+pub fn is_flashing(fitted: Fittings?, square: Square) -> Bool {
+  fitted is some(found) and found.is_flashing(square)
+}
+
 fn is_mid_slope(x: Int) -> Bool {
   grid.Column.of(x) is some(column) and least_rise <= builder.rise(column) <= most_rise
 }

@@ -1,6 +1,7 @@
 // A whole house, with the leaks that there are to find. A number always gives the same house.
 import random { Rng }
 import ./builder
+import ./fittings { Fittings }
 import ./floorplan { Floorplan, Room }
 import ./grid { Square }
 import ./structure { Material, Spot, Stop, Structure }
@@ -22,6 +23,8 @@ pub type House {
   pub readonly number: u32,
   pub readonly structure: Structure,
   pub readonly plan: Floorplan,
+  // Only a flashing house has these.
+  pub readonly fittings: Fittings?,
   leaks: List<Leak>,
   // The shingles that look worn. Every hole is at one, but most of them are sound.
   pub readonly worn_shingles: Set<Square>,
@@ -42,6 +45,12 @@ pub spec fn House.is_exposed(self, spot: Spot) -> Bool {
     any stop in leak.route { stop.spot == spot }
   }
 }
+
+pub fn House.has_flashing(self) -> Bool { @fittings is not none }
+
+pub fn House.is_chimney(self, square: Square) -> Bool { fittings.is_chimney(@fittings, square) }
+
+pub fn House.is_flashing(self, square: Square) -> Bool { fittings.is_flashing(@fittings, square) }
 
 // This and `has_hole` give the answer away, so package.stet says which modules may call them.
 pub fn House.secret_leaks(self) -> [Leak] { @leaks }
@@ -67,8 +76,9 @@ spec fn stays_clear(route: [Stop], hole: Square) -> Bool {
   every stop in route { stop.spot.square != hole }
 }
 
-pub fn generate(number: u32, leak_count: LeakCount) -> House {
+pub fn generate(number: u32, leak_count: LeakCount, has_flashing: Bool = false) -> House {
   claim result.number == number and result.leaks.size == leak_count
+  claim result.has_flashing() == has_flashing
   claim are_fair(result.leaks, result.plan)
   claim every leak in result.leaks { result.worn_shingles.has(leak.entry) }
 
@@ -80,11 +90,19 @@ pub fn generate(number: u32, leak_count: LeakCount) -> House {
 
   // Now and then a structure has no room for enough good leaks.
   loop {
-    built = builder.build(edit rng)
-    leaks = choose_leaks(edit rng, built, plan, leak_count) else continue
-    worn_shingles = wear_shingles(edit rng, leaks, plan.ladder)
-    return House { number, structure: built, plan, leaks, worn_shingles }
+    fitted = if has_flashing { fittings.place(edit rng, plan) } else { none }
+    built = builder.build(edit rng, fitted)
+    shingles = shingled_squares(fitted)
+    leaks = choose_leaks(edit rng, built, plan, shingles, leak_count) else continue
+    worn_shingles = wear_shingles(edit rng, leaks, shingles, plan.ladder)
+    return House { number, structure: built, plan, fittings: fitted, leaks, worn_shingles }
   }
+}
+
+fn shingled_squares(fitted: Fittings?) -> List<Square> {
+  grid.all_squares().filter(square => {
+    not fittings.is_chimney(fitted, square) and not fittings.is_flashing(fitted, square)
+  })
 }
 
 fn leak_at(built: Structure, entry: Square) -> Leak {
@@ -125,16 +143,21 @@ fn suits_lesson(leak: Leak, built: Structure, earlier: [Leak]) -> Bool {
   }
 }
 
-fn choose_leaks(edit rng: Rng, built: Structure, plan: Floorplan, count: LeakCount) -> List<Leak>? {
+fn choose_leaks(
+  edit rng: Rng,
+  built: Structure,
+  plan: Floorplan,
+  entries: [Square],
+  count: LeakCount,
+) -> List<Leak>? {
   claim if result is some(chosen) {
     every leak in chosen { leak.runs_through(built) }
   }
 
   claim if result is some(chosen) { chosen.size == count and are_fair(chosen, plan) }
 
-  var candidates = grid.all_squares()
-    .map(entry => leak_at(built, entry))
-    .filter(leak => leak.is_worth_tracing(plan))
+  var candidates =
+    entries.map(entry => leak_at(built, entry)).filter(leak => leak.is_worth_tracing(plan))
   rng.shuffle(edit candidates)
 
   var leaks = List<Leak>()
@@ -154,19 +177,21 @@ fn choose_leaks(edit rng: Rng, built: Structure, plan: Floorplan, count: LeakCou
 
 // Decoys lie around each hole, so that a worn shingle in about the right place needn't be the one.
 // The hole is in their cluster, but never at its middle, which would give it away.
-fn wear_shingles(edit rng: Rng, leaks: [Leak], hatch: Square) -> Set<Square> {
+fn wear_shingles(edit rng: Rng, leaks: [Leak], shingles: [Square], hatch: Square) -> Set<Square> {
   claim every leak in leaks { result.has(leak.entry) }
 
-  squares = grid.all_squares().filter(square => square != hatch)
+  squares = shingles.filter(square => square != hatch)
   var worn = rng.sample(squares, decoys_anywhere)
   for at, leak in leaks {
     invariant every i in 0..at { worn.has(leaks[i].entry) }
 
     worn.push(leak.entry)
-    around = grid.all_squares().filter(square => 1 <= square.steps_to(leak.entry) <= cluster_radius)
-    middle = rng.choice(around) else panic("every square has neighbors")
-    cluster =
-      squares.filter(square => square != leak.entry and square.steps_to(middle) <= cluster_radius)
+    others = squares.filter(square => square != leak.entry)
+    clusters = grid.all_squares()
+      .filter(middle => 1 <= middle.steps_to(leak.entry) <= cluster_radius)
+      .map(middle => others.filter(square => square.steps_to(middle) <= cluster_radius))
+      .filter(cluster => cluster.size >= decoys_near_each_leak)
+    cluster = rng.choice(clusters) else panic("a chimney is only on one side of a hole")
     worn.extend(rng.sample(cluster, decoys_near_each_leak))
   }
 

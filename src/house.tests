@@ -20,7 +20,7 @@ pub fn made_up(
 }
 
 test "each leak stains a room's ceiling, well away from its hole" (number: u32, count: LeakCount) {
-  house = generate(number, count)
+  house = generate(number, count, each(false, true))
   expect Set.of(house.leaks.map(leak => leak.entry)).size == count
   for leak in house.leaks {
     expect leak.route.last()?.spot == Spot { square: leak.stain, layer: :floor }
@@ -34,10 +34,11 @@ test "a look at the roof doesn't find a hole, since sound shingles are worn near
   number: u32,
   count: LeakCount,
 ) {
-  house = generate(number, count)
+  house = generate(number, count, each(false, true))
   holes = house.leaks.map(leak => leak.entry)
   sound = house.worn_shingles.keys().filter(square => not holes.has(square))
   expect sound.size >= 10 and not sound.has(house.plan.ladder)
+  expect not house.worn_shingles.any(at => house.is_chimney(at) or house.is_flashing(at))
   for hole in holes {
     // A worn shingle near one hole can happen to be another hole.
     expect house.worn_shingles.count(square => 1 <= square.steps_to(hole) <= 4) >= 4
@@ -91,7 +92,7 @@ test "the most crowded worn shingle is the hole at most one time in five" {
 }
 
 test "no leak's water runs under another's hole" (number: u32) {
-  leaks = generate(number, max_leaks).leaks
+  leaks = generate(number, max_leaks, each(false, true)).leaks
   for leak in leaks {
     expect leaks.count(other => other.route.any(stop => stop.spot.square == leak.entry)) == 1
   }
@@ -107,13 +108,14 @@ test "a hole isn't put over another leak's pipe or stain" {
 }
 
 test "of four leaks, two share a stain" {
-  leaks = generate(u32(each(1..20)), 4).leaks
+  leaks = generate(u32(each(1..20)), 4, each(false, true)).leaks
   expect Set.of(leaks.map(leak => leak.stain)).size < 4
 }
 
 test "a number always gives the same house, and another number a different one" {
-  expect generate(7, 2) == generate(7, 2)
-  expect generate(7, 2).leaks != generate(8, 2).leaks
+  has_flashing = each(false, true)
+  expect generate(7, 2, has_flashing) == generate(7, 2, has_flashing)
+  expect generate(7, 2, has_flashing).leaks != generate(8, 2, has_flashing).leaks
 }
 
 test "a numbered house keeps its hole and its stain" {

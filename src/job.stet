@@ -23,6 +23,7 @@ pub table Level | title: Str | pace: Int | in_reach: List<Layer>           | und
 
 pub table Refusal   | message: Str {
   wall              | "There's a wall in the way."
+  chimney           | "The chimney is in the way."
   edge              | "That's the edge of the house."
   off_ladder        | "You need to be at the ladder to climb."
   no_such_level     | "The ladder goes no further."
@@ -122,6 +123,7 @@ pub fn Job.covered_spots(self) -> List<Spot> { @pans.flat_map(pan => pan.covers)
 pub fn Job.walk(edit self, direction: Direction) {
   to = @square.step(direction) else fail Refusal.edge
   if @level is :rooms and @house.plan.is_wall(to) { fail Refusal.wall }
+  if @house.is_chimney(to) { fail Refusal.chimney }
   @square = to
   @look_around()
   @spend(@level.pace)

@@ -18,6 +18,26 @@ test "walls stop her in the rooms, and the attic is open" {
   expect job.square == corner.step(:east)
 }
 
+test "the chimney stops her on every level, and cuts off no other square" (number: u32) {
+  set_time_limit(120s)
+  var job = Job.new(house.generate(number, 1, has_flashing: true))
+  chimney = sample.chimney_squares(job.house)
+  for level in Level.all {
+    // She can walk all the way round it, so any way that it blocks has a detour.
+    for around in grid.all_squares() {
+      is_touching = chimney.any(at => (at.x - around.x).abs() <= 1 and (at.y - around.y).abs() <= 1)
+      if not is_touching or chimney.has(around) { continue }
+      go_to(edit job, level, around)
+      before = job.water.now
+      for side in Direction.all.filter(side => around.step(side) is some(to) and chimney.has(to)) {
+        expect job.walk(side) fails :chimney
+      }
+
+      expect job.square == around and job.water.now == before
+    }
+  }
+}
+
 test "she can't walk off the roof" {
   var job = Job.new(leaky_lean_to())
   go_to(edit job, :roof, square(0))

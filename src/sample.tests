@@ -37,6 +37,14 @@ pub fn leaky_lean_to() -> House {
   house.rebuilt(home, built, [square(1)])
 }
 
+pub fn chimney_squares(home: House) -> List<Square> {
+  grid.all_squares().filter(at => home.is_chimney(at))
+}
+
+pub fn flashing_squares(home: House) -> List<Square> {
+  grid.all_squares().filter(at => home.is_flashing(at))
+}
+
 // The shortest way for her to get to a square on her level.
 pub fn way_to(work: Job, goal: Square) -> List<Direction> {
   var ways = Map<Square, List<Direction>>(), edge = Deque<Square>()
@@ -46,7 +54,8 @@ pub fn way_to(work: Job, goal: Square) -> List<Direction> {
     from = edge.pop_front() else panic("there's no way there")
     for direction in Direction.all {
       to = from.step(direction) else continue
-      if ways.has(to) or (work.level is :rooms and work.house.plan.is_wall(to)) { continue }
+      if ways.has(to) or work.house.is_chimney(to) { continue }
+      if work.level is :rooms and work.house.plan.is_wall(to) { continue }
       ways[to] = ways[from] + [direction]
       edge.push_back(to)
     }

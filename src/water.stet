@@ -39,13 +39,19 @@ pub fn Patch.covers(self, square: Square) -> Bool {
   (square.x - @center.x).abs() <= 1 and (square.y - @center.y).abs() <= 1
 }
 
-fn Patch.spots(self) -> List<Spot> {
-  claim every spot in result { spot.layer is :roof and @covers(spot.square) }
+pub fn Patch.wets(self, home: House, square: Square) -> Bool {
+  @covers(square) and not home.is_chimney(square)
+}
+
+fn Patch.spots(self, home: House) -> List<Spot> {
+  claim every spot in result { spot.layer is :roof and @wets(home, spot.square) }
   claim every square: Square {
-    not @covers(square) or result.has(Spot { square, layer: :roof })
+    not @wets(home, square) or result.has(Spot { square, layer: :roof })
   }
 
-  grid.all_squares().filter(square => @covers(square)).map(square => Spot { square, layer: :roof })
+  grid.all_squares()
+    .filter(square => @wets(home, square))
+    .map(square => Spot { square, layer: :roof })
 }
 
 fn Move.is_drip(self) -> Bool { @from.square == @to.square }
@@ -196,9 +202,11 @@ pub fn Water.tick(edit self, home: House, hose: Patch?, covered: [Spot]) {
     }
   }
 
-  // The hose wets the whole of its patch.
+  // The hose wets the whole of its patch, but for the chimney.
   claim every square: Square {
-    if hose is some(patch) and patch.covers(square) { @is_on(Spot { square, layer: :roof }) }
+    if hose is some(patch) and patch.covers(square) and not home.is_chimney(square) {
+      @is_on(Spot { square, layer: :roof })
+    }
   }
 
   // It gets in nowhere but at a hole.
@@ -218,7 +226,7 @@ pub fn Water.tick(edit self, home: House, hose: Patch?, covered: [Spot]) {
   var reached =
     moves.filter(move => not (move.is_drip() and covered.has(move.to))).map(move => move.to)
   if reached.any(spot => spot.layer is :floor) { @spilled_ticks += 1 }
-  if hose is some(patch) { reached.append(patch.spots()) }
+  if hose is some(patch) { reached.append(patch.spots(home)) }
 
   @drops.retain(drop => drop.leaves_at > @now)
   for spot in reached {

@@ -105,3 +105,18 @@ test "water that runs along a surface passes under a pan" {
 
   expect water.last_wet.has(spot(2, :floor))
 }
+
+test "the hose wets its patch but not the chimney, wherever it's aimed" (number: u32) {
+  set_time_limit(120s)
+  home = house.generate(number, 4, has_flashing: true)
+  chimney = sample.chimney_squares(home)
+  var water = Water.new()
+  for center in chimney + sample.flashing_squares(home) {
+    water.run(home, Patch { center }, minute)
+    for at in grid.all_squares().filter(at => Patch { center }.covers(at)) {
+      expect (water.last_wet.get(Spot { square: at, layer: :roof }) == water.now) != chimney.has(at)
+    }
+  }
+
+  expect not water.drained(home, []).last_wet.any((at, _) => chimney.has(at.square))
+}
