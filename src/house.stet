@@ -50,6 +50,10 @@ pub fn House.has_flashing(self) -> Bool { @fittings is not none }
 
 pub fn House.is_chimney(self, square: Square) -> Bool { fittings.is_chimney(@fittings, square) }
 
+pub fn House.is_vent(self, square: Square) -> Bool {
+  @fittings is some(fitted) and fitted.vents.has(square)
+}
+
 pub fn House.is_flashing(self, square: Square) -> Bool { fittings.is_flashing(@fittings, square) }
 
 // This and `has_hole` give the answer away, so package.stet says which modules may call them.

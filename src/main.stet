@@ -1,4 +1,4 @@
-// drip [--house NUMBER] [--leaks COUNT]
+// drip [--house NUMBER] [--leaks COUNT] [--flashing]
 //
 // Takes over the terminal, and runs the trainer until the player quits.
 import cli
@@ -14,6 +14,7 @@ import ./view
 data Options {
   house: u32?,           // which house to work on, instead of a random one
   leaks: LeakCount = 1,  // how many leaks it has
+  flashing: Bool,        // give it a chimney and vents, whose flashing leaks only after a soak
 }
 
 Options is cli.Cli { house as "--house NUMBER", leaks as "--leaks COUNT" }
@@ -40,7 +41,8 @@ fn run_on_screen(edit app: App) -> ui.Ending {
 fn main() -> u8 {
   options = cli.read<Options>("drip") catch e { return cli.report(e) }
   number = options.house else u32(Random.below(random_houses))
-  var app = App { ..App.new(house.generate(number, options.leaks)), mode: :reading_help }
+  home = house.generate(number, options.leaks, options.flashing)
+  var app = App { ..App.new(home), mode: :reading_help }
   ending = run_on_screen(edit app) catch e {
     return io.report(1, "drip: can't use the terminal: {e}")
   }

@@ -27,6 +27,17 @@ test "--house and --leaks choose the house" {
   expect main() == 0 and Stdout.out.contains("House 77") and Stdout.out.contains("Leak 3")
 }
 
+test "--flashing gives a flashing house, with --house and --leaks" {
+  run_as_written()
+  is_asked = each(false, true)
+  Env.arguments = ["--house", "77", "--leaks", "3"]
+  if is_asked { Env.arguments.push("--flashing") }
+  Stdin.after(1s, " sy")
+  Stdin.after(2s, "q")
+  expect main() == 0 and Stdout.out.contains("House 77") and Stdout.out.contains("Leak 3")
+  expect Stdout.out.contains("flashing house") == is_asked
+}
+
 test "a number that's out of range is refused" {
   Env.arguments = each(["--leaks", "0"], ["--leaks", "5"], ["--house", "4294967296"])
   expect main() == 2 and Terminal.mode is :normal

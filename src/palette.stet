@@ -11,6 +11,7 @@ pub const slate: Color = :numbered(241)
 pub const gray: Color = :numbered(246)
 pub const paper: Color = :numbered(253)
 pub const timber: Color = :numbered(137)
+pub const brick: Color = :numbered(167)
 pub const brass: Color = :numbered(221)
 pub const steel: Color = :numbered(152)
 pub const stain: Color = :numbered(94)

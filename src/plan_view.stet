@@ -27,6 +27,12 @@ pub fn Tile.add_stain(edit self) {
   @right = Glyph { char: '▒', color: palette.timber }
 }
 
+// What was in the left cell moves over, unless that would hide a board seam's arrow.
+pub fn Tile.add_vent(edit self) {
+  if @left.char != ' ' and @right.char is not '↑' | '↓' { @right = @left }
+  @left = Glyph { char: 'V', color: palette.steel }
+}
+
 pub fn Tile.add_repair(edit self) { @left = Glyph { char: 'X', color: palette.chalk } }
 
 pub fn Tile.draw(self, edit frame: Frame, square: Square) {
@@ -57,7 +63,11 @@ pub fn draw(edit frame: Frame, work: Job, level: Level, aim: Patch?) {
   }
 }
 
+fn chimney_tile() -> Tile { tile("##", palette.brick, palette.night) }
+
+// She knows where the chimney, the vents and the flashing are without having been near them.
 fn scenery(work: Job, level: Level, square: Square) -> Tile {
+  if work.house.is_chimney(square) { return chimney_tile() }
   is_seen = work.seen.has((level, square))
   is_lit = level == work.level and work.can_see(square)
   background = if is_lit {
@@ -68,12 +78,15 @@ fn scenery(work: Job, level: Level, square: Square) -> Tile {
     palette.night
   }
 
-  match level {
+  var shown = match level {
     :rooms => room_tile(work.house, square, background)
     :attic if is_seen => attic_tile(work.house, square, background)
     :attic => tile("  ", palette.slate, background)
-    :roof => roof_tile(square, is_seen and work.house.worn_shingles.has(square))
+    :roof => roof_tile(work.house, square, is_seen and work.house.worn_shingles.has(square))
   }
+
+  if work.house.is_vent(square) { shown.add_vent() }
+  shown
 }
 
 // She knows where the hose is from anywhere, and on the roof she sees its water run to the gutter.
@@ -81,7 +94,7 @@ fn add_hose(edit shown: Tile, work: Job, level: Level, square: Square) {
   is_running = level is :roof
     and work.level is :roof
     and work.water.drops.any(drop => drop.spot == Spot { square, layer: :roof })
-  is_hosed = work.hose is some(patch) and patch.covers(square)
+  is_hosed = work.hose is some(patch) and patch.wets(work.house, square)
   if is_hosed { shown.background = palette.spray }
   if is_running or (is_hosed and shown.right.char == ' ') {
     shown.right = Glyph { char: ':', color: palette.wet }
@@ -128,9 +141,10 @@ fn room_tile(home: House, square: Square, background: Color) -> Tile {
   tile("  ", palette.gray, background)
 }
 
-fn roof_tile(square: Square, is_worn: Bool) -> Tile {
+fn roof_tile(home: House, square: Square, is_worn: Bool) -> Tile {
   is_west = builder.uphill(square.x) is :east
   background = if is_west { palette.torchlight } else { palette.shadow }
+  if home.is_flashing(square) { return tile("==", palette.steel, background) }
   var shown = tile(if is_west { "( " } else { " )" }, palette.slate, background)
   if is_worn { shown.left = Glyph { char: '%', color: palette.timber } }
   shown
@@ -138,6 +152,7 @@ fn roof_tile(square: Square, is_worn: Bool) -> Tile {
 
 // Where surfaces cross, the one that says most about the water's way is drawn.
 pub fn attic_tile(home: House, square: Square, background: Color) -> Tile {
+  if home.is_chimney(square) { return chimney_tile() }
   built = home.structure
   overhead = Spot { square, layer: :framing }
   pipe = Spot { square, layer: :plumbing }

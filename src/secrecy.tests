@@ -26,12 +26,14 @@ fn in_sight(work: Job) -> List<Square> {
 }
 
 // She can tell which way a surface falls, so the squares beside those she has seen are kept too.
+// She knows the chimney and the lie of the roof from the start.
 fn other_structure(work: Job, other: Structure) -> Structure {
   var built = work.house.structure
   for square in grid.all_squares() {
     beside = grid.Direction.all.filter_map(side => square.step(side)) + [square]
     if beside.any(near => near == work.square or work.seen.has((:attic, near))) { continue }
-    for layer in Layer.all {
+    if work.house.is_chimney(square) { continue }
+    for layer in Layer.all.filter(layer => layer is not :roof) {
       spot = Spot { square, layer }
       if other.has(spot) {
         built.surfaces[spot] = other.at(spot)
@@ -47,7 +49,7 @@ fn other_structure(work: Job, other: Structure) -> Structure {
 // The same rooms are stained, and a stain that she has seen stays put. But each has one or two
 // leaks, from holes anywhere.
 fn other_leaks(edit rng: Rng, work: Job) -> List<Leak> {
-  squares = grid.all_squares()
+  squares = grid.all_squares().filter(square => not work.house.is_chimney(square))
   var leaks = List<Leak>()
   for room in work.house.plan.rooms {
     inside = squares.filter(square => room.holds(square))
@@ -142,10 +144,11 @@ const keys: List<Text> = ["t", "t", "p", "x", "w", "w", "o", "u", "d", "hh", "h"
 test "the screen and the keys depend only on what she has seen, heard or felt" (
   number: u32,
   count: LeakCount,
+  has_flashing: Bool,
 ) {
   set_time_limit(120s)
   var rng = random.stream(number, count)
-  var outing = Outing { state: App.new(house.generate(number, count)) }
+  var outing = Outing { state: App.new(house.generate(number, count, has_flashing)) }
   other = house.generate(number +% 1, 1)
   outing.look()
   for _ in 0..15 {

@@ -47,6 +47,28 @@ pub fn draw_shell(edit frame: Frame, home: House, square: Square) {
   }
 }
 
+// The row for what stands on the roof, or is sprayed on it.
+fn row_over(square: Square) -> Int { max(row_of(Spot { square, layer: :roof }) - 1, 0) }
+
+// The tops of the chimney and the vents show over the roof, whichever row is cut.
+pub fn draw_skyline(edit frame: Frame, home: House) {
+  fitted = home.fittings else return
+  corner = fitted.chimney.northwest
+  for square in [corner, Square { ..corner, x: corner.x + 1 }] {
+    frame.put(2 * square.x, row_over(square), "##", Style { color: palette.brick })
+  }
+
+  for vent in fitted.vents {
+    frame.put(2 * vent.x + 1, row_over(vent), "V", Style { color: palette.steel })
+  }
+}
+
+fn draw_chimney(edit frame: Frame, square: Square) {
+  for row in row_of(Spot { square, layer: :roof })..rows {
+    frame.put(2 * square.x, row, "##", Style { color: palette.brick })
+  }
+}
+
 fn draw_attic(edit frame: Frame, home: House, square: Square) {
   overhead = Spot { square, layer: :framing }
   framing = home.structure.at(overhead)
@@ -59,8 +81,14 @@ fn draw_attic(edit frame: Frame, home: House, square: Square) {
 
 // The cut goes through her own row.
 pub fn draw(edit frame: Frame, work: Job) {
+  draw_skyline(edit frame, work.house)
   for x in 0..grid.width {
     square = Square { x, y: work.square.y }
+    if work.house.is_chimney(square) {
+      draw_chimney(edit frame, square)
+      continue
+    }
+
     draw_shell(edit frame, work.house, square)
     if work.seen.has((:attic, square)) { draw_attic(edit frame, work.house, square) }
     draw_findings(edit frame, work, square)
@@ -92,8 +120,7 @@ fn draw_findings(edit frame: Frame, work: Job, square: Square) {
   }
 
   if work.hose is some(patch) and patch.covers(square) {
-    row = row_of(Spot { square, layer: :roof })
-    frame.put(2 * square.x, max(row - 1, 0), ":", Style { color: palette.wet })
+    frame.put(2 * square.x, row_over(square), ":", Style { color: palette.wet })
   }
 
   if work.sees_drip(square) {

@@ -35,7 +35,14 @@ pub fn show(work: Job, sketch: Level) {
   ui.spacer()
   for line in legend(sketch) { ui.label(line, style: palette.quiet) }
   ui.label("≈ wet  ~ damp  · dry  ♦ drip", style: palette.quiet)
-  ui.separator()
+
+  // There's no row to spare, so a flashing house's legend takes the separator's.
+  if work.house.has_flashing() {
+    ui.label("# chimney  V vent  = flashing", style: palette.quiet)
+  } else {
+    ui.separator()
+  }
+
   ui.label("arrows move   u d up, down")
   ui.label("t touch       p pan")
   ui.label("h hose        o hose off")

@@ -24,6 +24,7 @@ pub fn draw_plan(edit frame: Frame, work: Job, replay: Replay) {
   outcomes = replay.report.outcomes
   for square in grid.all_squares() {
     var shown = plan_view.attic_tile(work.house, square, palette.shadow)
+    if work.house.is_vent(square) { shown.add_vent() }
     if work.house.has_stain(square) { shown.add_stain() }
 
     // Where paths meet, the selected one is on top, and only it has a background.
@@ -48,7 +49,8 @@ pub fn draw_plan(edit frame: Frame, work: Job, replay: Replay) {
   }
 }
 
-// The house is cut at the selected leak's hole, and its whole path is drawn on that.
+// The house is cut at the selected leak's hole, and its whole path is drawn on that. Only the top
+// of a chimney is drawn, or a path that goes round it would seem to go through.
 pub fn draw_section(edit frame: Frame, work: Job, replay: Replay) {
   outcome = replay.outcome()
   for x in 0..grid.width {
@@ -61,6 +63,7 @@ pub fn draw_section(edit frame: Frame, work: Job, replay: Replay) {
     }
   }
 
+  section_view.draw_skyline(edit frame, work.house)
   for stop in stops_so_far(outcome, replay) {
     section_view.put(
       edit frame,
@@ -89,7 +92,12 @@ pub fn sidebar(work: Job, replay: Replay) {
   if replay.is_over() { report_card(replay.report) } else { ui.label("The rain comes down…") }
   ui.spacer()
   ui.label("1 hole   ≈ path   X repair", style: palette.quiet)
-  ui.separator()
+  if work.house.has_flashing() {
+    ui.label("# chimney   V vent", style: palette.quiet)
+  } else {
+    ui.separator()
+  }
+
   ui.label("Tab next leak  r replay")
   ui.label("n next house   q quit")
 }

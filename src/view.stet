@@ -109,7 +109,10 @@ fn work_screen(state: App) {
   work = state.job
   aim = if state.mode is :aiming(patch) { patch } else { none }
   layout(
-    state.sketch.title + if state.sketch == work.level { "" } else { " (your sketch)" },
+    words.plan_title(
+      work.house,
+      state.sketch.title + if state.sketch == work.level { "" } else { " (your sketch)" },
+    ),
     if aim is none { state.message } else { aiming_help },
     (edit frame) => plan_view.draw(edit frame, work, state.sketch, aim),
     (edit frame) => section_view.draw(edit frame, work),
@@ -119,7 +122,7 @@ fn work_screen(state: App) {
 
 fn storm_screen(work: Job, replay: Replay) {
   layout(
-    "Test storm",
+    words.plan_title(work.house, "Test storm"),
     words.debrief(work, replay.outcome(), replay.report.wasted_repairs),
     (edit frame) => storm_view.draw_plan(edit frame, work, replay),
     (edit frame) => storm_view.draw_section(edit frame, work, replay),

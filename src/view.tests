@@ -4,7 +4,7 @@ import ./sample { leaky_lean_to, square }
 
 pub data Game { state: App, session: ui.Session = ui.Session.new((80, 24)) }
 
-fn Game.new(take home: House) -> Game { Game { state: App.new(home) } }
+pub fn Game.new(take home: House) -> Game { Game { state: App.new(home) } }
 
 pub fn Game.frame_after(edit self, keys: Str) -> Frame {
   edit state = @state
@@ -13,16 +13,16 @@ pub fn Game.frame_after(edit self, keys: Str) -> Frame {
 }
 
 // Returns the text on the screen after these keys.
-fn Game.press(edit self, keys: Str) -> Text { @frame_after(keys).text() }
+pub fn Game.press(edit self, keys: Str) -> Text { @frame_after(keys).text() }
 
-table arrow(direction: Direction) -> Str {
+pub table arrow(direction: Direction) -> Str {
   :north => "\x1b[A"
   :south => "\x1b[B"
   :east  => "\x1b[C"
   :west  => "\x1b[D"
 }
 
-fn Game.walk_to(edit self, goal: grid.Square) -> Text {
+pub fn Game.walk_to(edit self, goal: grid.Square) -> Text {
   @press(sample.way_to(@state.job, goal).map(direction => arrow(direction)).join(""))
 }
 
@@ -125,9 +125,10 @@ fn note_looks(frame: Frame) -> List<Look> {
 test "without color, every stain stands out on every plan, and no old note looks fresh" (
   number: u32,
   count: house.LeakCount,
+  has_flashing: Bool,
 ) {
   set_time_limit(120s)
-  var game = Game.new(house.generate(number, count)), fresh = List<Look>()
+  var game = Game.new(house.generate(number, count, has_flashing)), fresh = List<Look>()
   leaks = copy game.state.job.house.secret_leaks()
   stains = leaks.map(leak => leak.stain)
   for level in job.Level.all {
@@ -269,7 +270,7 @@ test "Tab goes through the leaks, and each one's whole path is drawn" {
 }
 
 // The squares of the plan whose left (0) or right (1) cell is one of these characters.
-fn squares_showing(screen: Str, side: Int, chars: Str) -> Set<grid.Square> {
+pub fn squares_showing(screen: Str, side: Int, chars: Str) -> Set<grid.Square> {
   rows = screen.lines().map(line => line.char_list())
   wanted = chars.char_list()
   Set.of(grid.all_squares().filter(at => wanted.has(rows[at.y + 1][2 * at.x + 1 + side])))
@@ -279,7 +280,7 @@ test "the owner names just the stained rooms, and the roof shows every worn shin
   number: u32,
   count: house.LeakCount,
 ) {
-  home = house.generate(number, count)
+  home = house.generate(number, count, each(false, true))
   screen = Game.new(home).press("uu")
   expect squares_showing(screen, 0, "%") == home.worn_shingles
   for room in home.plan.rooms {
@@ -340,7 +341,8 @@ test "the help fits the screen, and the key that closes it does nothing else" {
 }
 
 test "nothing in the sidebar is cut off" {
-  screen = Game.new(house.generate(u32.max_value(), 4)).press(each("t", "ut", "uut"))
+  home = house.generate(u32.max_value(), 4, each(false, true))
+  screen = Game.new(home).press(each("t", "ut", "uut"))
   expect screen.contains("q quit") and not screen.contains("…")
 }
 
@@ -397,15 +399,17 @@ test "the screen doesn't give the hole away" (presses: List<Press>, is_hosing: B
 test "no keys put her inside a wall, or cut off the sidebar" (
   number: u32,
   count: house.LeakCount,
+  has_flashing: Bool,
   presses: List<Press>,
 ) {
   set_time_limit(120s)
-  var game = Game.new(house.generate(number, count))
+  var game = Game.new(house.generate(number, count, has_flashing))
   for press in presses {
     game.session.advance(storm_beat)
     expect game.press(press.keys).contains("q quit")
     work = game.state.job
     expect work.level is not :rooms or not work.house.plan.is_wall(work.square)
+    expect not work.house.is_chimney(work.square)
   }
 }
 
@@ -415,7 +419,7 @@ fn Game.hose_the_hole(edit self) {
 }
 
 // Calls the storm, and returns the screen once it's over.
-fn Game.sit_out_storm(edit self) -> Text {
+pub fn Game.sit_out_storm(edit self) -> Text {
   _ = @press("sy")
   if edit @state.mode is :storm(replay) { replay.tick = replay.report.storm_ticks() }
   @press("")

@@ -29,6 +29,10 @@ table arrow(dx: Int, dy: Int) -> Char {
   _  | _ => '↑'
 }
 
+pub fn plan_title(home: House, subject: Str) -> Text {
+  subject + if home.has_flashing() { " - flashing house" } else { "" }
+}
+
 pub table arrival(level: Level) -> Str {
   :rooms => "You're back in the rooms."
   :attic => "You crawl into the attic. The ridge runs down the middle, and rafters fall away from it."
