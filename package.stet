@@ -7,7 +7,8 @@ limits src/main.stet
   // Only the water and the storm know where the holes are, or how many. She has to touch a surface
   // to learn how wet it is.
   only src/storm may use src/house.House.secret_leaks
-  only src/water, src/storm may use src/house.House.has_hole
+  only src/storm may use src/house.House.has_hole
+  only src/water may use src/house.House.lets_in
   only src/job may use src/water.Water.dampness
   only src/storm may use src/water.Water.drained
   only src/app may use src/storm.assess

@@ -4,7 +4,7 @@ import ./builder
 import ./fittings { Fittings }
 import ./floorplan { Floorplan, Room }
 import ./grid { Square }
-import ./structure { Material, Spot, Stop, Structure }
+import ./structure { Material, Spot, Stop, Structure, minute }
 
 pub const max_leaks = 4
 
@@ -16,8 +16,9 @@ const decoys_anywhere = 14
 
 pub type LeakCount = Int where 1 <= it <= max_leaks
 
-// `route` is the water's way from `entry`, the hole in the roof, to the floor under `stain`.
-pub data Leak { entry: Square, stain: Square, route: List<Stop> }
+// `route` is the water's way from `entry`, the hole in the roof, to the floor under `stain`. A hole
+// at flashing lets nothing in until it has soaked, and one at a worn shingle needs no soak.
+pub data Leak { entry: Square, stain: Square, route: List<Stop>, soak_minutes: Size = 0 }
 
 pub type House {
   pub readonly number: u32,
@@ -56,10 +57,16 @@ pub fn House.is_vent(self, square: Square) -> Bool {
 
 pub fn House.is_flashing(self, square: Square) -> Bool { fittings.is_flashing(@fittings, square) }
 
-// This and `has_hole` give the answer away, so package.stet says which modules may call them.
+// This, `has_hole` and `lets_in` give the answer away, so package.stet says which modules may call
+// them.
 pub fn House.secret_leaks(self) -> [Leak] { @leaks }
 
 pub fn House.has_hole(self, square: Square) -> Bool { @leaks.any(leak => leak.entry == square) }
+
+// Whether the square leaks once water has been on it for this long without a break.
+pub fn House.lets_in(self, square: Square, soaked_ticks: Int) -> Bool {
+  @leaks.any(leak => leak.entry == square and soaked_ticks >= leak.soak_minutes * minute)
+}
 
 pub fn House.has_stain(self, square: Square) -> Bool { @leaks.any(leak => leak.stain == square) }
 
@@ -109,11 +116,11 @@ fn shingled_squares(fitted: Fittings?) -> List<Square> {
   })
 }
 
-fn leak_at(built: Structure, entry: Square) -> Leak {
-  claim result.entry == entry and result.runs_through(built)
+fn leak_at(built: Structure, entry: Square, soak_minutes: Size = 0) -> Leak {
+  claim result.entry == entry and result.soak_minutes == soak_minutes and result.runs_through(built)
 
-  route = built.route(entry)
-  Leak { entry, stain: route[route.size - 1].spot.square, route }
+  route = built.route(entry, soak_minutes * minute)
+  Leak { entry, stain: route[route.size - 1].spot.square, route, soak_minutes }
 }
 
 fn Leak.crosses(self, built: Structure, material: Material) -> Bool {

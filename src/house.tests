@@ -9,6 +9,11 @@ pub fn rebuilt(home: House, take built: Structure, holes: [Square]) -> House {
 
 pub fn with_holes(home: House, holes: [Square]) -> House { rebuilt(home, home.structure, holes) }
 
+// The same house with just one hole, which needs this long a soak.
+pub fn with_slow_hole(home: House, hole: Square, soak_minutes: Size) -> House {
+  House { ..home, leaks: [leak_at(home.structure, hole, soak_minutes)] }
+}
+
 // This one needn't keep a House's claims, so it's no use for a storm.
 pub fn made_up(
   home: House,

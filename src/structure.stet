@@ -139,7 +139,8 @@ pub spec fn Structure.is_lawful(self, stops: [Stop]) -> Bool {
 }
 
 // Follows the water that comes through a hole in the roof, from the hole to where it ends up.
-pub fn Structure.route(self, hole: Square) -> List<Stop> {
+// It doesn't leave the roof until it has been there for `soak_ticks`.
+pub fn Structure.route(self, hole: Square, soak_ticks: Int = 0) -> List<Stop> {
   claim @is_route(hole, result) and @is_lawful(result)
 
   var stop = Stop { spot: Spot { square: hole, layer: :roof }, ticks: 0 }
@@ -150,7 +151,7 @@ pub fn Structure.route(self, hole: Square) -> List<Stop> {
     invariant if stops.size > 1 { stops[1].spot == @fall_from(stops[0].spot) }
     invariant every i in 1..stops.size - 1 { stops[i + 1].spot == @next(stops[i].spot) }
 
-    stop = Stop { spot, ticks: stop.ticks + @at(stop.spot).material.crossing }
+    stop = Stop { spot, ticks: max(stop.ticks + @at(stop.spot).material.crossing, soak_ticks) }
     stops.push(stop)
     onward = @next(spot)
   }

@@ -1,7 +1,7 @@
 // The hose's water as it moves through a house, one tick at a time, and the dampness that it
 // leaves.
 import ./grid { Square }
-import ./house { House }
+import ./house { House, Leak }
 import ./structure { Material, Spot, minute }
 
 // The part of the roof that the hose wets: a square and the eight around it.
@@ -23,7 +23,10 @@ pub type Water {
   pub readonly landings: List<Spot> = [],
   // The ticks in which water reached the owner's floor.
   pub readonly spilled_ticks: Size = 0,
+  // For each square of the roof that has water on it, the ticks for which it has without a break.
+  soaks: Map<Square, Size> = Map(),
 }
+  claim every drop in @drops { drop.spot.layer is not :roof or drop.leaves_at <= @now + 1 }
   claim every _, tick in @last_wet { tick <= @now }
   claim every drop in @drops { @last_wet.has(drop.spot) }
   claim (@spilled_ticks > 0) == has_floor(@last_wet)
@@ -49,9 +52,7 @@ fn Patch.spots(self, home: House) -> List<Spot> {
     not @wets(home, square) or result.has(Spot { square, layer: :roof })
   }
 
-  grid.all_squares()
-    .filter(square => @wets(home, square))
-    .map(square => Spot { square, layer: :roof })
+  grid.all_squares().filter(square => @wets(home, square)).map(on_roof)
 }
 
 fn Move.is_drip(self) -> Bool { @from.square == @to.square }
@@ -63,6 +64,10 @@ pub spec fn Water.keeps_to_paths(self, home: House) -> Bool {
 }
 
 spec fn Water.is_on(self, spot: Spot) -> Bool { @drops.any(drop => drop.spot == spot) }
+
+fn on_roof(square: Square) -> Spot { Spot { square, layer: :roof } }
+
+fn Water.soaked_ticks(self, square: Square) -> Size { @soaks.get(square) else 0 }
 
 pub fn Water.new() -> Water { Water {} }
 
@@ -103,32 +108,80 @@ pub fn Water.dampness(self, spot: Spot, material: Material) -> Dampness {
   if since < material.drying / 3 { :wet } else if since < material.drying { :damp } else { :dry }
 }
 
-// At a hole, some of the water goes in and the rest runs on down the roof.
-spec fn leads_to(home: House, from: Spot, to: Spot) -> Bool {
-  is_hole = from.layer is :roof and any leak in home.secret_leaks() { leak.entry == from.square }
-  home.structure.next(from) == to or (is_hole and home.structure.fall_from(from) == to)
+// Whether this many ticks, of 15 seconds each, make up the leak's soak time.
+spec fn is_time_up(leak: Leak, soaked_ticks: Int) -> Bool {
+  15 * soaked_ticks >= 60 * leak.soak_minutes
+}
+
+spec fn Water.has_opened(self, home: House, spot: Spot) -> Bool {
+  spot.layer is :roof and any leak in home.secret_leaks() {
+    leak.entry == spot.square and is_time_up(leak, @soaked_ticks(spot.square))
+  }
+}
+
+// At a hole that has had its soak, some of the water goes in and the rest runs on down the roof.
+spec fn Water.leads_to(self, home: House, from: Spot, to: Spot) -> Bool {
+  home.structure.next(from) == to
+    or (@has_opened(home, from) and home.structure.fall_from(from) == to)
+}
+
+spec fn is_caught(covered: [Spot], from: Spot, to: Spot) -> Bool {
+  to.square == from.square and covered.has(to)
 }
 
 // Whether water goes from one spot to the next, and doesn't drip into a pan on the way.
-spec fn flows_to(home: House, covered: [Spot], from: Spot, to: Spot) -> Bool {
-  leads_to(home, from, to) and not (to.square == from.square and covered.has(to))
+spec fn Water.flows_to(self, home: House, covered: [Spot], from: Spot, to: Spot) -> Bool {
+  @leads_to(home, from, to) and not is_caught(covered, from, to)
 }
 
+// Whether water has a way from here to a floor, past the pans, with no hole to go through.
 spec fn flows_to_floor(home: House, covered: [Spot], from: Spot) -> Bool {
   decreases (home.structure.surfaces.get(from)?.height else 0) - Int.min_value()
 
   from.layer is :floor or any to: Spot {
-    flows_to(home, covered, from, to) and flows_to_floor(home, covered, to)
+    home.structure.next(from) == to
+      and not is_caught(covered, from, to)
+      and flows_to_floor(home, covered, to)
   }
+}
+
+// With the hose off, the water on the roof runs down one square in each tick.
+spec fn Water.will_be_on(self, home: House, square: Square, ticks: Int) -> Bool {
+  if ticks <= 0 { return @is_on(on_roof(square)) }
+  any from: Square {
+    home.structure.next(on_roof(from)) == on_roof(square) and @will_be_on(home, from, ticks - 1)
+  }
+}
+
+spec fn Water.will_have_soaked(self, home: House, square: Square, ticks: Int) -> Int {
+  if ticks <= 0 { return @soaked_ticks(square) }
+  if @will_be_on(home, square, ticks) { @will_have_soaked(home, square, ticks - 1) + 1 } else { 0 }
+}
+
+// Whether, this many ticks from now, water will be on the hole and have soaked it for long enough.
+spec fn Water.will_open(self, home: House, leak: Leak, ticks: Int) -> Bool {
+  ticks >= 0
+    and @will_be_on(home, leak.entry, ticks)
+    and is_time_up(leak, @will_have_soaked(home, leak.entry, ticks))
+}
+
+spec fn leaks_to_floor(home: House, covered: [Spot], leak: Leak) -> Bool {
+  home.structure.fall_from(on_roof(leak.entry)) is some(under)
+    and not covered.has(under)
+    and flows_to_floor(home, covered, under)
 }
 
 // Whether any of this water has reached a floor, or will if the pans stay over `covered`.
 pub spec fn Water.ever_spills(self, home: House, covered: [Spot]) -> Bool {
-  has_floor(@last_wet) or any drop in @drops { flows_to_floor(home, covered, drop.spot) }
+  has_floor(@last_wet)
+    or (any drop in @drops { flows_to_floor(home, covered, drop.spot) })
+    or any leak in home.secret_leaks() {
+      leaks_to_floor(home, covered, leak) and any ticks: Int { @will_open(home, leak, ticks) }
+    }
 }
 
-fn moves_from(home: House, from: Spot) -> List<Move> {
-  claim every to: Spot { result.has(Move { from, to }) == leads_to(home, from, to) }
+fn Water.moves_from(self, home: House, from: Spot) -> List<Move> {
+  claim every to: Spot { result.has(Move { from, to }) == @leads_to(home, from, to) }
   claim every move in result { move.from == from and home.structure.allows(from, move.to) }
   claim if home.is_exposed(from) {
     every move in result { home.is_exposed(move.to) }
@@ -137,7 +190,7 @@ fn moves_from(home: House, from: Spot) -> List<Move> {
   var moves = List<Move>()
   if home.structure.next(from) is some(to) { moves.push(Move { from, to }) }
   if from.layer is :roof
-      and home.has_hole(from.square)
+      and home.lets_in(from.square, @soaked_ticks(from.square))
       and home.structure.fall_from(from) is some(to) {
     moves.push(Move { from, to })
   }
@@ -154,10 +207,10 @@ spec fn can_feed(drops: [Drop], now: Int, home: House, spot: Spot) -> Bool {
 
 fn Water.due_moves(self, home: House) -> List<Move> {
   claim every move in result { can_feed(@drops, @now, home, move.to) }
-  claim every move in result { @is_on(move.from) and leads_to(home, move.from, move.to) }
+  claim every move in result { @is_on(move.from) and @leads_to(home, move.from, move.to) }
   claim every drop in @drops {
     every to: Spot {
-      if drop.leaves_at <= @now and leads_to(home, drop.spot, to) {
+      if drop.leaves_at <= @now and @leads_to(home, drop.spot, to) {
         result.has(Move { from: drop.spot, to })
       }
     }
@@ -169,7 +222,7 @@ fn Water.due_moves(self, home: House) -> List<Move> {
 
   var moves = List<Move>()
   for drop in @drops {
-    if drop.leaves_at <= @now { moves.append(moves_from(home, drop.spot)) }
+    if drop.leaves_at <= @now { moves.append(@moves_from(home, drop.spot)) }
   }
 
   moves
@@ -190,7 +243,7 @@ pub fn Water.tick(edit self, home: House, hose: Patch?, covered: [Spot]) {
   claim if hose is none {
     every drop in @drops {
       (old @drops).has(drop)
-        or any source in old @drops { flows_to(home, covered, source.spot, drop.spot) }
+        or any source in old @drops { (old self).flows_to(home, covered, source.spot, drop.spot) }
     }
   }
 
@@ -198,7 +251,7 @@ pub fn Water.tick(edit self, home: House, hose: Patch?, covered: [Spot]) {
   claim every drop in old @drops { drop.leaves_at <= @now or @drops.has(drop) }
   claim every drop in old @drops {
     every to: Spot {
-      if drop.leaves_at <= @now and flows_to(home, covered, drop.spot, to) { @is_on(to) }
+      if drop.leaves_at <= @now and (old self).flows_to(home, covered, drop.spot, to) { @is_on(to) }
     }
   }
 
@@ -211,6 +264,28 @@ pub fn Water.tick(edit self, home: House, hose: Patch?, covered: [Spot]) {
 
   // It gets in nowhere but at a hole.
   claim if (old self).keeps_to_paths(home) { @keeps_to_paths(home) }
+
+  // A soak goes on for as long as water is on the square, and any break starts it again.
+  claim every square: Square {
+    @soaked_ticks(square)
+      == if @is_on(on_roof(square)) { (old self).soaked_ticks(square) + 1 } else { 0 }
+  }
+
+  // Wherever the hose is, nothing gets indoors through a hole whose soak time isn't up.
+  claim every drop in @drops {
+    drop.spot.layer is :roof or (old @drops).has(drop) or any source in old @drops {
+      (old self).flows_to(home, covered, source.spot, drop.spot)
+        and (source.spot.layer is not :roof or (old self).has_opened(home, source.spot))
+    }
+  }
+
+  // Once it's up, water on the hole always gets in.
+  claim every drop in old @drops {
+    if (old self).has_opened(home, drop.spot)
+        and home.structure.fall_from(drop.spot) is some(under) {
+      @is_on(under) or covered.has(under)
+    }
+  }
 
   // Water that has just arrived can't go on until a later tick.
   claim every drop in @drops { drop.leaves_at > @now }
@@ -248,6 +323,9 @@ pub fn Water.tick(edit self, home: House, hose: Patch?, covered: [Spot]) {
 
     @last_wet[drop.spot] = @now
   }
+
+  roof_drops = @drops.filter(drop => drop.spot.layer is :roof)
+  @soaks = Map.of(roof_drops, drop => (drop.spot.square, @soaked_ticks(drop.spot.square) + 1))
 
   prove every spot in reached { @last_wet.has(spot) }
   prove every spot, _ in old @last_wet { @last_wet.has(spot) }

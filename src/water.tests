@@ -1,3 +1,5 @@
+import random
+import ./builder
 import ./house { LeakCount }
 import ./sample { leaky_lean_to, spot, square }
 
@@ -119,4 +121,65 @@ test "the hose wets its patch but not the chimney, wherever it's aimed" (number:
   }
 
   expect not water.drained(home, []).last_wet.any((at, _) => chimney.has(at.square))
+}
+
+// House 12 with one hole, at the flashing of this number.
+fn slow_house(flashing: Int, soak_minutes: Size) -> (House, Square) {
+  home = house.generate(12, 1, has_flashing: true)
+  hole = sample.flashing_squares(home)[flashing]
+  (house.with_slow_hole(home, hole, soak_minutes), hole)
+}
+
+fn Water.last_wet_under(self, hole: Square) -> Size? {
+  @last_wet.get(Spot { square: hole, layer: :framing })
+}
+
+test "the timber gets wet just the soak time after the flashing, and a break starts that again" {
+  minutes = each(3, 8)
+  (home, hole) = slow_house(each(0..10), minutes)
+  var water = Water.new()
+  for _ in 0..2 {
+    before = water.last_wet_under(hole)
+    water.run(home, Patch { center: hole }, 4 * minutes)
+    expect water.last_wet_under(hole) == before
+    water.run(home, Patch { center: hole }, 1)
+    expect water.last_wet_under(hole) == water.now
+    water.run(home, none, 2 * minute)
+  }
+}
+
+test "runoff soaks a hole, and goes on soaking it as the roof drains" {
+  whole = house.generate(12, 1, has_flashing: true)
+  chimney = (whole.fittings else panic("it's a flashing house")).chimney
+  hole = Square { ..chimney.northwest, y: chimney.northwest.y - 1 }
+  home = house.with_slow_hole(whole, hole, 3)
+
+  // Some of this patch's water goes round the chimney, so it takes three extra ticks to pass.
+  above = Patch {
+    center: Square { x: chimney.uphill_column() + builder.uphill(hole.x).dx, y: hole.y },
+  }
+
+  (hosed, leaks) = each((8, false), (9, true))
+  var water = Water.new()
+  water.run(home, above, hosed)
+  expect water.wet_indoors().is_empty()
+  expect (water.drained(home, []).spilled_ticks > 0) == leaks
+}
+
+// The model only looks at when the hole's square has had water on it.
+test "however the hose is moved, a hole lets water in just when it has had its soak" (seed: u32) {
+  set_time_limit(120s)
+  var rng = random.new(seed), water = Water.new(), was_wet = List<Bool>()
+  minutes = rng.between(3, 8)
+  (home, hole) = slow_house(rng.below(10), minutes)
+  near = grid.all_squares().filter(at => (at.y - hole.y).abs() <= 2 and (at.x - hole.x).abs() <= 3)
+  for _ in 0..12 {
+    hose = if rng.chance(0.8) { rng.choice(near).map(center => Patch { center }) } else { none }
+    for _ in 0..rng.between(1, if hose is none { 5 } else { 30 }) {
+      water.tick(home, hose, [])
+      has_got_in = water.landings.has(Spot { square: hole, layer: :framing })
+      expect has_got_in == (was_wet.last_items(4 * minutes).count(wet => wet) == 4 * minutes)
+      was_wet.push(water.last_wet.get(on_roof(hole)) == water.now)
+    }
+  }
 }
