@@ -14,6 +14,12 @@ const decoys_near_each_leak = 4
 const cluster_radius = 2
 const decoys_anywhere = 14
 
+const least_soak_minutes = 3
+const most_soak_minutes = 8
+
+// How often a flashing house's only leak is put at flashing.
+const lone_flashing_chance = 0.62
+
 pub type LeakCount = Int where 1 <= it <= max_leaks
 
 // `route` is the water's way from `entry`, the hole in the roof, to the floor under `stain`. A hole
@@ -27,7 +33,7 @@ pub type House {
   // Only a flashing house has these.
   pub readonly fittings: Fittings?,
   leaks: List<Leak>,
-  // The shingles that look worn. Every hole is at one, but most of them are sound.
+  // The shingles that look worn. Most are sound, but every hole that isn't at flashing is at one.
   pub readonly worn_shingles: Set<Square>,
 }
   claim @structure.is_shingled()
@@ -87,11 +93,26 @@ spec fn stays_clear(route: [Stop], hole: Square) -> Bool {
   every stop in route { stop.spot.square != hole }
 }
 
+spec fn soaks_fairly(leak: Leak, fitted: Fittings?) -> Bool {
+  if fittings.is_flashing(fitted, leak.entry) {
+    3 <= leak.soak_minutes <= 8
+  } else {
+    leak.soak_minutes == 0
+  }
+}
+
 pub fn generate(number: u32, leak_count: LeakCount, has_flashing: Bool = false) -> House {
   claim result.number == number and result.leaks.size == leak_count
   claim result.has_flashing() == has_flashing
   claim are_fair(result.leaks, result.plan)
-  claim every leak in result.leaks { result.worn_shingles.has(leak.entry) }
+  claim every leak in result.leaks {
+    soaks_fairly(leak, result.fittings)
+      and (result.is_flashing(leak.entry) or result.worn_shingles.has(leak.entry))
+  }
+
+  claim if has_flashing and leak_count >= 2 {
+    any leak in result.leaks { result.is_flashing(leak.entry) }
+  }
 
   // Marking the square over a stain never fixes anything.
   claim every leak in result.leaks { not result.has_stain(leak.entry) }
@@ -99,28 +120,42 @@ pub fn generate(number: u32, leak_count: LeakCount, has_flashing: Bool = false) 
   var rng = random.new(number)
   plan = floorplan.generate(edit rng)
 
+  // This is settled first, or the structures that are thrown away would skew it.
+  needs_slow_leak = has_flashing and (leak_count > 1 or rng.chance(lone_flashing_chance))
+  slow_index = if needs_slow_leak { rng.below(leak_count) } else { none }
+
   // Now and then a structure has no room for enough good leaks.
   loop {
     fitted = if has_flashing { fittings.place(edit rng, plan) } else { none }
     built = builder.build(edit rng, fitted)
-    shingles = shingled_squares(fitted)
-    leaks = choose_leaks(edit rng, built, plan, shingles, leak_count) else continue
-    worn_shingles = wear_shingles(edit rng, leaks, shingles, plan.ladder)
+    leaks = choose_leaks(edit rng, built, plan, fitted, leak_count, slow_index) else continue
+    worn_shingles = wear_shingles(edit rng, leaks, fitted, plan.ladder)
     return House { number, structure: built, plan, fittings: fitted, leaks, worn_shingles }
   }
 }
 
-fn shingled_squares(fitted: Fittings?) -> List<Square> {
-  grid.all_squares().filter(square => {
-    not fittings.is_chimney(fitted, square) and not fittings.is_flashing(fitted, square)
-  })
-}
+pub fn Leak.is_slow(self) -> Bool { @soak_minutes > 0 }
 
 fn leak_at(built: Structure, entry: Square, soak_minutes: Size = 0) -> Leak {
   claim result.entry == entry and result.soak_minutes == soak_minutes and result.runs_through(built)
 
   route = built.route(entry, soak_minutes * minute)
   Leak { entry, stain: route[route.size - 1].spot.square, route, soak_minutes }
+}
+
+// The leak that each square of the roof would have, if it had a hole.
+fn possible_leaks(edit rng: Rng, built: Structure, fitted: Fittings?) -> List<Leak> {
+  claim every leak in result { leak.runs_through(built) and soaks_fairly(leak, fitted) }
+
+  var leaks = List<Leak>()
+  for entry in grid.all_squares() {
+    if fittings.is_chimney(fitted, entry) { continue }
+    is_slow = fittings.is_flashing(fitted, entry)
+    soak_minutes = if is_slow { rng.between(least_soak_minutes, most_soak_minutes) } else { 0 }
+    leaks.push(leak_at(built, entry, soak_minutes))
+  }
+
+  leaks
 }
 
 fn Leak.crosses(self, built: Structure, material: Material) -> Bool {
@@ -154,30 +189,38 @@ fn suits_lesson(leak: Leak, built: Structure, earlier: [Leak]) -> Bool {
   }
 }
 
+// The leak at `slow_index` has to be at flashing, and any other may be.
 fn choose_leaks(
   edit rng: Rng,
   built: Structure,
   plan: Floorplan,
-  entries: [Square],
+  fitted: Fittings?,
   count: LeakCount,
+  slow_index: Int?,
 ) -> List<Leak>? {
   claim if result is some(chosen) {
-    every leak in chosen { leak.runs_through(built) }
+    every leak in chosen { leak.runs_through(built) and soaks_fairly(leak, fitted) }
   }
 
   claim if result is some(chosen) { chosen.size == count and are_fair(chosen, plan) }
+  claim if result is some(chosen) {
+    every i, leak in chosen { i != slow_index or leak.is_slow() }
+  }
 
   var candidates =
-    entries.map(entry => leak_at(built, entry)).filter(leak => leak.is_worth_tracing(plan))
+    possible_leaks(edit rng, built, fitted).filter(leak => leak.is_worth_tracing(plan))
   rng.shuffle(edit candidates)
 
   var leaks = List<Leak>()
   while leaks.size < count {
     invariant leaks.size <= count and are_fair(leaks, plan)
-    invariant every leak in leaks { leak.runs_through(built) }
+    invariant every leak in leaks { leak.runs_through(built) and soaks_fairly(leak, fitted) }
+    invariant every i, leak in leaks { i != slow_index or leak.is_slow() }
 
     chosen = try candidates.first_where(leak => {
-      suits_lesson(leak, built, leaks) and leaks.all(other => can_tell_apart(leak, other))
+      (leaks.size != slow_index or leak.is_slow())
+        and suits_lesson(leak, built, leaks)
+        and leaks.all(other => can_tell_apart(leak, other))
     })
 
     leaks.push(chosen)
@@ -186,16 +229,23 @@ fn choose_leaks(
   leaks
 }
 
-// Decoys lie around each hole, so that a worn shingle in about the right place needn't be the one.
-// The hole is in their cluster, but never at its middle, which would give it away.
-fn wear_shingles(edit rng: Rng, leaks: [Leak], shingles: [Square], hatch: Square) -> Set<Square> {
-  claim every leak in leaks { result.has(leak.entry) }
+// Decoys lie around each shingle hole, so that a worn shingle in about the right place needn't be
+// the one. The hole is in their cluster, but never at its middle, which would give it away. A
+// cluster beside flashing that leaks would give that away too, so it has none.
+fn wear_shingles(edit rng: Rng, leaks: [Leak], fitted: Fittings?, hatch: Square) -> Set<Square> {
+  claim every leak in leaks { leak.is_slow() or result.has(leak.entry) }
 
-  squares = shingles.filter(square => square != hatch)
+  squares = grid.all_squares().filter(square => {
+    square != hatch
+      and not fittings.is_chimney(fitted, square)
+      and not fittings.is_flashing(fitted, square)
+  })
+
   var worn = rng.sample(squares, decoys_anywhere)
   for at, leak in leaks {
-    invariant every i in 0..at { worn.has(leaks[i].entry) }
+    invariant every i in 0..at { leaks[i].is_slow() or worn.has(leaks[i].entry) }
 
+    if leak.is_slow() { continue }
     worn.push(leak.entry)
     others = squares.filter(square => square != leak.entry)
     clusters = grid.all_squares()

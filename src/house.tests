@@ -1,5 +1,6 @@
 import codec
 import sha256
+import ./sample
 
 // These make the houses that other modules' tests need, and that the generator wouldn't.
 pub fn rebuilt(home: House, take built: Structure, holes: [Square]) -> House {
@@ -31,7 +32,7 @@ test "each leak stains a room's ceiling, well away from its hole" (number: u32, 
     expect leak.route.last()?.spot == Spot { square: leak.stain, layer: :floor }
     expect house.plan.room_at(leak.stain) is not none
     expect leak.entry.steps_to(leak.stain) >= 4
-    expect house.worn_shingles.has(leak.entry)
+    expect house.worn_shingles.has(leak.entry) != house.is_flashing(leak.entry)
   }
 }
 
@@ -44,7 +45,7 @@ test "a look at the roof doesn't find a hole, since sound shingles are worn near
   sound = house.worn_shingles.keys().filter(square => not holes.has(square))
   expect sound.size >= 10 and not sound.has(house.plan.ladder)
   expect not house.worn_shingles.any(at => house.is_chimney(at) or house.is_flashing(at))
-  for hole in holes {
+  for hole in holes.filter(at => not house.is_flashing(at)) {
     // A worn shingle near one hole can happen to be another hole.
     expect house.worn_shingles.count(square => 1 <= square.steps_to(hole) <= 4) >= 4
     expect sound.any(square => square.steps_to(hole) <= 4)
@@ -143,4 +144,47 @@ test "numbered houses keep their rooms, timbers, pipes, holes, stains and worn s
   }
 
   expect codec.hex(hash.digest()[..8]) == "7fb10207165ec95b"
+}
+
+test "with two or more leaks one is at flashing, and just those need a soak" (number: u32) {
+  house = generate(number, each(2..=4), has_flashing: true)
+  expect house.leaks.any(leak => house.is_flashing(leak.entry))
+  for leak in house.leaks {
+    expect if house.is_flashing(leak.entry) {
+      3 <= leak.soak_minutes <= 8
+    } else {
+      leak.soak_minutes == 0
+    }
+  }
+}
+
+// Which of the ten it is: 0 to 7 beside the chimney, from the northwest, and then the vents.
+fn flashing_number(house: House, square: Square) -> Int? {
+  fitted = try house.fittings
+  beside = sample.flashing_squares(house).filter(at => not fitted.vents.has(at))
+  (beside + fitted.vents).find(square)
+}
+
+test "a lone leak is at flashing in 50 to 75% of houses, and nothing hints at which flashing" {
+  set_time_limit(120s)
+  var places = Map<Int, Int>(), soaks = Set<Int>(), worn_near = Map<Bool, List<Int>>()
+  for number in 0..1000 {
+    house = generate(u32(number), 1, has_flashing: true)
+    leak = house.leaks[0]
+    places.increment(flashing_number(house, leak.entry) else continue)
+    soaks.add(leak.soak_minutes)
+    expect house.worn_shingles.size == decoys_anywhere
+    for at in sample.flashing_squares(house) {
+      crowd = house.worn_shingles.count(worn => worn.steps_to(at) <= 4)
+      worn_near.get_or_insert(at == leak.entry, []).push(crowd)
+    }
+  }
+
+  total = places.values().sum()
+  expect 500 <= total <= 750 and soaks == Set.of([3, 4, 5, 6, 7, 8])
+  expect places.size == 10 and places.values().all(times => 5 * times <= total)
+
+  // On average, flashing with a hole has as many worn shingles near it as sound flashing has.
+  means = [true, false].map(is_hole => F64(worn_near[is_hole].sum()) / F64(worn_near[is_hole].size))
+  expect (means[0] - means[1]).abs() < 0.2
 }

@@ -47,7 +47,7 @@ fn other_structure(work: Job, other: Structure) -> Structure {
 }
 
 // The same rooms are stained, and a stain that she has seen stays put. But each has one or two
-// leaks, from holes anywhere.
+// leaks, from holes anywhere, which need any soak.
 fn other_leaks(edit rng: Rng, work: Job) -> List<Leak> {
   squares = grid.all_squares().filter(square => not work.house.is_chimney(square))
   var leaks = List<Leak>()
@@ -60,7 +60,9 @@ fn other_leaks(edit rng: Rng, work: Job) -> List<Leak> {
 
     for stain in stains {
       for entry in rng.sample(squares, rng.between(1, 2)) {
-        leaks.push(Leak { entry, stain, route: work.house.structure.route(entry) })
+        soak_minutes = if work.house.is_flashing(entry) { rng.between(3, 8) } else { 0 }
+        route = work.house.structure.route(entry, soak_minutes * structure.minute)
+        leaks.push(Leak { entry, stain, route, soak_minutes })
       }
     }
   }
@@ -69,6 +71,7 @@ fn other_leaks(edit rng: Rng, work: Job) -> List<Leak> {
 }
 
 // All that's left is the water on the roof, if she's there, and the drips that she can see.
+// Every soak is forgotten.
 fn visible_water(work: Job) -> Water {
   sight = in_sight(work)
   drops = work.water.drops.filter(drop => work.level is :roof and drop.spot.layer is :roof)

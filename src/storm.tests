@@ -47,8 +47,9 @@ test "of two leaks behind one stain, fixing one leaves the other" {
 }
 
 // She marks every hole, sets pans along the leaks' paths, and hoses at or above some of the holes.
-fn after_hosing(number: u32, count: house.LeakCount) -> Job {
-  var rng = random.stream(number, count), work = Job.new(house.generate(number, count))
+fn after_hosing(number: u32, count: house.LeakCount, has_flashing: Bool) -> Job {
+  var rng = random.stream(number, count)
+  var work = Job.new(house.generate(number, count, has_flashing))
   leaks = copy work.house.secret_leaks()
   for leak in leaks {
     go_to(edit work, :attic, leak.entry)
@@ -66,7 +67,7 @@ fn after_hosing(number: u32, count: house.LeakCount) -> Job {
     if rng.chance(0.7) { work.toggle_pan() }
     ridge = Square { x: 11, y: leak.entry.y }
     work.start_hose(Patch { center: if rng.chance(0.5) { leak.entry } else { ridge } })
-    for _ in 0..rng.below(6) { work.touch() }
+    for _ in 0..rng.below(6 + 2 * leak.soak_minutes) { work.touch() }
   }
 
   work
@@ -77,7 +78,7 @@ test "calling the storm early spills just as much as waiting for the house to dr
   count: house.LeakCount,
 ) {
   set_time_limit(120s)
-  var work = after_hosing(number, count)
+  var work = after_hosing(number, count, each(false, true))
   (report, called_at) = (assess(work), work.water.now)
   work.stop_hose()
   for _ in 0..30 { work.wait() }

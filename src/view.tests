@@ -291,9 +291,10 @@ test "the owner names just the stained rooms, and the roof shows every worn shin
 test "the storm draws just the squares that the hose wets, and numbers each hole" (
   number: u32,
   count: house.LeakCount,
+  has_flashing: Bool,
 ) {
   set_time_limit(120s)
-  home = house.generate(number, count)
+  home = house.generate(number, count, has_flashing)
   holes = home.secret_leaks().map(leak => leak.entry)
   var game = Game.new(home)
   _ = game.press("sy")
@@ -317,10 +318,13 @@ test "the storm draws just the squares that the hose wets, and numbers each hole
   }
 }
 
-// Where it gets wet indoors if each hole is hosed for a moment.
+// Where it gets wet indoors if each hole is hosed for a moment more than its soak time.
 fn hosed_squares(home: House) -> Set<grid.Square> {
   var wet = water.Water.new()
-  for leak in home.secret_leaks() { wet.tick(home, Patch { center: leak.entry }, []) }
+  for leak in home.secret_leaks() {
+    for _ in 0..=4 * leak.soak_minutes { wet.tick(home, Patch { center: leak.entry }, []) }
+  }
+
   while not wet.drops.is_empty() { wet.tick(home, none, []) }
   Set.of(wet.last_wet.keys().filter(at => at.layer is not :roof).map(at => at.square))
 }

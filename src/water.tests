@@ -87,9 +87,10 @@ test "the hose's water follows a leak's route, and keeps its times" (
   number: u32,
   count: LeakCount,
 ) {
-  whole = house.generate(number, count)
+  set_time_limit(120s)
+  whole = house.generate(number, count, each(false, true))
   leak = whole.secret_leaks()[count - 1]
-  home = house.with_holes(whole, [leak.entry])
+  home = house.with_slow_hole(whole, leak.entry, leak.soak_minutes)
   var water = Water.new()
   for tick in 0..leak.route[leak.route.size - 1].ticks + minute {
     water.tick(home, Patch { center: leak.entry }, [])
