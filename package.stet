@@ -11,4 +11,5 @@ limits src/main.stet
   only src/water may use src/house.House.lets_in
   only src/job may use src/water.Water.dampness
   only src/storm may use src/water.Water.drained
+  only src/storm may use src/water.Water.longest_soak
   only src/app may use src/storm.assess

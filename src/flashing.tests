@@ -1,9 +1,10 @@
 // Flashing houses, as the player sees them.
 import ./grid { Square }
-import ./house
+import ./house { House, Leak, LeakCount }
 import ./job { Level }
 import ./sample { chimney_squares, flashing_squares, go_to }
 import ./view { Game, squares_showing }
+import ./water { Patch }
 
 test "every plan shows the chimney and the vents, and the roof's shows the flashing" (number: u32) {
   home = house.generate(number, 1, has_flashing: true)
@@ -60,4 +61,125 @@ test "she can stand on a vent, and feel its flashing" {
   var game = Game.new(home)
   for level in Level.all { go_to(edit game.state.job, level, vent) }
   expect game.press("t").contains("You feel around: flashing dry.")
+}
+
+// The lowest-numbered flashing house with one leak, which is at flashing or at a worn shingle.
+fn first_house(is_at_flashing: Bool) -> (House, Leak) {
+  var number: u32 = 0
+  loop {
+    home = house.generate(number, 1, has_flashing: true)
+    leak = copy home.secret_leaks()[0]
+    if home.is_flashing(leak.entry) == is_at_flashing { return (home, leak) }
+    number += 1
+  }
+}
+
+fn under_the_hole(is_at_flashing: Bool) -> (Game, Leak) {
+  (home, leak) = first_house(is_at_flashing)
+  var game = Game.new(home)
+  _ = game.press("u")
+  _ = game.walk_to(leak.entry)
+  (game, leak)
+}
+
+// Touches, and returns what the screen says of the timber overhead.
+fn feel_timber(edit game: Game) -> Text {
+  report = game.press("t").cut_text("You feel around: ").1 else panic("she didn't touch")
+  report.cut(',').0.cut_last(' ').1 else panic("a surface and its feel are two words")
+}
+
+test "under the hose, the timber at a flashing hole stays dry for its soak time" {
+  (start, leak) = under_the_hole(true)
+  var game = start
+  _ = game.press("hh")
+  for _ in 0..2 * leak.soak_minutes { expect feel_timber(edit game) == "dry" }
+  expect feel_timber(edit game) == "wet"
+}
+
+test "five short soaks don't add up to a long one" {
+  var game = under_the_hole(true).0
+  _ = game.press("hhwow".repeat(5))
+  expect feel_timber(edit game) == "dry"
+  _ = game.press("x")
+  screen = game.sit_out_storm()
+  expect screen.contains("Dripped on floors: 0 min") and screen.count("★") == 4
+  expect screen.contains("your longest was 2 min.")
+}
+
+test "a long soak opens the hole, and wets the floor" {
+  var game = under_the_hole(true).0
+  _ = game.press("hhwwwwwx")
+  screen = game.sit_out_storm()
+  expect screen.count("★") == 3 and screen.contains("☆ Floors kept dry")
+  expect screen.contains("your longest was 10 min.")
+}
+
+test "water that drains in the storm counts toward the soak, and can open the hole" {
+  whole = house.generate(12, 1, has_flashing: true)
+  corner = chimney_squares(whole)[0]
+  hole = Square { ..corner, y: corner.y - 1 }
+  var game = Game.new(house.with_slow_hole(whole, hole, 3))
+  go_to(edit game.state.job, :roof, hole)
+
+  // From the ridge, the water takes a while to arrive and three ticks more than the hose to pass.
+  game.state.perform(:start_hose(Patch {
+    center: Square { x: if hole.x < 12 { 10 } else { 13 }, y: hole.y },
+  }))
+
+  (keys, longest, stars) = each(("wx", 2, 4), ("wtx", 3, 3))
+  _ = game.press(keys)
+  screen = game.sit_out_storm()
+  expect screen.contains("Needs 3 min of water; your longest was {longest} min.")
+  expect screen.count("★") == stars and screen.contains("☆ Floors kept dry") == (stars == 3)
+}
+
+test "hosing above the chimney leaves its downhill flashing dry" {
+  home = first_house(true).0
+  chimney = chimney_squares(home)
+  (west, east) = (chimney[0].x - 1, chimney[0].x + 2)
+  (uphill, downhill) = if west < 12 { (east, west) } else { (west, east) }
+  var game = Game.new(home)
+  _ = game.press("uu")
+  _ = game.walk_to(Square { x: uphill, y: chimney[each(0, 2)].y })
+  expect game.press("hhwwwwwt").contains("You feel around: flashing wet.")
+  for y in [chimney[0].y, chimney[2].y] {
+    _ = game.walk_to(Square { x: downhill, y })
+    expect game.press("t").contains("You feel around: flashing dry.")
+  }
+
+  expect game.press(view.arrow(if west < 12 { :east } else { :west }))
+    .contains("The chimney is in the way.")
+}
+
+test "in a flashing house, a hole at a worn shingle still leaks at once" {
+  var game = under_the_hole(false).0
+  _ = game.press("hh")
+  expect feel_timber(edit game) == "wet"
+  screen = game.sit_out_storm()
+  expect not screen.contains("Needs") and not screen.contains("your longest")
+}
+
+test "the storm's time and replay for a flashing leak include the soak" {
+  (home, leak) = first_house(true)
+  at_once = home.structure.route(leak.entry)
+  ticks = at_once[at_once.size - 1].ticks - 1 + 4 * leak.soak_minutes
+  var game = Game.new(home)
+  expect game.press("sy").contains("Water takes {ticks.ceil_div(4)} min")
+  expect squares_showing(game.watch(4 * leak.soak_minutes), 1, "≈").is_empty()
+  expect game.watch(ticks - 4 * leak.soak_minutes - 1).contains("The rain comes down")
+  expect game.watch(1).contains("The owner calls back.")
+}
+
+test "all that the storm says of each leak fits the screen" (number: u32, count: LeakCount) {
+  set_time_limit(120s)
+  home = house.generate(number, count, has_flashing: true)
+  var game = Game.new(home)
+  _ = game.press(each("", "ux"))
+  _ = game.sit_out_storm()
+  for index, leak in home.secret_leaks() {
+    screen = game.press(if index == 0 { "" } else { "\t" })
+    expect screen.contains("floor.") and screen.contains("q quit") and not screen.contains("…")
+    expect screen.contains("Needs {leak.soak_minutes} min of water; your longest was 0 min.")
+      == home.is_flashing(leak.entry)
+  }
 }

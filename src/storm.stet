@@ -7,7 +7,8 @@ import ./structure { minute }
 const par_minutes_to_start = 20
 const par_minutes_for_each_leak = 35
 
-pub data Outcome { leak: Leak, is_fixed: Bool }
+// `longest_soak` is the most ticks for which she kept water on the hole without a break.
+pub data Outcome { leak: Leak, is_fixed: Bool, longest_soak: Size }
 
 pub data Report {
   outcomes: List<Outcome>,
@@ -71,8 +72,11 @@ pub fn assess(work: Job) -> Report {
   drained = work.water.drained(work.house, work.covered_spots())
 
   Report {
-    outcomes: work.house.secret_leaks()
-      .map(leak => Outcome { leak, is_fixed: work.repairs.has(leak.entry) }),
+    outcomes: work.house.secret_leaks().map(leak => Outcome {
+      leak,
+      is_fixed: work.repairs.has(leak.entry),
+      longest_soak: drained.longest_soak(leak.entry),
+    }),
     wasted_repairs: work.repairs.filter(square => not work.house.has_hole(square)),
     ticks_taken: work.water.now,
     spilled_ticks: drained.spilled_ticks,

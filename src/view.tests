@@ -27,7 +27,7 @@ pub fn Game.walk_to(edit self, goal: grid.Square) -> Text {
 }
 
 // Lets the storm play for this many ticks.
-fn Game.watch(edit self, ticks: Int) -> Text {
+pub fn Game.watch(edit self, ticks: Int) -> Text {
   for _ in 0..ticks {
     _ = @press("")
     @session.advance(storm_beat)

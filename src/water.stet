@@ -25,6 +25,8 @@ pub type Water {
   pub readonly spilled_ticks: Size = 0,
   // For each square of the roof that has water on it, the ticks for which it has without a break.
   soaks: Map<Square, Size> = Map(),
+  // The most that each of those has ever been.
+  longest_soaks: Map<Square, Size> = Map(),
 }
   claim every drop in @drops { drop.spot.layer is not :roof or drop.leaves_at <= @now + 1 }
   claim every _, tick in @last_wet { tick <= @now }
@@ -68,6 +70,8 @@ spec fn Water.is_on(self, spot: Spot) -> Bool { @drops.any(drop => drop.spot == 
 fn on_roof(square: Square) -> Spot { Spot { square, layer: :roof } }
 
 fn Water.soaked_ticks(self, square: Square) -> Size { @soaks.get(square) else 0 }
+
+pub fn Water.longest_soak(self, square: Square) -> Size { @longest_soaks.get(square) else 0 }
 
 pub fn Water.new() -> Water { Water {} }
 
@@ -271,6 +275,10 @@ pub fn Water.tick(edit self, home: House, hose: Patch?, covered: [Spot]) {
       == if @is_on(on_roof(square)) { (old self).soaked_ticks(square) + 1 } else { 0 }
   }
 
+  claim every square: Square {
+    @longest_soak(square) == max((old self).longest_soak(square), @soaked_ticks(square))
+  }
+
   // Wherever the hose is, nothing gets indoors through a hole whose soak time isn't up.
   claim every drop in @drops {
     drop.spot.layer is :roof or (old @drops).has(drop) or any source in old @drops {
@@ -326,6 +334,9 @@ pub fn Water.tick(edit self, home: House, hose: Patch?, covered: [Spot]) {
 
   roof_drops = @drops.filter(drop => drop.spot.layer is :roof)
   @soaks = Map.of(roof_drops, drop => (drop.spot.square, @soaked_ticks(drop.spot.square) + 1))
+  for square, ticks in @soaks {
+    @longest_soaks[square] = max(@longest_soaks.get(square) else 0, ticks)
+  }
 
   prove every spot in reached { @last_wet.has(spot) }
   prove every spot, _ in old @last_wet { @last_wet.has(spot) }

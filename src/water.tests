@@ -183,4 +183,7 @@ test "however the hose is moved, a hole lets water in just when it has had its s
       was_wet.push(water.last_wet.get(on_roof(hole)) == water.now)
     }
   }
+
+  spells = was_wet.split_where(wet => not wet).map(spell => spell.size)
+  expect water.longest_soak(hole) == spells.max()
 }

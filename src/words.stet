@@ -60,15 +60,26 @@ pub fn room(home: House, stain: Square) -> Text {
 pub fn debrief(work: Job, outcome: Outcome, wasted_repairs: [Square]) -> Text {
   leak = outcome.leak
   nearest = wasted_repairs.map(repair => repair.steps_to(leak.entry)).min()
+
+  // A slow leak's soak has to fit on the first line too.
+  nearest_try = if leak.is_slow() { "Nearest try:" } else { "Your nearest try is" }
   opening = match nearest {
-    _ if outcome.is_fixed => "Fixed. Water took"
-    some(steps) => "Your nearest try is {steps.with_noun("square", "squares")} off. Water takes"
-    none => "You didn't find this one. Water takes"
+    _ if outcome.is_fixed => "Fixed."
+    some(steps) => "{nearest_try} {steps.with_noun("square", "squares")} off."
+    none => "You didn't find this one."
   }
 
   var surfaces = leak.route[1..].map(stop => work.house.structure.at(stop.spot).material.title)
   surfaces.dedup()
-  "{opening} {minutes(leak.route[leak.route.size - 1].ticks)}: {surfaces.join(" → ")}."
+  took = if outcome.is_fixed { "took" } else { "takes" }
+  way = "Water {took} {minutes(leak.route[leak.route.size - 1].ticks)}: {surfaces.join(" → ")}."
+  if leak.is_slow() { "{opening} {soak_report(outcome)}\n{way}" } else { "{opening} {way}" }
+}
+
+// Her longest is rounded down, so it's only enough if the hole did open.
+fn soak_report(outcome: Outcome) -> Text {
+  longest = outcome.longest_soak / minute
+  "Needs {outcome.leak.soak_minutes} min of water; your longest was {longest} min."
 }
 
 pub table verdict(stars: Int, is_guesswork: Bool) -> Str {
