@@ -139,8 +139,9 @@ pub fn App.start_storm(edit self) {
 
 pub fn App.next_house(self, report: Report) -> House {
   claim result.secret_leaks().size == report.next_leak_count()
+  claim result.has_flashing() == report.next_has_flashing()
 
-  house.generate(@job.house.number +% 1, report.next_leak_count())
+  house.generate(@job.house.number +% 1, report.next_leak_count(), report.next_has_flashing())
 }
 
 pub fn Replay.outcome(self) -> read Outcome { @report.outcomes[@selected] }

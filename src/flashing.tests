@@ -88,6 +88,12 @@ fn feel_timber(edit game: Game) -> Text {
   report.cut(',').0.cut_last(' ').1 else panic("a surface and its feel are two words")
 }
 
+// Goes on from the storm, and returns whether that house has flashing, and how many leaks.
+fn next_house(edit game: Game) -> (Bool, Int) {
+  screen = game.press("n")
+  (screen.contains("flashing house"), game.state.job.house.secret_leaks().size)
+}
+
 test "under the hose, the timber at a flashing hole stays dry for its soak time" {
   (start, leak) = under_the_hole(true)
   var game = start
@@ -111,7 +117,7 @@ test "a long soak opens the hole, and wets the floor" {
   _ = game.press("hhwwwwwx")
   screen = game.sit_out_storm()
   expect screen.count("★") == 3 and screen.contains("☆ Floors kept dry")
-  expect screen.contains("your longest was 10 min.")
+  expect screen.contains("your longest was 10 min.") and next_house(edit game) == (true, 2)
 }
 
 test "water that drains in the storm counts toward the soak, and can open the hole" {
@@ -182,4 +188,51 @@ test "all that the storm says of each leak fits the screen" (number: u32, count:
     expect screen.contains("Needs {leak.soak_minutes} min of water; your longest was 0 min.")
       == home.is_flashing(leak.entry)
   }
+}
+
+test "calling the storm at once earns no star, and tells her the soak time" {
+  (home, leak) = first_house(true)
+  var game = Game.new(home)
+  screen = game.sit_out_storm()
+  expect screen.count("★") == 0 and screen.contains("Took 0 min, par 85 min")
+  expect screen.contains("Needs {leak.soak_minutes} min of water; your longest was 0 min.")
+  expect next_house(edit game) == (true, 1)
+
+  hardest = house.generate(home.number, 4, has_flashing: true)
+  expect Game.new(hardest).sit_out_storm().contains("Took 0 min, par 190 min")
+}
+
+test "marking all of the flashing is guesswork" {
+  home = first_house(true).0
+  var game = Game.new(home)
+  _ = game.press("uu")
+  for at in flashing_squares(home) {
+    _ = game.walk_to(at)
+    _ = game.press("x")
+  }
+
+  screen = game.sit_out_storm()
+  expect screen.count("★") == 1 and screen.contains("Wasted repairs: 9")
+  expect view.sidebar_words(screen).contains("Too many wasted repairs to earn more stars.")
+  expect next_house(edit game) == (true, 1)
+}
+
+test "fixing four leaks in a plain house leads to a flashing house, unless it was guesswork" {
+  plain = house.generate(12, 4)
+  holes = [(10, 0), (13, 4), (15, 9), (15, 8)].map(((x, y)) => Square { x, y })
+  expect plain.secret_leaks().map(leak => leak.entry) == holes and chimney_squares(plain) == []
+
+  (wasted, leaks, has_flashing) = each((0, 1, true), (4, 1, true), (5, 4, false))
+  var game = view.marked_from_roof(4, holes + List.filled_by(wasted, x => Square { x, y: 0 }))
+  expect game.sit_out_storm().contains("par 160 min")
+  _ = game.press("n")
+  expect game.state.job.house == house.generate(13, leaks, has_flashing)
+}
+
+test "after a flashing house comes another, with one more leak if she fixed them all" {
+  (count, is_fixed, leaks) = each((3, true, 4), (4, true, 4), (4, false, 4), (2, false, 2))
+  holes = house.generate(12, count, has_flashing: true).secret_leaks().map(leak => leak.entry)
+  var game = view.marked_from_roof(count, holes[if is_fixed { 0 } else { 1 }..], has_flashing: true)
+  _ = game.press("syn")
+  expect game.state.job.house == house.generate(13, leaks, has_flashing: true)
 }

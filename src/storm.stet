@@ -6,11 +6,13 @@ import ./structure { minute }
 
 const par_minutes_to_start = 20
 const par_minutes_for_each_leak = 35
+const par_minutes_for_flashing = 30
 
 // `longest_soak` is the most ticks for which she kept water on the hole without a break.
 pub data Outcome { leak: Leak, is_fixed: Bool, longest_soak: Size }
 
 pub data Report {
+  has_flashing: Bool,
   outcomes: List<Outcome>,
   wasted_repairs: List<Square>,
   ticks_taken: Size,
@@ -49,14 +51,25 @@ pub fn assess(work: Job) -> Report {
   spec leak_count = work.house.secret_leaks().size
   spec has_guessed = work.repairs.count(square => not work.house.has_hole(square)) > leak_count
   claim result.is_guesswork() == has_guessed
+  spec has_flashing = work.house.has_flashing()
   claim if has_guessed {
-    result.stars() <= 1 and result.next_leak_count() <= leak_count
+    result.stars() <= 1
+      and result.next_leak_count() <= leak_count
+      and result.next_has_flashing() == has_flashing
   }
 
   // The other stars and a harder house need a sound roof, found without guesswork. Par is 20
-  // minutes and 35 for each leak, in ticks of 15 seconds.
+  // minutes, 35 for each leak and 30 for flashing, in ticks of 15 seconds.
   spec is_sound = result.has_earned(:watertight) and not has_guessed
-  claim result.next_leak_count() == min(if is_sound { leak_count + 1 } else { leak_count }, 4)
+  spec graduates = is_sound and leak_count == 4 and not has_flashing
+  claim result.next_has_flashing() == (has_flashing or graduates)
+  claim result.next_leak_count()
+    == if graduates {
+      1
+    } else {
+      min(if is_sound { leak_count + 1 } else { leak_count }, 4)
+    }
+
   claim result.has_earned(:thrifty)
     == (is_sound and every square in work.repairs {
       any leak in work.house.secret_leaks() { leak.entry == square }
@@ -66,12 +79,14 @@ pub fn assess(work: Job) -> Report {
   spec covered = work.pans.flat_map(pan => pan.covers)
   claim result.has_earned(:tidy) == (is_sound and not work.water.ever_spills(work.house, covered))
   claim result.has_earned(:brisk)
-    == (is_sound and 15 * work.water.now <= 60 * (20 + 35 * leak_count))
+    == (is_sound
+      and 15 * work.water.now <= 60 * (20 + 35 * leak_count + if has_flashing { 30 } else { 0 }))
 
   // The hose goes off and its water runs its course, which takes none of her time.
   drained = work.water.drained(work.house, work.covered_spots())
 
   Report {
+    has_flashing: work.house.has_flashing(),
     outcomes: work.house.secret_leaks().map(leak => Outcome {
       leak,
       is_fixed: work.repairs.has(leak.entry),
@@ -83,8 +98,9 @@ pub fn assess(work: Job) -> Report {
   }
 }
 
-pub fn par_ticks(leak_count: Int) -> Int {
-  (par_minutes_to_start + par_minutes_for_each_leak * leak_count) * minute
+pub fn Report.par_ticks(self) -> Int {
+  for_flashing = if @has_flashing { par_minutes_for_flashing } else { 0 }
+  (par_minutes_to_start + par_minutes_for_each_leak * @outcomes.size + for_flashing) * minute
 }
 
 pub fn Report.is_guesswork(self) -> Bool { @wasted_repairs.size > @outcomes.size }
@@ -97,16 +113,25 @@ pub fn Report.has_earned(self, merit: Merit) -> Bool {
     :watertight => true
     :thrifty => @wasted_repairs.is_empty()
     :tidy => @spilled_ticks == 0
-    :brisk => @ticks_taken <= par_ticks(@outcomes.size)
+    :brisk => @ticks_taken <= @par_ticks()
   }
 }
 
 pub fn Report.stars(self) -> Int { Merit.all.count(merit => @has_earned(merit)) }
 
-// A watertight job earns a house with one more leak, unless it was guesswork.
+// A watertight job earns a harder house, unless it was guesswork.
+fn Report.is_promoted(self) -> Bool { @has_earned(:watertight) and not @is_guesswork() }
+
+// After the hardest plain house, she starts again with one leak, and flashing.
+fn Report.starts_flashing(self) -> Bool {
+  @is_promoted() and @outcomes.size == house.max_leaks and not @has_flashing
+}
+
+pub fn Report.next_has_flashing(self) -> Bool { @has_flashing or @starts_flashing() }
+
 pub fn Report.next_leak_count(self) -> Int {
-  is_promoted = @has_earned(:watertight) and not @is_guesswork()
-  min(@outcomes.size + if is_promoted { 1 } else { 0 }, house.max_leaks)
+  if @starts_flashing() { return 1 }
+  min(@outcomes.size + if @is_promoted() { 1 } else { 0 }, house.max_leaks)
 }
 
 // How long the slowest leak's water takes to reach the floor.

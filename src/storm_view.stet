@@ -114,9 +114,7 @@ fn report_card(report: Report) {
   ui.label("")
   ui.label("Wasted repairs: {report.wasted_repairs.size}")
   ui.label("Dripped on floors: {words.minutes(report.spilled_ticks)}")
-  ui.label(
-    "Took {words.minutes(report.ticks_taken)}, par {words.minutes(storm.par_ticks(report.outcomes.size))}"
-  )
+  ui.label("Took {words.minutes(report.ticks_taken)}, par {words.minutes(report.par_ticks())}")
   ui.label("")
   ui.text(words.verdict(report.stars(), report.is_guesswork()), style: palette.heading)
 }

@@ -480,8 +480,12 @@ test "any key closes the help and does nothing else, but for Ctrl-C and Ctrl-Z" 
 }
 
 // Climbs to the roof of house 12, and presses x on each of these squares in turn.
-fn marked_from_roof(count: house.LeakCount, squares: [grid.Square]) -> Game {
-  var game = Game.new(house.generate(12, count))
+pub fn marked_from_roof(
+  count: house.LeakCount,
+  squares: [grid.Square],
+  has_flashing: Bool = false,
+) -> Game {
+  var game = Game.new(house.generate(12, count, has_flashing))
   _ = game.press("uu")
   for at in squares {
     _ = game.walk_to(at)
@@ -497,7 +501,7 @@ fn Game.leaks_in_next_house(edit self) -> Int {
 }
 
 // The sidebar's words, whichever lines they were wrapped onto.
-fn sidebar_words(screen: Str) -> Text {
+pub fn sidebar_words(screen: Str) -> Text {
   rows = screen.lines()[..22].map(line => line.pad_end(80).char_list()[51..].map(char => "{char}"))
   rows.map(row => row.join("")).join(" ").words().list().join(" ")
 }
