@@ -39,10 +39,7 @@ pub spec fn App.reports_truly(self) -> Bool {
 }
 
 pub fn App.new(take home: House) -> App {
-  App {
-    job: Job.new(home),
-    message: "Find the stains, and then climb the ladder (H) to the attic. Press ? for help.",
-  }
+  App { message: words.welcome(home.has_flashing()), job: Job.new(home) }
 }
 
 pub fn App.perform(edit self, command: Command) {
@@ -76,11 +73,11 @@ fn App.carry_out(edit self, command: Command) -> Text {
     }
     :climb_up => {
       @job.climb_up()
-      words.arrival(@job.level)
+      words.arrival(@job.level, @job.house.has_flashing())
     }
     :climb_down => {
       @job.climb_down()
-      words.arrival(@job.level)
+      words.arrival(@job.level, @job.house.has_flashing())
     }
     :touch => {
       @job.touch()
@@ -88,7 +85,7 @@ fn App.carry_out(edit self, command: Command) -> Text {
     }
     :start_hose(patch) => {
       @job.start_hose(patch)
-      "\"Water's on!\" It runs down the roof from that patch, and takes a while to show inside."
+      words.water_on(@job.house.has_flashing())
     }
     :stop_hose => {
       @job.stop_hose()

@@ -37,6 +37,12 @@ const help = """
   shingles narrow the search. One stain can have two leaks behind it.
   """
 
+const flashing_help = """
+  The flashing (=) at the chimney (#) and the vents (V) can leak too, but
+  only after a soak, from the hose or its runoff. Any break starts the count
+  again. Eight minutes of water opens any hole, so wait before you touch.
+  """
+
 const aiming_help = "Aim the hose with the arrows. Enter or h starts the water, and Esc cancels."
 
 const arrow_keys: List<(Key, Direction)> = [
@@ -183,6 +189,7 @@ fn storm_keys(edit state: App) {
 fn help_dialog(edit state: App) {
   ui.dialog("help", "Follow the Drip Uphill", width: :fixed(least_columns - 2), gap: 1, () => {
     ui.text(help)
+    if state.job.house.has_flashing() { ui.text(flashing_help) }
     ui.label("Press any key.", style: Style { bold: true })
     ui.on_event(event => {
       if not closes_help(event) { return false }

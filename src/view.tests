@@ -344,6 +344,20 @@ test "the help fits the screen, and the key that closes it does nothing else" {
   expect game.press("u").contains("Rooms") and game.state.mode is :working
 }
 
+test "in a flashing house, the help and the messages explain flashing, and fit the screen" {
+  var game = Game.new(house.generate(12, 1, has_flashing: true))
+  for keys in ["", "hh", "uu"] {
+    shown = game.press(keys).lines()[22..].map(line => line.trim()).join(" ").trim()
+    expect shown == game.state.message and shown.lower_ascii().contains("flashing")
+    expect keys == "uu" or shown.contains("Eight minutes of water opens any hole.")
+  }
+
+  screen = game.press("?")
+  expect (help.lines() + flashing_help.lines()).all(line => screen.contains(line))
+  expect screen.contains("Eight minutes of water opens any hole")
+  expect screen.contains("Follow the Drip Uphill") and screen.contains("Press any key.")
+}
+
 test "nothing in the sidebar is cut off" {
   home = house.generate(u32.max_value(), 4, each(false, true))
   screen = Game.new(home).press(each("t", "ut", "uut"))

@@ -33,10 +33,21 @@ pub fn plan_title(home: House, subject: Str) -> Text {
   subject + if home.has_flashing() { " - flashing house" } else { "" }
 }
 
-pub table arrival(level: Level) -> Str {
-  :rooms => "You're back in the rooms."
-  :attic => "You crawl into the attic. The ridge runs down the middle, and rafters fall away from it."
-  :roof  => "You climb out on the roof. Every hole is at a worn shingle (%), but most of those are sound."
+pub table welcome(has_flashing: Bool) -> Str {
+  false => "Find the stains, and then climb the ladder (H) to the attic. Press ? for help."
+  true  => "This house has flashing at its chimney (#) and vents (V), which leaks only after a soak. Eight minutes of water opens any hole. Press ? for help."
+}
+
+pub table water_on(has_flashing: Bool) -> Str {
+  false => "\"Water's on!\" It runs down the roof from that patch, and takes a while to show inside."
+  true  => "\"Water's on!\" Eight minutes of water opens any hole. Flashing needs an unbroken soak."
+}
+
+pub table arrival(level: Level, has_flashing: Bool) -> Str {
+  :rooms | _     => "You're back in the rooms."
+  :attic | _     => "You crawl into the attic. The ridge runs down the middle, and rafters fall away from it."
+  :roof  | false => "You climb out on the roof. Every hole is at a worn shingle (%), but most of those are sound."
+  :roof  | true  => "You climb out on the roof. Every hole is at a worn shingle (%) or at flashing (=)."
 }
 
 pub fn touch_report(work: Job) -> Text {
