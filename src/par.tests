@@ -1,12 +1,13 @@
-// A brisk apprentice, who works uphill from each stain and only tests the worn shingles that could
-// feed one. She doesn't know how many leaks there are, or anything about a square she hasn't seen.
+// A brisk apprentice, who works uphill from each stain and only tests the worn shingles and the
+// flashing that could feed one. She doesn't know how many leaks there are, their soak times, or
+// anything about a square she hasn't seen.
 import ./builder
 import ./grid { Direction, Square }
 import ./house { LeakCount }
 import ./job { Job }
 import ./sample { go_to, way_to }
 import ./storm { Merit }
-import ./structure { Layer, Spot }
+import ./structure { Layer, Spot, minute }
 import ./water { Patch }
 
 fn seen_stains(work: Job) -> List<Square> {
@@ -38,8 +39,13 @@ fn Errand.square(self) -> Square {
 // What's left to do above a spot, and whether she has found a hole there.
 data Catchment { errands: List<Errand> = [], has_hole: Bool = false }
 
+// The squares that could have a hole.
+fn suspects(work: Job) -> List<Square> {
+  work.house.worn_shingles.keys() + sample.flashing_squares(work.house)
+}
+
 // Water comes down the boards, and a seam can take it as far as the nearest rafter on either side.
-fn is_below_worn_shingle(work: Job, square: Square) -> Bool {
+fn is_below_suspect(suspected: [Square], square: Square) -> Bool {
   rafter = square.y - square.y % 3
   (north, south) = if square.y == rafter {
     (rafter - 2, rafter + 2)
@@ -47,15 +53,15 @@ fn is_below_worn_shingle(work: Job, square: Square) -> Bool {
     (rafter + 1, rafter + 2)
   }
 
-  work.house.worn_shingles.any(worn => {
-    builder.uphill(worn.x) == builder.uphill(square.x)
-      and builder.rise(worn.x) >= builder.rise(square.x)
-      and north <= worn.y <= south
+  suspected.any(suspect => {
+    builder.uphill(suspect.x) == builder.uphill(square.x)
+      and builder.rise(suspect.x) >= builder.rise(square.x)
+      and north <= suspect.y <= south
   })
 }
 
-fn survey(work: Job, spot: Spot) -> Catchment {
-  if spot.layer is :framing and not is_below_worn_shingle(work, spot.square) { return Catchment {} }
+fn survey(work: Job, suspected: [Square], spot: Spot) -> Catchment {
+  if spot.layer is :framing and not is_below_suspect(suspected, spot.square) { return Catchment {} }
   if not work.seen.has((:attic, spot.square)) {
     return Catchment { errands: [:look_at(spot.square)] }
   }
@@ -64,6 +70,7 @@ fn survey(work: Job, spot: Spot) -> Catchment {
   overhead = [Layer.framing, :plumbing, :ceiling].map(layer => Spot { square: spot.square, layer })
   beside = built.at(spot).open_sides
     .filter_map(side => spot.square.step(side))
+    .filter(square => not work.house.is_chimney(square))
     .map(square => Spot { square, layer: spot.layer })
   feeders = (overhead + beside).filter(from => {
     if work.seen.has((:attic, from.square)) {
@@ -73,13 +80,13 @@ fn survey(work: Job, spot: Spot) -> Catchment {
     }
   })
 
-  above = feeders.map(from => survey(work, from))
+  above = feeders.map(from => survey(work, suspected, from))
   var found = Catchment {
     errands: above.flat_map(it => it.errands),
     has_hole: above.any(it => it.has_hole),
   }
 
-  if spot.layer is :framing and work.house.worn_shingles.has(spot.square) {
+  if spot.layer is :framing and suspected.has(spot.square) {
     // Wet timber means a hole here or higher up, and no hole is above another leak's trail.
     if work.repairs.has(spot.square) {
       if found.has_hole { found.errands.push(:rub_out(spot.square)) }
@@ -104,19 +111,81 @@ fn best_patch(work: Job) -> Patch {
     else panic("a patch covers its own center")
 }
 
-// Moving the hose takes a minute, so she leaves it running while it covers the next shingle.
+// The ticks that water takes to get from the patch to a square, as the roof's arrows show.
+fn runoff_ticks(work: Job, patch: Patch, square: Square) -> Int? {
+  if patch.covers(square) { return 0 }
+  feeders = Direction.all.filter_map(side => square.step(side)).filter(from => {
+    work.house.structure.next(Spot { square: from, layer: :roof }) == Spot { square, layer: :roof }
+  })
+
+  1 + try feeders.filter_map(from => runoff_ticks(work, patch, from)).min()
+}
+
+// This is none if the hose's water doesn't come to the square.
+fn soak_delay(work: Job, square: Square) -> Int? { runoff_ticks(work, try work.hose, square) }
+
+fn untested_flashing(work: Job) -> List<Square> {
+  sample.flashing_squares(work.house)
+    .filter(square => not work.notes.has(Spot { square, layer: :framing }))
+}
+
+// Of the patches whose water comes to her square, the one that soaks the most untested flashing.
+fn best_soak(work: Job) -> Patch {
+  untested = untested_flashing(work)
+  grid.all_squares()
+      .map(center => Patch { center })
+      .filter(
+        patch => (patch.center.y - work.square.y).abs() <= 2
+          and runoff_ticks(work, patch, work.square) is not none
+      )
+      .max_by(
+        patch => (
+          untested.count(square => runoff_ticks(work, patch, square) is not none),
+          patch.covers(work.square),
+        )
+      )
+    else panic("a patch covers its own center")
+}
+
+// Moving the hose takes a minute, so she leaves it running while it covers the next shingle. She
+// gives flashing the eight minutes that the help asks for.
 fn test_overhead(edit work: Job) {
-  is_hosed = work.hose is some(patch) and patch.covers(work.square)
-  if not is_hosed { work.start_hose(best_patch(work)) }
+  if work.house.is_flashing(work.square) {
+    delay = soak_delay(work, work.square) else return work.start_hose(best_soak(work))
+    while work.water.now + 2 <= work.test_began + delay + 8 * minute { work.touch() }
+  } else if not (work.hose is some(patch) and patch.covers(work.square)) {
+    work.start_hose(best_patch(work))
+  }
+
   work.touch()
   if work.notes[Spot { square: work.square, layer: :framing }].feel is not :dry {
     work.toggle_repair()
   }
 }
 
-fn toward(from: Square, to: Square) -> Direction {
+// She goes straight there, unless the chimney may be in the way.
+fn toward(work: Job, to: Square) -> Direction {
+  from = work.square
+  if work.house.has_flashing() { return way_to(work, to)[0] }
   Direction.all.max_by(side => side.dx * (to.x - from.x) + side.dy * (to.y - from.y))
     else panic("there are four")
+}
+
+// The nearest. But while flashing soaks she looks around, and then feels under it, before she does
+// anything that could move the hose.
+fn next_errand(work: Job, errands: [Errand]) -> Errand? {
+  soaking = untested_flashing(work).filter(square => soak_delay(work, square) is not none)
+  errands.min_by(errand => {
+    turn = if soaking.is_empty() or errand is :look_at(_) {
+      0
+    } else if soaking.has(errand.square()) {
+      1
+    } else {
+      2
+    }
+
+    (turn, errand.square().steps_to(work.square))
+  })
 }
 
 fn solve(edit work: Job) {
@@ -124,11 +193,13 @@ fn solve(edit work: Job) {
   go_to(edit work, :roof, work.house.plan.ladder)
   work.climb_down()
   stains = seen_stains(work)
+  suspected = suspects(work)
   loop {
-    errands = stains.flat_map(square => survey(work, Spot { square, layer: :floor }).errands)
-    errand = errands.min_by(it => it.square().steps_to(work.square)) else return
+    errands =
+      stains.flat_map(square => survey(work, suspected, Spot { square, layer: :floor }).errands)
+    errand = next_errand(work, errands) else return
     match errand {
-      :look_at(square) => work.walk(toward(work.square, square))
+      :look_at(square) => work.walk(toward(work, square))
       :test(square) => {
         go_to(edit work, :attic, square)
         test_overhead(edit work)
@@ -141,8 +212,8 @@ fn solve(edit work: Job) {
   }
 }
 
-fn merits_missed(number: u32, count: LeakCount) -> List<Merit> {
-  var work = Job.new(house.generate(number, count))
+fn merits_missed(number: u32, count: LeakCount, has_flashing: Bool = false) -> List<Merit> {
+  var work = Job.new(house.generate(number, count, has_flashing))
   solve(edit work)
   report = storm.assess(work)
   Merit.all.filter(merit => not report.has_earned(merit))
@@ -151,6 +222,11 @@ fn merits_missed(number: u32, count: LeakCount) -> List<Merit> {
 test "all four stars can be earned in one job" (number: u32, count: LeakCount) {
   set_time_limit(120s)
   expect merits_missed(number, count) == []
+}
+
+test "all four stars can be earned in a flashing house" (number: u32, count: LeakCount) {
+  set_time_limit(120s)
+  expect merits_missed(number, count, has_flashing: true) == []
 }
 
 // Par is tightest with one leak. Of the houses from 0 to 999,999, these are among the slowest, or
