@@ -67,7 +67,7 @@ None.
   house, and a plain house has neither.
 - The chimney is two squares by two, on one slope, with roof on every side. It stands between two
   rafters, in the open floor of one room. It blocks her on all three levels, but not her sight, and
-  cuts off no other square. She can stand on a vent.
+  cuts off no other square. The vents are on the other slope, and she can stand on them.
 - Ten roof squares are flashing: the vents, and the eight that share a side with the chimney. None is
   the hatch or a worn shingle. Flashing carries water as shingles do.
 - Water goes round the chimney. On the roof it then stays in the rows on either side, so nothing from

@@ -75,6 +75,10 @@ pub fn place(edit rng: Rng, plan: Floorplan) -> Fittings {
   squares = grid.all_squares()
   sites = squares.map(northwest => Chimney { northwest }).filter(site => site.suits(plan))
   chimney = rng.choice(sites) else panic("a corner room has space for a chimney")
-  clear = squares.filter(square => suits_vent(square, plan) and not chimney.borders(square))
-  Fittings { chimney, vents: rng.sample(clear, vent_count) }
+
+  // The chimney takes two soaks to test, and each vent one. Par is too short for all four, so the
+  // vents go on the other slope, where they seldom feed the same stain.
+  across = squares.filter(square => builder.uphill(square.x) != builder.uphill(chimney.northwest.x))
+  vents = rng.sample(across.filter(square => suits_vent(square, plan)), vent_count)
+  Fittings { chimney, vents }
 }

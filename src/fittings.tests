@@ -26,6 +26,11 @@ test "the flashing is the two vents and the eight squares beside the chimney, an
   expect not (flashing + inside).has(plan.ladder) and not inside.any(it => flashing.has(it))
 }
 
+test "the vents are across the ridge from the chimney" (seed: u32) {
+  fitted = placed(seed).1
+  expect fitted.vents.all(vent => (vent.x < 12) != (fitted.chimney.northwest.x < 12))
+}
+
 test "the chimney and the vents vary by house, and are on either slope" {
   all = List.filled_by(100, seed => placed(u32(seed)).1)
   chimneys = Set.of(all.map(fitted => fitted.chimney.northwest))

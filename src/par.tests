@@ -253,3 +253,9 @@ test "par can be met in the hardest houses" {
   )
   expect merits_missed(number, 1) == []
 }
+
+// These are among the slowest, too.
+test "par can be met in the hardest flashing houses" {
+  number: u32 = each(10199, 39803, 155610, 167141)
+  expect merits_missed(number, 1, has_flashing: true) == []
+}
