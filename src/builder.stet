@@ -25,13 +25,33 @@ pub fn uphill(x: grid.Column) -> Direction {
 
 fn roof_height(x: grid.Column) -> Int { eave_height + rise_per_square * rise(x) }
 
+// What each step of the building keeps true.
+spec fn is_roofed(house: Structure) -> Bool {
+  house.is_shingled() and every spot, surface in house.surfaces {
+    (spot.layer is :roof) == (surface.height >= roof_height(spot.square.x))
+  }
+}
+
 // A chimney's squares have no surfaces, so water has no way into it.
+pub spec fn keeps_clear(house: Structure, fitted: Fittings?) -> Bool {
+  every spot, _ in house.surfaces { not fittings.is_chimney(fitted, spot.square) }
+}
+
+spec fn adds_no_square(before: Structure, after: Structure) -> Bool {
+  every spot, _ in after.surfaces {
+    any earlier, _ in before.surfaces { earlier.square == spot.square }
+  }
+}
+
 pub fn build(edit rng: Rng, fitted: Fittings? = none) -> Structure {
-  claim result.is_shingled()
+  claim result.is_shingled() and result.has_roof_on_top()
+  claim keeps_clear(result, fitted)
 
   var house = Structure {}
   for square in grid.all_squares() { add_shell(edit house, square) }
   for y in 0..grid.depth by rafter_spacing {
+    invariant is_roofed(house)
+
     for slope in [Direction.west, Direction.east] {
       for (low, high) in [(1, 3), (5, 8)] {
         nail = Square { x: column_on(slope, rng.between(low, high)), y }
@@ -46,8 +66,15 @@ pub fn build(edit rng: Rng, fitted: Fittings? = none) -> Structure {
   }
 
   if fitted is some(found) { add_fittings(edit house, edit rng, found) }
-  for start in rng.sample(drip_points(house), pipe_count) { add_pipe(edit house, edit rng, start) }
+  for start in rng.sample(drip_points(house), pipe_count) {
+    invariant is_roofed(house) and keeps_clear(house, fitted)
+
+    add_pipe(edit house, edit rng, start)
+  }
+
   for start in rng.sample(drip_points(house), ceiling_seam_count) {
+    invariant is_roofed(house) and keeps_clear(house, fitted)
+
     add_ceiling_seam(edit house, edit rng, start)
   }
 
@@ -59,7 +86,7 @@ fn column_on(slope: Direction, from_eave: Int) -> grid.Column {
 }
 
 fn add_shell(edit house: Structure, square: Square) {
-  claim if (old house).is_shingled() { house.is_shingled() }
+  claim if is_roofed(old house) { is_roofed(house) }
 
   top = roof_height(square.x)
   along_slope: List<Direction> = [:east, :west]
@@ -87,7 +114,7 @@ fn add_shell(edit house: Structure, square: Square) {
 // A seam crosses the bay south of the rafter in row `rafter`. It catches what comes down the
 // boards, and sags toward one of the two rafters.
 fn add_board_seam(edit house: Structure, edit rng: Rng, x: grid.Column, rafter: grid.Row) {
-  claim if (old house).is_shingled() { house.is_shingled() }
+  claim if is_roofed(old house) { is_roofed(house) }
 
   toward: Direction = if rng.chance(0.5) { :north } else { :south }
   for along in 1..rafter_spacing {
@@ -103,7 +130,8 @@ fn add_board_seam(edit house: Structure, edit rng: Rng, x: grid.Column, rafter: 
 }
 
 fn add_fittings(edit house: Structure, edit rng: Rng, fitted: Fittings) {
-  claim if (old house).is_shingled() { house.is_shingled() }
+  claim keeps_clear(house, fitted)
+  claim if is_roofed(old house) { is_roofed(house) }
 
   for square in grid.all_squares().filter(square => fitted.is_flashing(square)) {
     house.surfaces[Spot { square, layer: :roof }].material = :flashing
@@ -116,7 +144,7 @@ fn add_fittings(edit house: Structure, edit rng: Rng, fitted: Fittings) {
 // The flashing above a chimney is raised a little, and sheds into the row on each side. Under it, a
 // seam in the boards leads to a rafter.
 fn lead_round(edit house: Structure, edit rng: Rng, chimney: Chimney) {
-  claim if (old house).is_shingled() { house.is_shingled() }
+  claim if is_roofed(old house) { is_roofed(house) }
 
   (x, north) = (chimney.uphill_column(), chimney.northwest.y)
   for (y, side) in [(north, Direction.north), (north + 1, Direction.south)] {
@@ -144,7 +172,8 @@ fn drip_points(house: Structure) -> List<Square> {
 
 // A pipe has one bend.
 fn add_pipe(edit house: Structure, edit rng: Rng, start: Square) {
-  claim if (old house).is_shingled() { house.is_shingled() }
+  claim adds_no_square(old house, house)
+  claim if is_roofed(old house) { is_roofed(house) }
 
   var legs: List<Direction> = [
     if rng.chance(0.7) { uphill(start.x) } else { grid.opposite(uphill(start.x)) },
@@ -156,7 +185,8 @@ fn add_pipe(edit house: Structure, edit rng: Rng, start: Square) {
 }
 
 fn add_ceiling_seam(edit house: Structure, edit rng: Rng, start: Square) {
-  claim if (old house).is_shingled() { house.is_shingled() }
+  claim adds_no_square(old house, house)
+  claim if is_roofed(old house) { is_roofed(house) }
 
   course = List.filled(rng.between(2, 4), Direction.all[rng.below(4)])
   lay_run(
@@ -171,14 +201,15 @@ fn add_ceiling_seam(edit house: Structure, edit rng: Rng, start: Square) {
 // Lays a run that falls along `course`. It ends early at an outside wall, a chimney or another run,
 // and is left out if it can't leave its first square.
 fn lay_run(edit house: Structure, start: Spot, course: [Direction], material: Material, top: Int) {
-  proved require start.layer is not :roof
-  claim if (old house).is_shingled() { house.is_shingled() }
+  proved require start.layer is not :roof and top < eave_height
+  claim adds_no_square(old house, house)
+  claim if is_roofed(old house) { is_roofed(house) }
 
-  if is_taken(house, start, material) { return }
+  if is_blocked(house, start, material) { return }
   var end = start, surface = Surface { material, height: top }
   for direction in course {
     next = Spot { square: end.square.step(direction) else break, layer: start.layer }
-    if is_taken(house, next, material) or not has_floor(house, next.square) { break }
+    if is_blocked(house, next, material) { break }
     surface.open_sides.push(direction)
     house.surfaces[end] = surface
     end = next
@@ -192,9 +223,7 @@ fn lay_run(edit house: Structure, start: Spot, course: [Direction], material: Ma
   if end != start { house.surfaces[end] = surface }
 }
 
-fn is_taken(house: Structure, spot: Spot, material: Material) -> Bool {
-  house.has(spot) and house.at(spot).material == material
+fn is_blocked(house: Structure, spot: Spot, material: Material) -> Bool {
+  is_chimney = not house.has(Spot { ..spot, layer: :floor })
+  is_chimney or (house.has(spot) and house.at(spot).material == material)
 }
-
-// Every square but a chimney's has one.
-fn has_floor(house: Structure, square: Square) -> Bool { house.has(Spot { square, layer: :floor }) }

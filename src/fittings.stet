@@ -72,6 +72,8 @@ fn suits_vent(square: Square, plan: Floorplan) -> Bool {
 }
 
 pub fn place(edit rng: Rng, plan: Floorplan) -> Fittings {
+  claim not result.chimney.holds(plan.ladder)
+
   squares = grid.all_squares()
   sites = squares.map(northwest => Chimney { northwest }).filter(site => site.suits(plan))
   chimney = rng.choice(sites) else panic("a corner room has space for a chimney")

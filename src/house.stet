@@ -36,7 +36,9 @@ pub type House {
   // The shingles that look worn. Most are sound, but every hole that isn't at flashing is at one.
   pub readonly worn_shingles: Set<Square>,
 }
-  claim @structure.is_shingled()
+  claim @structure.is_shingled() and @structure.has_roof_on_top()
+  claim builder.keeps_clear(@structure, @fittings)
+  claim not fittings.is_chimney(@fittings, @plan.ladder)
   claim every leak in @leaks { leak.runs_through(@structure) }
 
 // Whether the leak's path is this structure's own way down from its hole, and ends at its stain.
@@ -129,6 +131,7 @@ pub fn generate(number: u32, leak_count: LeakCount, has_flashing: Bool = false) 
     fitted = if has_flashing { fittings.place(edit rng, plan) } else { none }
     built = builder.build(edit rng, fitted)
     leaks = choose_leaks(edit rng, built, plan, fitted, leak_count, slow_index) else continue
+    prove if slow_index is some(index) { fittings.is_flashing(fitted, leaks[index].entry) }
     worn_shingles = wear_shingles(edit rng, leaks, fitted, plan.ladder)
     return House { number, structure: built, plan, fittings: fitted, leaks, worn_shingles }
   }

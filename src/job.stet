@@ -50,7 +50,8 @@ pub type Job {
   // When the latest hose test began.
   pub readonly test_began: Size = 0,
 }
-  claim @water.keeps_to_paths(@house)
+  claim @water.keeps_to_paths(@house) and @water.avoids_chimney(@house)
+  claim not @house.is_chimney(@square)
   claim every square in @repairs { @repairs.count_of(square) == 1 }
   claim every method { @continues(old self) }
 

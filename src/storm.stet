@@ -36,6 +36,10 @@ pub fn assess(work: Job) -> Report {
   // Each path in the report is the way that water goes through this house from that hole.
   claim every outcome in result.outcomes { outcome.leak.runs_through(work.house.structure) }
 
+  claim every outcome in result.outcomes {
+    every stop in outcome.leak.route[1..] { not work.house.is_chimney(stop.spot.square) }
+  }
+
   // A repair is called wasted just if there's no hole under it.
   claim every square: Square {
     result.wasted_repairs.has(square)

@@ -83,6 +83,13 @@ pub spec fn Structure.is_shingled(self) -> Bool {
   }
 }
 
+// Nothing is over the roof, so no drip lands on it.
+pub spec fn Structure.has_roof_on_top(self) -> Bool {
+  every spot, _ in @surfaces {
+    not @is_lower(Spot { square: spot.square, layer: :roof }, spot)
+  }
+}
+
 // Returns the neighbor on this side, if it's joined to `spot` and lower.
 fn Structure.downhill_neighbor(self, spot: Spot, side: Direction) -> Spot? {
   claim if result is some(to) { @is_lower(to, spot) and @are_joined(spot, to) }

@@ -1,7 +1,10 @@
 // The hose's water as it moves through a house, one tick at a time, and the dampness that it
 // leaves.
+part draining
+
 import ./grid { Square }
 import ./house { House, Leak }
+import ./soaks { Soaks }
 import ./structure { Material, Spot, minute }
 
 // The part of the roof that the hose wets: a square and the eight around it.
@@ -23,10 +26,7 @@ pub type Water {
   pub readonly landings: List<Spot> = [],
   // The ticks in which water reached the owner's floor.
   pub readonly spilled_ticks: Size = 0,
-  // For each square of the roof that has water on it, the ticks for which it has without a break.
-  soaks: Map<Square, Size> = Map(),
-  // The most that each of those has ever been.
-  longest_soaks: Map<Square, Size> = Map(),
+  soaks: Soaks = Soaks.new(),
 }
   claim every drop in @drops { drop.spot.layer is not :roof or drop.leaves_at <= @now + 1 }
   claim every _, tick in @last_wet { tick <= @now }
@@ -65,13 +65,17 @@ pub spec fn Water.keeps_to_paths(self, home: House) -> Bool {
     and every spot, _ in @last_wet { home.is_exposed(spot) }
 }
 
+// Water moves at most one square at a time, so it can't have crossed a chimney that it never
+// wetted.
+pub spec fn Water.avoids_chimney(self, home: House) -> Bool {
+  every spot, _ in @last_wet { not home.is_chimney(spot.square) }
+}
+
 spec fn Water.is_on(self, spot: Spot) -> Bool { @drops.any(drop => drop.spot == spot) }
 
 fn on_roof(square: Square) -> Spot { Spot { square, layer: :roof } }
 
-fn Water.soaked_ticks(self, square: Square) -> Size { @soaks.get(square) else 0 }
-
-pub fn Water.longest_soak(self, square: Square) -> Size { @longest_soaks.get(square) else 0 }
+pub fn Water.longest_soak(self, square: Square) -> Size { @soaks.longest(square) }
 
 pub fn Water.new() -> Water { Water {} }
 
@@ -117,16 +121,16 @@ spec fn is_time_up(leak: Leak, soaked_ticks: Int) -> Bool {
   15 * soaked_ticks >= 60 * leak.soak_minutes
 }
 
-spec fn Water.has_opened(self, home: House, spot: Spot) -> Bool {
+spec fn has_opened(home: House, soaked: Soaks, spot: Spot) -> Bool {
   spot.layer is :roof and any leak in home.secret_leaks() {
-    leak.entry == spot.square and is_time_up(leak, @soaked_ticks(spot.square))
+    leak.entry == spot.square and is_time_up(leak, soaked.ticks(spot.square))
   }
 }
 
 // At a hole that has had its soak, some of the water goes in and the rest runs on down the roof.
-spec fn Water.leads_to(self, home: House, from: Spot, to: Spot) -> Bool {
+spec fn leads_to(home: House, soaked: Soaks, from: Spot, to: Spot) -> Bool {
   home.structure.next(from) == to
-    or (@has_opened(home, from) and home.structure.fall_from(from) == to)
+    or (has_opened(home, soaked, from) and home.structure.fall_from(from) == to)
 }
 
 spec fn is_caught(covered: [Spot], from: Spot, to: Spot) -> Bool {
@@ -134,58 +138,15 @@ spec fn is_caught(covered: [Spot], from: Spot, to: Spot) -> Bool {
 }
 
 // Whether water goes from one spot to the next, and doesn't drip into a pan on the way.
-spec fn Water.flows_to(self, home: House, covered: [Spot], from: Spot, to: Spot) -> Bool {
-  @leads_to(home, from, to) and not is_caught(covered, from, to)
+spec fn flows_to(home: House, soaked: Soaks, covered: [Spot], from: Spot, to: Spot) -> Bool {
+  leads_to(home, soaked, from, to) and not is_caught(covered, from, to)
 }
 
-// Whether water has a way from here to a floor, past the pans, with no hole to go through.
-spec fn flows_to_floor(home: House, covered: [Spot], from: Spot) -> Bool {
-  decreases (home.structure.surfaces.get(from)?.height else 0) - Int.min_value()
-
-  from.layer is :floor or any to: Spot {
-    home.structure.next(from) == to
-      and not is_caught(covered, from, to)
-      and flows_to_floor(home, covered, to)
+fn moves_from(home: House, soaked: Soaks, from: Spot) -> List<Move> {
+  claim every to: Spot {
+    result.has(Move { from, to }) == leads_to(home, soaked, from, to)
   }
-}
 
-// With the hose off, the water on the roof runs down one square in each tick.
-spec fn Water.will_be_on(self, home: House, square: Square, ticks: Int) -> Bool {
-  if ticks <= 0 { return @is_on(on_roof(square)) }
-  any from: Square {
-    home.structure.next(on_roof(from)) == on_roof(square) and @will_be_on(home, from, ticks - 1)
-  }
-}
-
-spec fn Water.will_have_soaked(self, home: House, square: Square, ticks: Int) -> Int {
-  if ticks <= 0 { return @soaked_ticks(square) }
-  if @will_be_on(home, square, ticks) { @will_have_soaked(home, square, ticks - 1) + 1 } else { 0 }
-}
-
-// Whether, this many ticks from now, water will be on the hole and have soaked it for long enough.
-spec fn Water.will_open(self, home: House, leak: Leak, ticks: Int) -> Bool {
-  ticks >= 0
-    and @will_be_on(home, leak.entry, ticks)
-    and is_time_up(leak, @will_have_soaked(home, leak.entry, ticks))
-}
-
-spec fn leaks_to_floor(home: House, covered: [Spot], leak: Leak) -> Bool {
-  home.structure.fall_from(on_roof(leak.entry)) is some(under)
-    and not covered.has(under)
-    and flows_to_floor(home, covered, under)
-}
-
-// Whether any of this water has reached a floor, or will if the pans stay over `covered`.
-pub spec fn Water.ever_spills(self, home: House, covered: [Spot]) -> Bool {
-  has_floor(@last_wet)
-    or (any drop in @drops { flows_to_floor(home, covered, drop.spot) })
-    or any leak in home.secret_leaks() {
-      leaks_to_floor(home, covered, leak) and any ticks: Int { @will_open(home, leak, ticks) }
-    }
-}
-
-fn Water.moves_from(self, home: House, from: Spot) -> List<Move> {
-  claim every to: Spot { result.has(Move { from, to }) == @leads_to(home, from, to) }
   claim every move in result { move.from == from and home.structure.allows(from, move.to) }
   claim if home.is_exposed(from) {
     every move in result { home.is_exposed(move.to) }
@@ -194,7 +155,7 @@ fn Water.moves_from(self, home: House, from: Spot) -> List<Move> {
   var moves = List<Move>()
   if home.structure.next(from) is some(to) { moves.push(Move { from, to }) }
   if from.layer is :roof
-      and home.lets_in(from.square, @soaked_ticks(from.square))
+      and home.lets_in(from.square, soaked.ticks(from.square))
       and home.structure.fall_from(from) is some(to) {
     moves.push(Move { from, to })
   }
@@ -211,10 +172,14 @@ spec fn can_feed(drops: [Drop], now: Int, home: House, spot: Spot) -> Bool {
 
 fn Water.due_moves(self, home: House) -> List<Move> {
   claim every move in result { can_feed(@drops, @now, home, move.to) }
-  claim every move in result { @is_on(move.from) and @leads_to(home, move.from, move.to) }
+  claim every move in result { home.structure.has(move.to) }
+  claim every move in result {
+    @is_on(move.from) and leads_to(home, @soaks, move.from, move.to)
+  }
+
   claim every drop in @drops {
     every to: Spot {
-      if drop.leaves_at <= @now and @leads_to(home, drop.spot, to) {
+      if drop.leaves_at <= @now and leads_to(home, @soaks, drop.spot, to) {
         result.has(Move { from: drop.spot, to })
       }
     }
@@ -226,10 +191,18 @@ fn Water.due_moves(self, home: House) -> List<Move> {
 
   var moves = List<Move>()
   for drop in @drops {
-    if drop.leaves_at <= @now { moves.append(@moves_from(home, drop.spot)) }
+    if drop.leaves_at <= @now { moves.append(moves_from(home, @soaks, drop.spot)) }
   }
 
   moves
+}
+
+fn roof_squares(drops: [Drop]) -> List<Square> {
+  claim every square: Square {
+    result.has(square) == drops.any(drop => drop.spot == on_roof(square))
+  }
+
+  drops.filter(drop => drop.spot.layer is :roof).map(drop => drop.spot.square)
 }
 
 // A pan keeps drips off the spots in `covered`, but not water that runs there along a surface.
@@ -247,7 +220,7 @@ pub fn Water.tick(edit self, home: House, hose: Patch?, covered: [Spot]) {
   claim if hose is none {
     every drop in @drops {
       (old @drops).has(drop)
-        or any source in old @drops { (old self).flows_to(home, covered, source.spot, drop.spot) }
+        or any source in old @drops { flows_to(home, old @soaks, covered, source.spot, drop.spot) }
     }
   }
 
@@ -255,7 +228,9 @@ pub fn Water.tick(edit self, home: House, hose: Patch?, covered: [Spot]) {
   claim every drop in old @drops { drop.leaves_at <= @now or @drops.has(drop) }
   claim every drop in old @drops {
     every to: Spot {
-      if drop.leaves_at <= @now and (old self).flows_to(home, covered, drop.spot, to) { @is_on(to) }
+      if drop.leaves_at <= @now and flows_to(home, old @soaks, covered, drop.spot, to) {
+        @is_on(to)
+      }
     }
   }
 
@@ -269,27 +244,28 @@ pub fn Water.tick(edit self, home: House, hose: Patch?, covered: [Spot]) {
   // It gets in nowhere but at a hole.
   claim if (old self).keeps_to_paths(home) { @keeps_to_paths(home) }
 
+  claim if (old self).avoids_chimney(home) { @avoids_chimney(home) }
+
   // A soak goes on for as long as water is on the square, and any break starts it again.
   claim every square: Square {
-    @soaked_ticks(square)
-      == if @is_on(on_roof(square)) { (old self).soaked_ticks(square) + 1 } else { 0 }
+    @soaks.ticks(square) == if @is_on(on_roof(square)) { (old @soaks).ticks(square) + 1 } else { 0 }
   }
 
   claim every square: Square {
-    @longest_soak(square) == max((old self).longest_soak(square), @soaked_ticks(square))
+    @longest_soak(square) == max((old self).longest_soak(square), @soaks.ticks(square))
   }
 
   // Wherever the hose is, nothing gets indoors through a hole whose soak time isn't up.
   claim every drop in @drops {
     drop.spot.layer is :roof or (old @drops).has(drop) or any source in old @drops {
-      (old self).flows_to(home, covered, source.spot, drop.spot)
-        and (source.spot.layer is not :roof or (old self).has_opened(home, source.spot))
+      flows_to(home, old @soaks, covered, source.spot, drop.spot)
+        and (source.spot.layer is not :roof or has_opened(home, old @soaks, source.spot))
     }
   }
 
   // Once it's up, water on the hole always gets in.
   claim every drop in old @drops {
-    if (old self).has_opened(home, drop.spot)
+    if has_opened(home, old @soaks, drop.spot)
         and home.structure.fall_from(drop.spot) is some(under) {
       @is_on(under) or covered.has(under)
     }
@@ -308,8 +284,20 @@ pub fn Water.tick(edit self, home: House, hose: Patch?, covered: [Spot]) {
   @landings = moves.filter(move => move.is_drip()).map(move => move.to)
   var reached =
     moves.filter(move => not (move.is_drip() and covered.has(move.to))).map(move => move.to)
+  prove every drop in @drops {
+    every to: Spot {
+      if drop.leaves_at <= @now and flows_to(home, @soaks, covered, drop.spot, to) {
+        reached.has(to)
+      }
+    }
+  }
+
   if reached.any(spot => spot.layer is :floor) { @spilled_ticks += 1 }
   if hose is some(patch) { reached.append(patch.spots(home)) }
+  prove every spot in reached { not home.is_chimney(spot.square) }
+  prove if (old self).keeps_to_paths(home) {
+    every spot in reached { home.is_exposed(spot) }
+  }
 
   @drops.retain(drop => drop.leaves_at > @now)
   for spot in reached {
@@ -332,28 +320,10 @@ pub fn Water.tick(edit self, home: House, hose: Patch?, covered: [Spot]) {
     @last_wet[drop.spot] = @now
   }
 
-  roof_drops = @drops.filter(drop => drop.spot.layer is :roof)
-  @soaks = Map.of(roof_drops, drop => (drop.spot.square, @soaked_ticks(drop.spot.square) + 1))
-  for square, ticks in @soaks {
-    @longest_soaks[square] = max(@longest_soaks.get(square) else 0, ticks)
-  }
+  @soaks.count(roof_squares(@drops))
 
   prove every spot in reached { @last_wet.has(spot) }
   prove every spot, _ in old @last_wet { @last_wet.has(spot) }
   prove every spot, _ in @last_wet { reached.has(spot) or (old @last_wet).has(spot) }
   prove (@spilled_ticks > old @spilled_ticks) == any spot in reached { spot.layer is :floor }
-}
-
-// The water once it has all run its course with the hose off. That ends, since it only goes down.
-pub fn Water.drained(self, home: House, covered: [Spot]) -> Water {
-  claim (result.spilled_ticks > 0) == @ever_spills(home, covered)
-
-  var water = self
-  while not water.drops.is_empty() {
-    invariant water.ever_spills(home, covered) == @ever_spills(home, covered)
-
-    water.tick(home, none, covered)
-  }
-
-  water
 }
