@@ -83,10 +83,7 @@ proof fn opens_now_or_later(water: Water, later: Water, home: House, leak: Leak)
   prove every wait: Wait {
     if later.will_open(home, leak, wait) { water.ever_opens(home, leak) }
   } by {
-    if later.will_open(home, leak, wait) {
-      same_forecast(water, later, home, wait.ticks)
-      prove water.will_open(home, leak, Wait { ticks: wait.ticks + 1 })
-    }
+    if later.will_open(home, leak, wait) { same_forecast(water, later, home, wait.ticks) }
   }
 
   prove every wait: Wait {
@@ -94,7 +91,6 @@ proof fn opens_now_or_later(water: Water, later: Water, home: House, leak: Leak)
   } by {
     if wait.ticks > 0 and water.will_open(home, leak, wait) {
       same_forecast(water, later, home, wait.ticks - 1)
-      prove later.will_open(home, leak, Wait { ticks: wait.ticks - 1 })
     }
   }
 }
@@ -119,18 +115,19 @@ fn Water.drain_a_tick(edit self, home: House, covered: [Spot]) {
 
   spec before = self
   @tick(home, none, covered)
+
+  // The roof's water has done as forecast, so the same holes will open, but for those that just
+  // did.
   prove every drop in @drops {
     if drop.spot.layer is :roof { before.will_be_on(home, drop.spot.square, 1) }
   } by {
     if drop.spot.layer is :roof {
-      prove not before.drops.has(drop)
       prove every source in before.drops {
         if flows_to(home, before.soaks, covered, source.spot, drop.spot) {
           before.will_be_on(home, drop.spot.square, 1)
         }
       } by {
         roof_feeds_roof(home, before.soaks, covered, source.spot, drop.spot.square)
-        prove if source.spot.layer is :roof { before.will_be_on(home, source.spot.square, 0) }
       }
     }
   }
@@ -139,7 +136,6 @@ fn Water.drain_a_tick(edit self, home: House, covered: [Spot]) {
     @is_on(on_roof(square)) == before.will_be_on(home, square, 1)
   }
 
-  prove before.runs_off_to(self, home)
   prove every leak in home.secret_leaks() {
     before.ever_opens(home, leak)
       == (before.will_open(home, leak, Wait { ticks: 0 }) or @ever_opens(home, leak))
@@ -147,6 +143,7 @@ fn Water.drain_a_tick(edit self, home: House, covered: [Spot]) {
     opens_now_or_later(before, self, home, leak)
   }
 
+  // Water that has moved has a way to a floor just if it had one before.
   prove every source in before.drops {
     every to: Spot {
       if flows_to(home, before.soaks, covered, source.spot, to)
@@ -154,16 +151,6 @@ fn Water.drain_a_tick(edit self, home: House, covered: [Spot]) {
         before.ever_spills(home, covered)
       }
     }
-  } by {
-    prove every leak in home.secret_leaks() {
-      if source.spot == on_roof(leak.entry) and is_time_up(leak, before.soaks.ticks(leak.entry)) {
-        before.will_open(home, leak, Wait { ticks: 0 }) and before.ever_opens(home, leak)
-      }
-    }
-  }
-
-  prove every drop in before.drops {
-    if flows_to_floor(home, covered, drop.spot) { @ever_spills(home, covered) }
   }
 
   prove every leak in home.secret_leaks() {
@@ -177,8 +164,6 @@ fn Water.drain_a_tick(edit self, home: House, covered: [Spot]) {
   }
 
   prove if has_floor(@last_wet) { before.ever_spills(home, covered) }
-  prove if before.ever_spills(home, covered) { @ever_spills(home, covered) }
-  prove if @ever_spills(home, covered) { before.ever_spills(home, covered) }
 }
 
 // The water once it has all run its course with the hose off. That ends, since it only goes down.
