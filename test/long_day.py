@@ -1,13 +1,7 @@
 #!/usr/bin/env python3
 # Plays the house with the most leaks on a large terminal, for ten hours of its clock with the hose
-# on, and then calls the storm.
+# on, and then calls the storm. It does so with flashing and without.
 import fcntl, os, pty, select, struct, sys, termios, time
-
-pid, terminal = pty.fork()
-if pid == 0:
-    os.environ["TERM"] = "xterm-256color"
-    os.execv(os.environ["PROGRAM"], ["drip", "--house", "4294967295", "--leaks", "4"])
-fcntl.ioctl(terminal, termios.TIOCSWINSZ, struct.pack("HHHH", 70, 240, 0, 0))
 
 
 def wait_for(text, may_redraw=True):
@@ -23,20 +17,27 @@ def wait_for(text, may_redraw=True):
             os.write(terminal, b"\x0c")
 
 
-wait_for("Press any key", may_redraw=False)  # Ctrl-L would close the help.
-for keys, text in [
-    (" uhh", "Hose: on since 9:02"),
-    ("w" * 300, "19:02"),
-    ("sy", "Leak 4  MISSED"),
-    ("", "The owner calls back."),
-]:
-    os.write(terminal, keys.encode())
-    wait_for(text)
+for options in [[], ["--flashing"]]:
+    pid, terminal = pty.fork()
+    if pid == 0:
+        os.environ["TERM"] = "xterm-256color"
+        os.execv(os.environ["PROGRAM"], ["drip", "--house", "4294967295", "--leaks", "4", *options])
+    fcntl.ioctl(terminal, termios.TIOCSWINSZ, struct.pack("HHHH", 70, 240, 0, 0))
 
-os.write(terminal, b"q")
-try:
-    while os.read(terminal, 1 << 16):
-        pass
-except OSError:
-    pass  # Linux reports the end of a terminal's output as an error.
-assert os.waitpid(pid, 0)[1] == 0, "it didn't end cleanly"
+    wait_for("Press any key", may_redraw=False)  # Ctrl-L would close the help.
+    for keys, text in [
+        (" uhh", "Hose: on since 9:02"),
+        ("w" * 300, "19:02"),
+        ("sy", "Leak 4  MISSED"),
+        ("", "The owner calls back."),
+    ]:
+        os.write(terminal, keys.encode())
+        wait_for(text)
+
+    os.write(terminal, b"q")
+    try:
+        while os.read(terminal, 1 << 16):
+            pass
+    except OSError:
+        pass  # Linux reports the end of a terminal's output as an error.
+    assert os.waitpid(pid, 0)[1] == 0, "it didn't end cleanly"
