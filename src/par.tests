@@ -171,12 +171,13 @@ fn toward(work: Job, to: Square) -> Direction {
     else panic("there are four")
 }
 
-// The nearest. But while flashing soaks she looks around, and then feels under it, before she does
-// anything that could move the hose.
+// The nearest. But while flashing soaks she looks around that slope, and then feels under it,
+// before she does anything that could move the hose.
 fn next_errand(work: Job, errands: [Errand]) -> Errand? {
   soaking = untested_flashing(work).filter(square => soak_delay(work, square) is not none)
   errands.min_by(errand => {
-    turn = if soaking.is_empty() or errand is :look_at(_) {
+    is_near = soaking.any(square => builder.uphill(square.x) == builder.uphill(errand.square().x))
+    turn = if is_near and errand is :look_at(_) {
       0
     } else if soaking.has(errand.square()) {
       1
@@ -256,6 +257,6 @@ test "par can be met in the hardest houses" {
 
 // These are among the slowest, too.
 test "par can be met in the hardest flashing houses" {
-  number: u32 = each(10199, 39803, 155610, 167141)
-  expect merits_missed(number, 1, has_flashing: true) == []
+  (number, count) = each((10199, 1), (39803, 1), (155610, 1), (167141, 1), (6487, 2), (13716, 2))
+  expect merits_missed(u32(number), count, has_flashing: true) == []
 }
