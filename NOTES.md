@@ -1,7 +1,9 @@
 # Notes
 
 ## Open questions about the spec
-None.
+- Should a drip that she can't see end a watch? The ticket on keeping watch says "a drip", wherever
+  it is. But the message and the clock would then tell her of water that she hasn't seen, heard or
+  felt, which breaks rule 7. So only a drip in her sight ends one.
 
 ## Rules that must always hold
 1. Water only runs downhill to a surface that's joined to the one it's on, or falls straight down.
@@ -19,6 +21,8 @@ None.
 10. A flashing hole never lets water in before its soak time is up, and always does after, however I
     move the hose.
 11. Water never passes through the chimney.
+12. A watch leaves the water, my pans and my stars just as standing there for that long would.
+13. A watch takes at least a quarter of a minute, and ten minutes at most.
 
 ## Other rules
 - Time passes only when she acts. A step takes 15 seconds, or 30 in the attic, a touch 30, a pan 15,
@@ -34,6 +38,15 @@ None.
   note's fading, show on a terminal without color too.
 - She has three pans, which never overflow, and hears them from anywhere. A pan catches what drips
   on its square, and not what runs by along a pipe or a seam.
+- `k` keeps watch. She stays put until the end of the quarter of a minute in which a drip starts in
+  her sight or any pan starts to ring, for ten minutes at most. So on the roof only a pan ends it
+  early. It works with the hose on or off, counts toward par and makes no note. Like `w`, it does
+  nothing while she's aiming, or in the storm.
+- A drip starts when she sees one on a square where she saw none in the quarter of a minute before,
+  which is when the plan gains a ♦. Water that gets in at a hole, or runs along a surface, isn't a
+  drip. A drip or a pan that was already going doesn't end a watch, and nor does one that stops.
+- A watch's message gives its minutes, rounded up, and then "A drip starts." or "Nothing new." If a
+  pan starts, with or without a drip, it has neither, and begins with each such pan's "Plink!".
 - She can mark a repair from the attic or from the roof. A repair is one square, and she may mark as
   many as she likes. A mark is only chalk, and doesn't stop the hose.
 - Until the storm, she isn't told how many leaks there are, or whether she has marked too many squares.
