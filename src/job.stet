@@ -11,6 +11,7 @@ const touch_ticks = 2
 const pan_ticks = 1
 const hose_moving_ticks = minute
 const wait_ticks = 2 * minute
+const longest_watch_ticks = 10 * minute
 const torch_reach = 3
 
 // `pace` is the ticks that one step takes. `in_reach` is what she can touch, from the top down, and
@@ -35,6 +36,9 @@ pub table Refusal   | message: Str {
 
 // What a surface felt like when she last touched it. It may have changed since.
 pub data Note { feel: Dampness, at: Size }
+
+// What ended a watch. If a pan and a drip start together, it's the pan.
+pub type News = pan | drip | nothing
 
 pub type Job {
   pub readonly house: House,
@@ -112,6 +116,10 @@ fn drip_spots(level: Level, square: Square) -> List<Spot> {
 
 pub fn Job.sees_drip(self, square: Square) -> Bool {
   drip_spots(@level, square).any(spot => @water.landings.has(spot)) and @can_see(square)
+}
+
+fn Job.drips_in_sight(self) -> List<Square> {
+  @water.landings.map(spot => spot.square).filter(square => @sees_drip(square))
 }
 
 pub fn Job.pan_at(self, level: Level, square: Square) -> read Pan? {
@@ -201,6 +209,18 @@ pub fn Job.toggle_repair(edit self) {
 }
 
 pub fn Job.wait(edit self) { @spend(wait_ticks) }
+
+// A drip that she can't see doesn't end the watch, since that would give it away.
+pub fn Job.keep_watch(edit self) -> News {
+  for _ in 0..longest_watch_ticks {
+    dripping = @drips_in_sight()
+    @spend(1)
+    if @pans.any(pan => pan.spell?.first == @water.now) { return :pan }
+    if @drips_in_sight().any(square => not dripping.has(square)) { return :drip }
+  }
+
+  :nothing
+}
 
 fn Job.look_around(edit self) {
   for square in grid.all_squares() {

@@ -1,3 +1,4 @@
+import random
 import ./sample { go_to, leaky_lean_to, spot, square }
 
 // The same apprentice, with all that she has found out, in another house.
@@ -207,4 +208,131 @@ test "chalk doesn't stop the hose, and can't reach the roof from a room" {
   job.start_hose(Patch { center: square(1) })
   job.touch()
   expect feel(job, spot(1, :framing)) == :wet
+}
+
+// She stands at `x` in the lean-to, just as the hose starts on its hole. The nail at 3 drips after
+// 11 ticks, the pipe's end at 2 after 15, and the ceiling there after 23.
+fn hosing_from(level: Level, x: grid.Column) -> Job {
+  var job = Job.new(leaky_lean_to())
+  go_to(edit job, level, square(x))
+  job.start_hose(Patch { center: square(1) })
+  job
+}
+
+// Keeps watch, and returns what ended it and the ticks that it took.
+fn watch(edit job: Job) -> (News, Int) {
+  before = job.water.now
+  news = job.keep_watch()
+  (news, job.water.now - before)
+}
+
+test "a watch ends with the tick in which a drip starts, and not for one that goes on or stops" {
+  var job = hosing_from(:attic, 1)
+  expect watch(edit job) == (:drip, 11) and watch(edit job) == (:drip, 4)
+  expect watch(edit job) == (:nothing, 40) and job.sees_drip(square(2))
+  job.stop_hose()
+  expect watch(edit job) == (:nothing, 40) and not job.sees_drip(square(2))
+  expect job.notes.is_empty() and job.square == square(1)
+}
+
+fn first_watch(level: Level, x: grid.Column) -> (News, Int) {
+  var job = hosing_from(level, x)
+  watch(edit job)
+}
+
+// Only a drip that she can see ends a watch.
+test first_watch {
+  :attic, 6  => (:drip, 11)
+  :attic, 7  => (:nothing, 40)
+  :rooms, 2  => (:drip, 23)
+  :rooms, 22 => (:nothing, 40)
+  :roof, 3   => (:nothing, 40)
+}
+
+test "a second drip on a square that's already dripping isn't news" {
+  // The pipe now ends right under the nail.
+  var built = leaky_lean_to().structure
+  _ = built.surfaces.swap_remove(spot(2, :plumbing))
+  var job = Job.new(house.rebuilt(leaky_lean_to(), built, [square(1)]))
+  go_to(edit job, :attic, square(1))
+  job.start_hose(Patch { center: square(1) })
+  expect watch(edit job) == (:drip, 11) and not job.water.landings.has(spot(3, :ceiling))
+  expect watch(edit job) == (:nothing, 40) and job.water.landings.has(spot(3, :ceiling))
+}
+
+test "a drip that stops during a watch ends it by starting again" {
+  var job = hosing_from(:attic, 6)
+  job.spend(20)
+  job.start_hose(Patch { center: square(1) })
+  expect job.sees_drip(square(3)) and watch(edit job) == (:drip, 11)
+}
+
+test "a pan ends a watch from anywhere when it starts to ring, and not after" {
+  var job = Job.new(leaky_lean_to())
+  go_to(edit job, :attic, square(3))
+  job.toggle_pan()
+  go_to(edit job, each(Level.all), square(each(3, 22)))
+  job.start_hose(Patch { center: square(1) })
+  expect watch(edit job) == (:pan, 11) and watch(edit job) == (:nothing, 40)
+}
+
+test "a drip in the last quarter of the tenth minute still counts" {
+  (head_start, news) = each((0, News.nothing), (1, News.drip))
+  var job = Job.new(house.with_slow_hole(leaky_lean_to(), square(1), 8))
+  go_to(edit job, :attic, square(3))
+  job.start_hose(Patch { center: square(1) })
+  job.spend(1 + head_start)
+  expect watch(edit job) == (news, 40)
+}
+
+fn ringing_pans(job: Job) -> Set<Char> {
+  Set.of(job.pans.filter(pan => pan.is_ringing(job.water.now)).map(pan => pan.letter))
+}
+
+fn squares_with_drips(job: Job) -> Set<Square> {
+  Set.of(grid.all_squares().filter(at => job.sees_drip(at)))
+}
+
+// A plain model of a watch. She stands there, and looks and listens after each 15 seconds.
+fn slow_watch(edit job: Job) -> News {
+  var seconds = 0
+  while seconds < 600 {
+    (heard, seen) = (ringing_pans(job), squares_with_drips(job))
+    job.spend(1)
+    seconds += 15
+    if not heard.has_all(ringing_pans(job)) { return :pan }
+    if not seen.has_all(squares_with_drips(job)) { return :drip }
+  }
+
+  :nothing
+}
+
+test "a watch ends when a plain model's does, and leaves the job as standing there would" (
+  number: u32,
+  count: house.LeakCount,
+  has_flashing: Bool,
+) {
+  set_time_limit(120s)
+  var rng = random.stream(number, count)
+  var job = Job.new(house.generate(number, count, has_flashing))
+  for _ in 0..3 {
+    // She keeps to a leak's path, where there's something to see.
+    leak = copy job.house.secret_leaks()[rng.below(count)]
+    for is_setting_pan in [rng.chance(0.5), false] {
+      level = Level.all[rng.below(if is_setting_pan { 2 } else { 3 })]
+      on_path = leak.route[rng.below(leak.route.size)].spot.square
+      go_to(edit job, level, if level is :rooms { leak.stain } else { on_path })
+      if is_setting_pan { job.toggle_pan() }
+    }
+
+    job.start_hose(Patch { center: leak.entry })
+    for _ in 0..3 {
+      var model = copy job, standing = copy job
+      (news, ticks) = watch(edit job)
+      expect news == slow_watch(edit model) and job == model
+      standing.spend(ticks)
+      expect job == standing and 1 <= ticks <= 40
+      if job.hose is not none and rng.chance(0.2) { job.stop_hose() }
+    }
+  }
 }
