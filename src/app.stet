@@ -14,6 +14,7 @@ pub type Command =
   | start_hose(Patch)
   | stop_hose
   | wait
+  | keep_watch
   | toggle_pan
   | toggle_repair
 
@@ -94,6 +95,11 @@ fn App.carry_out(edit self, command: Command) -> Text {
     :wait => {
       @job.wait()
       "You wait two minutes."
+    }
+    :keep_watch => {
+      started_at = @job.water.now
+      news = @job.keep_watch()
+      words.watch_report(@job.water.now - started_at, news)
     }
     :toggle_pan => {
       @job.toggle_pan()

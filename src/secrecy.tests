@@ -86,6 +86,8 @@ fn visible_water(work: Job) -> Water {
   water.made_up(work.water.now, drops, landings)
 }
 
+fn has_drip_in_sight(work: Job) -> Bool { not visible_water(work).landings.is_empty() }
+
 fn with_other_secrets(edit rng: Rng, state: App, other: House) -> App {
   work = state.job
   has_seen_roof = work.seen.has((:roof, work.house.plan.ladder))
@@ -142,7 +144,9 @@ fn effects(state: App) -> (Text, Mode, Level, Square, Size, List<Square>, Patch?
   (state.message, state.mode, work.level, work.square, work.water.now, work.repairs, work.hose)
 }
 
-const keys: List<Text> = ["t", "t", "p", "x", "w", "w", "o", "u", "d", "hh", "h", "s", "q", "?"]
+const keys: List<Text> = [
+  "t", "t", "p", "x", "w", "w", "k", "k", "o", "u", "d", "hh", "h", "s", "q", "?",
+]
 
 test "the screen and the keys depend only on what she has seen, heard or felt" (
   number: u32,
@@ -163,7 +167,11 @@ test "the screen and the keys depend only on what she has seen, heard or felt" (
     key = keys[rng.below(keys.size)]
     (screen, twin_screen) = (real.frame_after(key), twin.frame_after(key))
     if real.state.mode is not :working { expect screen.runs() == twin_screen.runs() }
-    if real.state.job.notes == twin.state.job.notes and real.state.job.pans == twin.state.job.pans {
+
+    // A watch may also end on a drip that she sees.
+    (work, twin_work) = (real.state.job, twin.state.job)
+    has_watched_drip = key == "k" and (has_drip_in_sight(work) or has_drip_in_sight(twin_work))
+    if work.notes == twin_work.notes and work.pans == twin_work.pans and not has_watched_drip {
       expect effects(real.state) == effects(twin.state)
     }
 

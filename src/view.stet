@@ -58,6 +58,7 @@ const command_keys: List<(Char, Command)> = [
   ('t', :touch),
   ('o', :stop_hose),
   ('w', :wait),
+  ('k', :keep_watch),
   ('p', :toggle_pan),
   ('x', :toggle_repair),
 ]

@@ -218,7 +218,7 @@ test "a mark stays on the plan through all that she does next, and counts in the
   _ = game.press("u")
   _ = game.walk_to(square(1))
   _ = game.press("x" + arrow(:south))
-  for keys in ["hh", "w", "o", "o", "t", "p", "p", "u", "\t\t\t", "? ", "sn", "qn", "hq"] {
+  for keys in ["hh", "w", "k", "o", "o", "t", "p", "p", "u", "\t\t\t", "? ", "sn", "qn", "hq"] {
     expect game.press(keys).lines()[1].starts_with("│══X")
   }
 
@@ -381,6 +381,7 @@ table Press | keys: Str {
   pan       | "p"
   mark      | "x"
   wait      | "w"
+  watch     | "k"
   sketch    | "\t"
   hose_off  | "o"
   hose      | "h"

@@ -1,7 +1,7 @@
 // How times, surfaces and findings are put into words.
 import ./grid { Square }
 import ./house { House }
-import ./job { Job, Level }
+import ./job { Job, Level, News }
 import ./storm { Outcome }
 import ./structure { Spot, minute }
 
@@ -56,6 +56,15 @@ pub fn touch_report(work: Job) -> Text {
   })
 
   "You feel around: {findings.join(", ")}."
+}
+
+// A pan that starts to ring is announced whatever she was doing, so it isn't mentioned here.
+pub fn watch_report(ticks: Int, news: News) -> Text {
+  "You keep watch for {minutes(ticks)}." + match news {
+    :pan => ""
+    :drip => " A drip starts."
+    :nothing => " Nothing new."
+  }
 }
 
 // What the owner reports.

@@ -1,0 +1,103 @@
+// Keeping watch, as the player sees it.
+import ./grid { Square }
+import ./job { Level }
+import ./sample { go_to, square }
+import ./view { Game, arrow }
+import ./house
+
+const nothing_new = "You keep watch for 10 min. Nothing new."
+
+// Presses k, and returns the message and the clock.
+fn watch(edit game: Game) -> (Text, Text) {
+  lines = game.press("k").lines()
+  clock = lines[0].words().last() else panic("the top row has the clock")
+  (lines[22..].map(line => line.trim()).join(" ").trim(), clock)
+}
+
+// Aims the hose at a square in her row, and starts it.
+fn hose(edit game: Game, x: grid.Column) {
+  dx = x - game.state.job.square.x
+  _ = game.press("h" + arrow(if dx < 0 { :west } else { :east }).repeat(dx.abs()) + "h")
+}
+
+// She stands at (7, 0) in the attic of house 12, and has just started the hose on its hole.
+fn hosing_house_12() -> Game {
+  var game = Game.new(house.generate(12, 1))
+  go_to(edit game.state.job, :attic, square(7))
+  hose(edit game, 10)
+  game
+}
+
+test "with nothing to see, a watch takes ten minutes, which count toward par" {
+  var game = Game.new(house.generate(12, 1))
+  expect watch(edit game) == (nothing_new, "9:10")
+  expect game.sit_out_storm().contains("Took 10 min, par 55 min")
+}
+
+test "a watch ends when the first drip starts, and leaves the hose on" {
+  var game = hosing_house_12()
+  before = game.state.job.water.now
+  expect watch(edit game) == ("You keep watch for 4 min. A drip starts.", "9:09")
+  expect game.state.job.water.now - before == 14 and game.state.job.notes.is_empty()
+  expect game.press("").contains("Hose: on") and game.press("").lines()[1].contains("@♦")
+}
+
+test "a drip that was already going doesn't end a watch, and nor does one that stops" {
+  var game = hosing_house_12()
+  _ = game.press("wwwww")
+  expect watch(edit game).0 == nothing_new
+  _ = game.press("o")
+  expect watch(edit game) == (nothing_new, "9:35")
+}
+
+test "from the roof she hears a pan start, in time to earn four stars" {
+  var game = Game.new(house.generate(12, 1))
+  go_to(edit game.state.job, :attic, square(7))
+  _ = game.press("p")
+  go_to(edit game.state.job, :roof, square(10))
+  hose(edit game, 10)
+  expect watch(edit game).0 == "Plink! Pan A starts to ring. You keep watch for 4 min."
+  _ = game.press("x")
+  expect game.sit_out_storm().count("★") == 4
+}
+
+test "a pan that starts with a drip that she sees has the same message" {
+  var game = Game.new(house.generate(12, 1))
+  go_to(edit game.state.job, :attic, square(7))
+  _ = game.press("p")
+  hose(edit game, 10)
+  expect watch(edit game).0 == "Plink! Pan A starts to ring. You keep watch for 4 min."
+  expect game.state.job.sees_drip(square(7)) and watch(edit game).0 == nothing_new
+}
+
+test "a drip that she can't see doesn't end a watch" {
+  var game = Game.new(house.generate(12, 1))
+  (level, x) = each((Level.roof, 7), (Level.attic, 20), (Level.rooms, 22))
+  go_to(edit game.state.job, level, square(x))
+  hose(edit game, 10)
+  expect watch(edit game).0 == nothing_new and watch(edit game).0 == nothing_new
+  expect game.state.job.water.spilled_ticks > 0
+}
+
+test "a flashing hole takes two watches, and moving the hose starts its soak again" {
+  (is_moved, clock) = each((false, "9:20"), (true, "9:27"))
+  var game = Game.new(house.generate(0, 1, has_flashing: true))
+  go_to(edit game.state.job, :attic, square(22))
+  hose(edit game, 19)
+  if is_moved {
+    _ = game.press("www")
+    hose(edit game, 19)
+  }
+
+  expect watch(edit game).0 == nothing_new
+  expect watch(edit game) == ("You keep watch for 2 min. A drip starts.", clock)
+}
+
+test "k does nothing while she's aiming, or in the storm" {
+  var game = Game.new(each(house.generate(12, 1), house.generate(0, 1, has_flashing: true)))
+  before = game.press(each("h", "sy"))
+  mode = copy game.state.mode
+  expect mode is :aiming(_) | :storm(_)
+  expect game.press("k") == before and game.state.mode == mode and game.state.job.water.now == 0
+  expect mode is :storm(_) or before.contains("9:00")
+}
