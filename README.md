@@ -22,14 +22,15 @@ It needs a terminal of at least 80 by 24.
 | `h` | Aim the hose with the arrows, and start it with `h` or Enter |
 | `o` | Turn the hose off |
 | `w` | Wait two minutes |
+| `k` | Keep watch until you see a drip start or hear a pan start to ring, for ten minutes at most |
 | Tab | Look at your sketch of another level |
 | `x` | Mark this square for repair, or rub the mark out |
 | `s` | Call the test storm. There Tab picks a leak, `r` replays and `n` goes to the next house |
 | `?` `q` | Help, quit |
 
-Put a pan under each stain, hose some roof that could feed it, and wait. Then follow the wet timber
-uphill. The hole is over the highest wet square. Beware of wood that's still wet from your last test.
-Don't guess: a job with more wasted repairs than leaks earns one star at most.
+Put a pan under each stain, hose some roof that could feed it, and keep watch. Then follow the wet
+timber uphill. The hole is over the highest wet square. Beware of wood that's still wet from your last
+test. Don't guess: a job with more wasted repairs than leaks earns one star at most.
 
 Fix all four leaks of a plain house, and the next is a flashing house. The flashing (`=`) at its
 chimney (`#`) and vents (`V`) can leak too, but only after 3 to 8 minutes of water without a break.

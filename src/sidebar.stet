@@ -46,9 +46,9 @@ pub fn show(work: Job, sketch: Level) {
   ui.label("arrows move   u d up, down")
   ui.label("t touch       p pan")
   ui.label("h hose        o hose off")
-  ui.label("w wait        Tab sketches")
+  ui.label("w wait        k keep watch")
   ui.label("x mark        s storm")
-  ui.label("? help        q quit")
+  ui.label("Tab sketches  ? help  q quit")
 }
 
 fn surface_row(work: Job, spot: Spot) {

@@ -24,8 +24,8 @@ const help = """
 
   1. Walk the rooms (arrows) to find the stains. Set a pan (p) under each.
   2. Climb the ladder (u, d), and work out what could feed each stain.
-  3. Have your helper hose a patch of roof (h), and wait (w). The roof
-     below it gets wet too, so a high patch tests more than a low one.
+  3. Have your helper hose a patch of roof (h). Wait (w), or keep watch (k)
+     for a drip. The roof below gets wet too, so a high patch tests more.
   4. Touch the timbers (t), and follow the wet uphill. The hole is over
      the highest wet one. Turn the hose off (o) when you're done.
   5. Mark that very square (x), and call the test storm (s). Don't guess:

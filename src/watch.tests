@@ -101,3 +101,19 @@ test "k does nothing while she's aiming, or in the storm" {
   expect game.press("k") == before and game.state.mode == mode and game.state.job.water.now == 0
   expect mode is :storm(_) or before.contains("9:00")
 }
+
+const listed_keys = """
+  arrows move u d up, down t touch p pan h hose o hose off w wait k keep watch x mark s storm
+  Tab sketches ? help q quit
+  """
+
+test "the list of keys and the help both give k, and nothing in them is cut off" {
+  var game = Game.new(each(house.generate(12, 1), house.generate(0, 1, has_flashing: true)))
+  screen = game.press(each("", "ut"))
+  expect view.sidebar_words(screen).ends_with(listed_keys.replace("\n", " "))
+  expect screen.contains("♦ drip") and not screen.contains("…")
+
+  help = game.press("?")
+  expect help.contains("keep watch (k)") and not help.contains("…")
+  expect help.contains("Follow the Drip Uphill") and help.contains("Press any key.")
+}
