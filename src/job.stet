@@ -119,6 +119,8 @@ pub fn Job.sees_drip(self, square: Square) -> Bool {
 }
 
 fn Job.drips_in_sight(self) -> List<Square> {
+  claim every square: Square { result.has(square) == @sees_drip(square) }
+
   @water.landings.map(spot => spot.square).filter(square => @sees_drip(square))
 }
 
@@ -208,18 +210,71 @@ pub fn Job.toggle_repair(edit self) {
   if @repairs.has(here) { @repairs.retain(square => square != here) } else { @repairs.push(here) }
 }
 
-pub fn Job.wait(edit self) { @spend(wait_ticks) }
+pub fn Job.wait(edit self) {
+  claim identical(self, (old self).after_standing(8))
 
-// A drip that she can't see doesn't end the watch, since that would give it away.
+  @spend(wait_ticks)
+}
+
+// The job once she has stood where she is, doing nothing, for this many ticks.
+pub spec fn Job.after_standing(self, ticks: Int) -> Job {
+  if ticks <= 0 { self } else { @after_standing(ticks - 1).a_tick_later() }
+}
+
+fn Job.a_tick_later(self) -> Job {
+  var later = self
+  later.tick()
+  later
+}
+
+spec fn Job.ticks_since(self, start: Job) -> Int { @water.now - start.water.now }
+
+// What she has heard or seen start, a tick after `before`.
+spec fn Job.news_since(self, before: Job) -> News {
+  if any pan in @pans { pan.spell?.first == @water.now } { return :pan }
+  if any square: Square { @sees_drip(square) and not before.sees_drip(square) } { return :drip }
+  :nothing
+}
+
+// The news of this tick of standing there, counting from 1.
+spec fn Job.news_in(self, tick: Int) -> News {
+  @after_standing(tick).news_since(@after_standing(tick - 1))
+}
+
 pub fn Job.keep_watch(edit self) -> News {
-  for _ in 0..longest_watch_ticks {
-    dripping = @drips_in_sight()
-    @spend(1)
-    if @pans.any(pan => pan.spell?.first == @water.now) { return :pan }
-    if @drips_in_sight().any(square => not dripping.has(square)) { return :drip }
+  spec start = old self
+
+  // It takes from 15 seconds to ten minutes, and is just like standing there for that long.
+  claim 15 <= 15 * @ticks_since(start) <= 10 * 60
+  claim identical(self, start.after_standing(@ticks_since(start)))
+
+  // It ends with the first tick that brings news, and only runs out if none does.
+  claim result == start.news_in(@ticks_since(start))
+  claim every tick in 1..@ticks_since(start) { start.news_in(tick) is :nothing }
+  claim result is not :nothing or 15 * @ticks_since(start) == 10 * 60
+
+  // From the roof she can't see indoors, so with no pan out it tells her nothing.
+  claim if @level is :roof and @pans.is_empty() { result is :nothing }
+
+  for done in 0..longest_watch_ticks {
+    invariant @ticks_since(start) == done and identical(self, start.after_standing(done))
+    invariant every tick in 1..=done { start.news_in(tick) is :nothing }
+
+    news = @watch_a_tick()
+    if news is not :nothing { return news }
   }
 
   :nothing
+}
+
+// A drip that she can't see isn't news, since that would give it away.
+fn Job.watch_a_tick(edit self) -> News {
+  claim identical(self, (old self).a_tick_later()) and result == @news_since(old self)
+
+  dripping = @drips_in_sight()
+  @tick()
+  if @pans.any(pan => pan.spell?.first == @water.now) { return :pan }
+  if @drips_in_sight().any(square => not dripping.has(square)) { :drip } else { :nothing }
 }
 
 fn Job.look_around(edit self) {
@@ -229,11 +284,18 @@ fn Job.look_around(edit self) {
 }
 
 fn Job.spend(edit self, ticks: Int) {
-  covered = @covered_spots()
-  for _ in 0..ticks {
-    @water.tick(@house, @hose, covered)
-    for edit pan in @pans {
-      if pan.covers.any(spot => @water.landings.has(spot)) { pan.catch_drip(@water.now) }
-    }
+  claim identical(self, (old self).after_standing(ticks))
+
+  for done in 0..ticks {
+    invariant identical(self, (old self).after_standing(done))
+
+    @tick()
+  }
+}
+
+fn Job.tick(edit self) {
+  @water.tick(@house, @hose, @covered_spots())
+  for edit pan in @pans {
+    if pan.covers.any(spot => @water.landings.has(spot)) { pan.catch_drip(@water.now) }
   }
 }
