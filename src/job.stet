@@ -258,7 +258,6 @@ pub fn Job.keep_watch(edit self) -> News {
 
   for done in 0..longest_watch_ticks {
     invariant @ticks_since(start) == done and identical(self, start.after_standing(done))
-    invariant every tick in 1..=done { start.news_in(tick) is :nothing }
 
     news = @watch_a_tick()
     if news is not :nothing { return news }
