@@ -1,6 +1,6 @@
 #!/usr/bin/env python3
-# Plays the house with the most leaks on a large terminal, for ten hours of its clock with the hose
-# on, and then calls the storm. It does so with flashing and without.
+# Plays the house with the most leaks on a large terminal, with the hose on, for ten hours of waiting
+# and ten of keeping watch, and then calls the storm. It does so with flashing and without.
 import fcntl, os, pty, select, struct, sys, termios, time
 
 
@@ -28,6 +28,7 @@ for options in [[], ["--flashing"]]:
     for keys, text in [
         (" uhh", "Hose: on since 9:02"),
         ("w" * 300, "19:02"),
+        ("k" * 60, "5:02"),
         ("sy", "Leak 4  MISSED"),
         ("", "The owner calls back."),
     ]:
