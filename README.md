@@ -56,6 +56,13 @@ The proofs are about the program's state, for calls that return. None is about h
   it. A touch finds wood dry just if no water has been on it for an hour. That's 90 minutes for a
   ceiling, 30 for a floor and 10 for pipes, shingles and flashing, and each feels wet for the first
   third. No key dries anything sooner, or moves a hole, before the storm.
+- **A watch is just standing there.** It takes from a quarter of a minute to ten minutes, and leaves
+  the water, your pans, your notes and all else that the storm judges exactly as standing there for
+  that long would. A wait is two minutes of the same standing.
+- **A watch ends at the first news.** That's the first quarter of a minute in which a pan starts to
+  ring, or you see a drip on a square where you saw none just before. Otherwise it takes the full ten
+  minutes, as it always does on the roof with no pan out. Which drips you can see, and when a pan
+  rings, are only tested.
 - **Your marks stay put.** Before the storm only `x` changes one, and marking changes only the square
   that you're on. The storm judges the job as you left it.
 - **A repair counts just on the entry square.** The storm's report has every leak, and counts it as
@@ -103,7 +110,8 @@ how long you soaked one (see package.stet).
 - That the screen gives nothing away. At each step of random jobs in generated houses, the holes and
   their number, the hidden water, the soaks, and the unseen stains, timbers and shingles are all
   swapped for others. The screen has to stay the same, and so does a key's effect, apart from what
-  you feel or hear.
+  you feel or hear, or a drip that you see while you keep watch.
+- That `k` keeps watch, and that its message gives the right minutes and the right news.
 - That the storm draws just the report's paths, verdicts and stars.
 - That stains and old notes stand out on a terminal without color.
 - How long each action takes, what you can reach and see, what the keys do, and the rest of the
