@@ -21,6 +21,17 @@ test "every plan shows the chimney and the vents, and the roof's shows the flash
   }
 }
 
+test "the storm's plan shows a vent that's over a stain, and the stain still stands out" {
+  home = house.generate(127, 1, has_flashing: true)
+  vent = Square { x: 8, y: 4 }
+  expect home.is_vent(vent) and home.has_stain(vent)
+  var game = Game.new(home)
+  screen = game.press("sy")
+  expect squares_showing(screen, 0, "V").has(vent) and squares_showing(screen, 1, "▒").has(vent)
+  expect squares_showing(game.watch(120), 0, "V").has(vent)
+  expect view.stains_stand_out(game.frame_after(""), [vent])
+}
+
 test "a plain house's screens say nothing of flashing" {
   screen = Game.new(house.generate(12, 4)).press(each("", "u", "uu", "hh", "?", "sy"))
   expect not ["lashing", "chimney", "vent", "#", "="].any(word => screen.contains(word))

@@ -39,7 +39,11 @@ pub fn draw_plan(edit frame: Frame, work: Job, replay: Replay) {
       }
     }
 
-    if work.house.has_stain(square) { shown.left = Glyph { char: '▒', color: palette.timber } }
+    // A vent keeps its cell, since the stain is underlined anyway.
+    if work.house.has_stain(square) and not work.house.is_vent(square) {
+      shown.left = Glyph { char: '▒', color: palette.timber }
+    }
+
     if work.repairs.has(square) { shown.add_repair() }
     if outcomes.find_where(outcome => outcome.leak.entry == square) is some(index) {
       shown.right = Glyph { char: Char(u8('1' + index)), color: palette.paper }

@@ -111,7 +111,7 @@ test "without color, a note still fades when the next test begins" {
 }
 
 // Whether no stained square of the plan looks like one without a stain.
-fn stains_stand_out(frame: Frame, stains: [grid.Square]) -> Bool {
+pub fn stains_stand_out(frame: Frame, stains: [grid.Square]) -> Bool {
   cells = uncolored(frame)
   looks = stains.map(stain => finding(cells, stain))
   grid.all_squares().all(at => stains.has(at) == looks.has(finding(cells, at)))
