@@ -37,3 +37,36 @@ all, and NOTES.md has today's rules.
 
 Two small things are also left. "Press any key" ignores keys with a modifier, such as Shift-Tab. And
 Esc with another key within 50 ms is read as Alt, so both are dropped.
+
+## Independent review, 2027-01-09
+
+**Tried.** I read the code and the claims against SPEC.md, NOTES.md and the ticket on keeping watch,
+looking hardest at watches, soaks, draining and the drawing. I played the built program, gave it bad
+options, and sent it 48,000 random keys, pastes and clicks, with and without flashing and color, at
+sizes from 1 by 1 to 300 by 100. In houses 0 to 9,999 with four leaks, plain and flashing, every path
+ends on a floor, and the storm's longest account of a leak is short enough for its two lines. Nothing
+panicked or hung. Squares below are (column, row), from 0.
+
+### Bug
+1. **Touching a ceiling from the room marks the attic's square as freshly dry, though its rafter is
+   wet.** Run `--house 12`, and close the help.
+   - Press `u`, Up five times, Right, `t`, `h` and `h`. She has felt the dry rafter under the hole at
+     (10, 0), and started the hose on it. Her note fades, as it should.
+   - Press Left, Down five times, `d`, Up five times, Right, `t` and Tab. She has felt the ceiling
+     and the floor in the room below, and is looking at her sketch of the attic.
+
+   The note at (10, 0) should still be faded, since she hasn't touched that rafter in this test.
+   NOTES.md says that a note shows the wettest surface of its square as it was when she touched it,
+   and fades when the next test begins. Instead it's a bright `·`, just as if she had felt the rafter
+   in this test and found it dry. That rafter is wet, and is the very square that she's looking for.
+   The sidebar and the storm stay right, and touching the rafter again mends the note.
+
+### For the owner to decide
+1. **Should a watch say "Nothing new" while water drips out of her sight?** This is NOTES.md's open
+   question, and it can cost a star. In house 12, stand in the attic at (11, 0), hose (10, 0) and
+   press `k`. It says "You keep watch for 10 min. Nothing new.", though a drip started four squares
+   away, and the water has reached the floor. The ticket says "a drip", and so does the help.
+   README.md says that she has to see it, but nothing in the game does.
+2. **Should the side view show shingles and the timber under them in one cell?** The timber's note
+   wins, however old it is. In house 12, touch (10, 0) in the attic, then hose it and touch it on the
+   roof. The roof's plan says wet, and the side view's roof line still says dry.
