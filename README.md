@@ -38,53 +38,56 @@ Water goes round the chimney, so the flashing below it needs a test of its own. 
 
 ## What's proved
 
-The proofs are about the program's state, for calls that return. None is about how it's drawn.
+The proofs are about the game's rules. They don't cover what the screen shows, such as the notes on
+the plan, and they don't rule out a crash or a hang. They also take some things as given, which are
+only tested: which key does what, where the hose and your pans are, which squares are the chimney and
+the flashing, which way down the water picks, and how long it takes to cross each surface.
 
 - **Water runs downhill, and takes time.** It only comes from the hose, and only moves to a lower
   surface that's joined to the one it's on, or straight down to the first surface below. It makes at
   most one move in each quarter of a minute.
-- **None is lost.** When water is due to move, it goes on to its next surface, unless it drips into a
-  pan. At a hole that has had any soak it needs, some goes in. When it's due, and which surface is
-  next, are only tested.
-- **A flashing hole waits for its soak, and then always leaks.** Each square of the roof counts how
-  long water has been on it, from the hose or from runoff, and any break starts that again. Wherever
-  the hose is, nothing gets in at a hole until that count reaches its soak time, and from then on the
-  water that's on it always does.
+- **No water vanishes on the way.** When it has crossed a surface, it goes on to the next one, if
+  there is one, unless it drips into a pan.
+- **A flashing hole waits for its soak, and then always leaks.** Nothing gets in until water has been
+  on the hole for its whole soak time, from the hose or from runoff. Any break starts the count
+  again. Once the time is up, water gets in until the next break. A hole that needs no soak lets it
+  in from the start.
 - **Water never gets into the chimney,** and nor do you. The hose's water never wets its squares, on
   any level, and no path in the storm's report crosses them indoors.
 - **Things dry in their own time.** A house starts dry, and a surface gets wet only when water is on
-  it. A touch finds wood dry just if no water has been on it for an hour. That's 90 minutes for a
-  ceiling, 30 for a floor and 10 for pipes, shingles and flashing, and each feels wet for the first
-  third. No key dries anything sooner, or moves a hole, before the storm.
+  it. Wood feels dry again an hour after the water has gone, and no sooner. A ceiling takes 90
+  minutes, a floor 30, and pipes, shingles and flashing 10. Each feels wet for the first third of
+  that, and then damp. Before the storm, no key dries anything early or moves a hole.
 - **A watch is just standing there.** It takes from a quarter of a minute to ten minutes, and leaves
   the water, your pans, your notes and all else that the storm judges exactly as standing there for
   that long would. A wait is two minutes of the same standing.
 - **A watch ends at the first news.** That's the first quarter of a minute in which a pan starts to
   ring, or you see a drip on a square where you saw none just before. Otherwise it takes the full ten
-  minutes, as it always does on the roof with no pan out. Which drips you can see, and when a pan
-  rings, are only tested.
+  minutes, as it always does on the roof with no pan out. What counts as a drip, which drips you can
+  see and when a pan rings are only tested.
 - **Your marks stay put.** Before the storm only `x` changes one, and marking changes only the square
   that you're on. The storm judges the job as you left it.
-- **A repair counts just on the entry square.** The storm's report has every leak, and counts it as
-  fixed just if that square is marked. It calls a mark wasted just if there's no hole under it.
-- **Stars are earned.** You get one just if every leak is fixed. Then, unless it was guesswork, you
-  get one more each if no mark is wasted, if the floors stay dry, and if you're within par.
-- **Guesswork earns one star at most.** A job is guesswork just if it has more wasted repairs than
-  leaks. The next house has one more leak, up to four, if every leak was fixed without guesswork, and
-  otherwise no more than this one. But such a job in a plain house with four leaks leads to a
-  flashing house with one, and after a flashing house comes another. That `n` takes you to that house
-  is only tested.
-- **Calling the storm early doesn't save the floors.** They count as dry just if none of your hose's
-  water has reached one, and none that's still on the roof or indoors has a way to one past your pans.
-  Water on the roof has a way through flashing just if it will finish the soak as it drains.
+- **A repair counts only on the entry square.** The storm's report has every leak. A leak is fixed if
+  you marked its hole's square, and a mark is wasted if there's no hole under it. Nothing else counts
+  as either.
+- **Stars are earned.** Fixing every leak earns one, and without that you get none. Then, unless the
+  job was guesswork, you get one more each for no wasted mark, for dry floors, and for being within
+  par. Par is 20 minutes, plus 35 for each leak, plus 30 in a flashing house.
+- **Guesswork earns one star at most.** Guesswork means more wasted repairs than the house has leaks.
+- **A harder house has to be earned.** Fix every leak without guesswork, and the next house has one
+  more, up to four. After four in a plain house comes a flashing house with one. Otherwise the next
+  has as many leaks as this one. A flashing house is always followed by another.
+- **Calling the storm early doesn't save the floors.** They count as dry unless your hose's water has
+  reached one, or some that's still on its way will get past your pans to one. That includes water on
+  the roof that will finish a flashing hole's soak as it drains.
 - **The storm's paths are the real ones.** Each path in the report is that house's own way down from
   that hole to its stain. Each step obeys the downhill rule, and comes later than the one before. The
   hose's water never wets anything indoors that's off those paths.
-- **Holes are fairly placed.** A house has as many leaks as were asked for. Each hole is at a worn
-  shingle, and needs no soak, or at flashing, and needs 3 to 8 minutes. In a flashing house with two
-  or more leaks, one at least is at flashing. Each is off the ladder, and at least four steps from
-  its own stain, which is in a room. No hole is above a stain, or any other part of another leak's
-  path.
+- **Holes are fairly placed.** A house has as many leaks as were asked for. Each hole is either at a
+  worn shingle, with no soak, or at flashing, with a soak of 3 to 8 minutes. A flashing house with
+  two or more leaks has at least one at flashing. Each hole is off the ladder, and at least four
+  steps from its own stain, which is in a room. No hole is above a stain, or any other part of
+  another leak's path.
 
 The compiler also checks that only the storm asks a house for its list of leaks or drains it ahead of
 time, that only the storm and the water ask whether a square has a hole, and that only the storm asks
