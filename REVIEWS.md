@@ -70,3 +70,42 @@ panicked or hung. Squares below are (column, row), from 0.
 2. **Should the side view show shingles and the timber under them in one cell?** The timber's note
    wins, however old it is. In house 12, touch (10, 0) in the attic, then hose it and touch it on the
    roof. The roof's plan says wet, and the side view's roof line still says dry.
+
+## Second independent review, 2027-01-09
+
+**Tried.** I read the code again, and then looked where the last review didn't.
+- The terminal: Ctrl-Z and `fg` in the help, while aiming and in the storm, and shrinking the window
+  in the storm. Piped input and output, a dumb or unset `TERM`, the C locale, keypad arrows, Num Lock
+  and bytes that aren't UTF-8.
+- Long jobs: 2,500 watches with the hose on took two seconds, and memory didn't grow. The house after
+  4294967295 is house 0.
+- Solving: the scripted apprentice earned four stars in houses 2,000,000 to 2,003,999, with each
+  number of leaks, plain and flashing. The slower one solved the last 1,296 houses with four leaks,
+  plain and flashing.
+- Following the screen's own advice to the letter, and playing without color.
+
+**I found no new bug.** The last review's bug is still open.
+
+### For the owner to decide
+Each case starts with the help closed. Squares are (column, row), from 0.
+
+1. **Should the clock show eight minutes of hose when there have been fewer?** It drops the seconds,
+   so a test that looks long enough can clear flashing that leaks. Run `--house 36 --flashing`, whose
+   hole is at the vent at (3, 5). Press `u`, Left six times, `t`, `p`, `h`, Left and `h`, and then
+   `w` three times, `t`, `t` and `p`. The sidebar says "Hose: on since 9:05" at 9:13. Press `o`, `w`
+   and `t`, and the timber under the hole is dry. The storm says "Needs 8 min of water; your longest
+   was 7 min." The hose had run for seven and a quarter.
+2. **Should the help say that runoff needs longer than eight minutes of hose?** It recommends a high
+   patch, and "Water's on!" says that eight minutes opens any hole. But those only start when the
+   runoff arrives. In the same house, press `u`, Left six times, `h`, Right eight times, `h`, `w` four
+   times and `t`. After eight and a half minutes of hose, the timber under the hole is dry. Press `o`,
+   `w`, `w` and `t`, and it's wet. Nor does the help say that water from above never reaches the
+   flashing below the chimney, though README.md does, and she can see it from the roof.
+3. **Should the roof's sketch show the hose without color?** On the east slope it doesn't. With
+   `NO_COLOR=1`, run `--house 12`, and press `h`, Right eight times, `h`, `w` and Tab twice. The sketch
+   is just as it is with the hose off. NOTES.md only promises that stains and fading show.
+
+One small thing is also left. At 80 by 24, three pans that start together can push the end of a
+message off the screen. Run `--house 988 --leaks 3`, and put a pan under each stain. From the attic's
+ladder, hose (12, 11), wait four times and climb. All three are announced, but the hint about worn
+shingles ends at "but most …".
