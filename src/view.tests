@@ -91,6 +91,14 @@ fn uncolored(frame: Frame) -> List<List<Look>> {
 // The right-hand cell of a square of the plan, where her findings go.
 fn finding(cells: [List<Look>], at: grid.Square) -> Look { cells[at.y + 1][2 * at.x + 2] }
 
+pub type Age = fresh | faded
+
+// The note that the plan has on a square, without color.
+pub fn note_at(frame: Frame, at: grid.Square) -> (Char, Age)? {
+  (char, style) = finding(uncolored(frame), at)
+  if char is '·' | '~' | '≈' { (char, if style.dim { :faded } else { :fresh }) } else { none }
+}
+
 test "without color, a stain that she has touched still stands out from a clean ceiling" {
   var game = Game.new(leaky_lean_to())
   for x in [2, 3] {
