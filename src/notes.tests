@@ -1,7 +1,12 @@
 // Her notes of what she has felt, as the player sees them.
+import random
 import ./grid { Square }
 import ./house
-import ./view { Game, arrow, note_at }
+import ./job { Level }
+import ./sample { go_to }
+import ./view { Age, Game, arrow, note_at }
+import ./water { Patch }
+import ./words
 
 const over_the_hole = Square { x: 10, y: 0 }
 
@@ -28,4 +33,63 @@ test "a touch in the rooms isn't noted on the attic's plan, nor one in the attic
 
   rooms = game.frame_after("\t\t")
   expect note_at(rooms, over_the_hole) == ('·', :fresh) and note_at(rooms, by_the_ladder) is none
+}
+
+const wettest_first: List<(Text, Char)> = [("wet", '≈'), ("damp", '~'), ("dry", '·')]
+
+// The note for the wettest surface that these words tell of.
+fn wettest(report: Str) -> Char {
+  (wettest_first.first_where(((feel, _)) => report.contains(feel)) else panic("she felt nothing")).1
+}
+
+// A plain model. What each touch's message says goes on that level's plan, and fades with a test.
+test "each plan shows just what she last felt on its own level" (number: u32, has_flashing: Bool) {
+  set_time_limit(120s)
+  var rng = random.new(number), game = Game.new(house.generate(number, 1, has_flashing))
+  var model = Map<(Level, Square), (Char, Age)>()
+  leak = copy game.state.job.house.secret_leaks()[0]
+  for _ in 0..8 {
+    if rng.chance(0.3) {
+      game.state.perform(:start_hose(Patch { center: leak.entry }))
+      for _, edit note in model { note.1 = :faded }
+    }
+
+    if rng.chance(0.2) { _ = game.press("o" + "w".repeat(rng.below(30))) }
+
+    // With so few squares, she often comes back to one from another level.
+    level = Level.all[rng.below(3)]
+    at = if level is :rooms or rng.chance(0.6) { leak.stain } else { leak.entry }
+    go_to(edit game.state.job, level, at)
+    _ = game.press("t")
+    model[(level, at)] = (wettest(game.state.message), :fresh)
+
+    for sketch in Level.all {
+      game.state.sketch = sketch
+      frame = game.frame_after("")
+      for square in [leak.stain, leak.entry] {
+        // A drip that she can see is drawn over a note.
+        if sketch == level and game.state.job.sees_drip(square) { continue }
+        expect note_at(frame, square) == model.get((sketch, square))
+      }
+    }
+  }
+}
+
+test "the sidebar and the side view give a ceiling's latest touch, from either side" {
+  (first, second) = each((Level.rooms, Level.attic), (Level.attic, Level.rooms))
+  stain = Square { x: 3, y: 3 }
+  var game = Game.new(house.generate(12, 1))
+  go_to(edit game.state.job, first, stain)
+  expect game.press("t").contains("ceiling seam dry")
+
+  game.state.perform(:start_hose(Patch { center: over_the_hole }))
+  _ = game.press("wwwwwwo")
+  go_to(edit game.state.job, second, stain)
+  expect game.press("t").contains("ceiling seam wet")
+  latest = "ceiling seam wet at {words.clock(game.state.job.water.now)}"
+
+  go_to(edit game.state.job, first, stain)
+  screen = game.press("")
+  expect view.sidebar_words(screen).contains(latest)
+  expect screen.lines()[20].char_list()[2 * stain.x + 2] == '≈'
 }
