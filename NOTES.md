@@ -23,6 +23,7 @@
 11. Water never passes through the chimney.
 12. A watch leaves the water, my pans and my stars just as standing there for that long would.
 13. A watch takes at least a quarter of a minute, and ten minutes at most.
+14. A touch changes the notes only on the plan of the level where I made it.
 
 ## Other rules
 - Time passes only when she acts. A step takes 15 seconds, or 30 in the attic, a touch 30, a pan 15,
@@ -32,8 +33,10 @@
 - Wood dries in an hour, the ceiling in 90 minutes, the floor in 30, and pipes, shingles and flashing
   in 10. Each feels wet for the first third of that and damp for the rest. A house starts dry.
 - She can't see dampness indoors. She sees drips within her torch's three squares, or in her room.
-- A note on the plan shows the wettest surface of its square, as it was when she touched it. It fades
-  when the next hose test begins.
+- A note on a level's plan shows the wettest surface that she felt when she last touched that square
+  on that level. It fades when the next hose test begins.
+- The sidebar and the side view give each surface's latest touch, from either side. Where the shingles
+  and the timber under them both have a note, the side view shows the timber's.
 - A stain that she has seen is underlined on the plan, whatever else is drawn there. That, and a
   note's fading, show on a terminal without color too.
 - She has three pans, which never overflow, and hears them from anywhere. A pan catches what drips

@@ -46,7 +46,10 @@ pub type Job {
   pub readonly level: Level = :rooms,
   pub readonly square: Square,
   pub readonly seen: Set<(Level, Square)> = Set(),
+  // Each surface's latest touch, from either side.
   pub readonly notes: Map<Spot, Note> = Map(),
+  // The wettest thing that she felt at her latest touch on each square of each level.
+  pub readonly plan_notes: Map<(Level, Square), Note> = Map(),
   pub readonly pans: List<Pan> = [],
   // The squares that she has chalked. They aren't patched until the storm.
   pub readonly repairs: List<Square> = [],
@@ -71,7 +74,9 @@ pub type Job {
   claim every method except [toggle_repair] { @repairs == old @repairs }
 
   // She only learns how wet something is by touching it.
-  claim every method except [touch] { identical(@notes, old @notes) }
+  claim every method except [touch] {
+    identical(@notes, old @notes) and identical(@plan_notes, old @plan_notes)
+  }
 
 // Since `before`, no hole has moved, the clock hasn't gone back, and nothing has been dried early.
 pub spec fn Job.continues(self, before: Job) -> Bool {
@@ -164,11 +169,28 @@ pub fn Job.touch(edit self) {
     if spot.square != @square { @notes.get(spot) == (old @notes).get(spot) }
   }
 
+  // Only the plan of her own level changes, and only on her square.
+  claim every level: Level {
+    every square: Square {
+      if level != @level or square != @square {
+        @plan_notes.get((level, square)) == (old @plan_notes).get((level, square))
+      }
+    }
+  }
+
+  // That gets the note of the wettest surface that she has just felt.
+  claim @plan_notes.get((@level, @square)) is some(noted)
+    and (any spot in @spots_in_reach() { @notes[spot] == noted })
+    and every spot in @spots_in_reach() { Int(@notes[spot].feel) <= Int(noted.feel) }
+
   @spend(touch_ticks)
   for spot in @spots_in_reach() {
     feel = @water.dampness(spot, @house.structure.at(spot).material)
     @notes[spot] = Note { feel, at: @water.now }
   }
+
+  wettest = @spots_in_reach().map(spot => @notes[spot]).max_by(note => Int(note.feel))
+  @plan_notes[(@level, @square)] = wettest else panic("there's always something in reach")
 }
 
 // The helper shuts the water off to move, so there's never more than one patch under the hose.

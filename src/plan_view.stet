@@ -101,10 +101,9 @@ fn add_hose(edit shown: Tile, work: Job, level: Level, square: Square) {
   }
 }
 
-// Shows the wettest thing that she felt on a square. Fresh wet is tinted, so that it forms a trail.
+// Fresh wet is tinted, so that it forms a trail.
 fn add_note(edit shown: Tile, work: Job, level: Level, square: Square) {
-  notes = level.in_reach.filter_map(layer => work.notes.get(Spot { square, layer }))
-  note = notes.max_by(each_note => (Int(each_note.feel), each_note.at)) else return
+  note = work.plan_notes.get((level, square)) else return
   (char, style) = palette.note_glyph(work, note)
   shown.right = Glyph { char, color: style.color, is_faded: style.dim }
   if note.feel is not :dry and work.is_fresh(note) and not work.has_seen_stain(square) {

@@ -96,7 +96,11 @@ pub type Age = fresh | faded
 // The note that the plan has on a square, without color.
 pub fn note_at(frame: Frame, at: grid.Square) -> (Char, Age)? {
   (char, style) = finding(uncolored(frame), at)
-  if char is '·' | '~' | '≈' { (char, if style.dim { :faded } else { :fresh }) } else { none }
+  if char is '·' | '~' | '≈' {
+    (char, if style.dim { :faded } else { :fresh })
+  } else {
+    none
+  }
 }
 
 test "without color, a stain that she has touched still stands out from a clean ceiling" {
