@@ -24,12 +24,16 @@
 12. A watch leaves the water, my pans and my stars just as standing there for that long would.
 13. A watch takes at least a quarter of a minute, and ten minutes at most.
 14. A touch changes the notes only on the plan of the level where I made it.
+15. Once the sidebar shows eight minutes of hose, my next touch under any hole in the patch finds wet
+    timber. Once it shows eleven, so does one under any hole that the runoff reaches.
 
 ## Other rules
 - Time passes only when she acts. A step takes 15 seconds, or 30 in the attic, a touch 30, a pan 15,
   the ladder a minute and moving the hose a minute. There's no deadline.
 - The hose wets three squares by three, and its water runs down the shingles from there. So it finds
   any hole that its runoff reaches too. She can call to the helper from anywhere.
+- While the hose is on, the sidebar reads "Hose: 7 min, since 9:05", with the minutes rounded down.
+  Moving the hose, even to the same patch, starts them again from 0.
 - Wood dries in an hour, the ceiling in 90 minutes, the floor in 30, and pipes, shingles and flashing
   in 10. Each feels wet for the first third of that and damp for the rest. A house starts dry.
 - She can't see dampness indoors. She sees drips within her torch's three squares, or in her room.

@@ -109,6 +109,11 @@ pub fn Job.has_seen_stain(self, square: Square) -> Bool {
 // Whether she made this note since the latest hose test began.
 pub fn Job.is_fresh(self, note: Note) -> Bool { note.at > @test_began }
 
+// The whole minutes for which the hose has been on its patch, or none if it's off.
+pub fn Job.hose_minutes(self) -> Int? {
+  if @hose is none { none } else { (@water.now - @test_began) / minute }
+}
+
 pub fn Job.spots_in_reach(self) -> List<Spot> {
   @level.in_reach
     .map(layer => Spot { square: @square, layer })

@@ -20,10 +20,11 @@ pub fn show(work: Job, sketch: Level) {
   })
 
   ui.column(height: :fixed(2), () => ui.text("Stained: {words.stained_rooms(work.house)}"))
-  if work.hose is none {
-    ui.label("Hose: off")
+  if work.hose_minutes() is some(minutes) {
+    style = Style { color: palette.wet }
+    ui.label("Hose: {minutes} min, since {words.clock(work.test_began)}", style: style)
   } else {
-    ui.label("Hose: on since {words.clock(work.test_began)}", style: Style { color: palette.wet })
+    ui.label("Hose: off")
   }
 
   for letter in pans.letters { pan_row(work, letter) }

@@ -63,7 +63,7 @@ test "h aims the hose without moving her, and Esc cancels" {
   start = game.state.job.square
   expect game.press("h" + arrow(:north)).count("+") == 9
   expect game.press("\x1b").contains("Hose: off")
-  expect game.press("h" + arrow(:west) + "\r").contains("Hose: on since 9:01")
+  expect game.press("h" + arrow(:west) + "\r").contains("Hose: 0 min, since 9:01")
   expect game.state.job.hose?.center == start.step(:west) and game.state.job.square == start
   expect game.press("o").contains("Hose: off")
 }

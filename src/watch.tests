@@ -39,7 +39,7 @@ test "a watch ends when the first drip starts, and leaves the hose on" {
   before = game.state.job.water.now
   expect watch(edit game) == ("You keep watch for 4 min. A drip starts.", "9:09")
   expect game.state.job.water.now - before == 14 and game.state.job.notes.is_empty()
-  expect game.press("").contains("Hose: on") and game.press("").lines()[1].contains("@♦")
+  expect game.press("").contains("Hose: 3 min") and game.press("").lines()[1].contains("@♦")
 }
 
 test "a drip that was already going doesn't end a watch, and nor does one that stops" {

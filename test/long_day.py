@@ -26,9 +26,10 @@ for options in [[], ["--flashing"]]:
 
     wait_for("Press any key", may_redraw=False)  # Ctrl-L would close the help.
     for keys, text in [
-        (" uhh", "Hose: on since 9:02"),
+        (" uhh", "Hose: 0 min, since 9:02"),
         ("w" * 300, "19:02"),
         ("k" * 60, "5:02"),
+        ("", "Hose: 1200 min, since 9:02"),
         ("sy", "Leak 4  MISSED"),
         ("", "The owner calls back."),
     ]:
