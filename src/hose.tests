@@ -75,3 +75,19 @@ test "once the sidebar shows eight minutes, the timber under a hole in the patch
   _ = game.press("p".repeat(rng.below(4)))
   expect feels_wet_after(edit game, patches[rng.below(patches.size)], 8)
 }
+
+test "starting the hose in a flashing house allows for runoff, and so does the help" {
+  var game = Game.new(house.generate(36, 1, has_flashing: true))
+  screen = game.press("u{arrow(:west).repeat(6)}h{arrow(:east).repeat(8)}h")
+  expect screen.lines()[22].trim()
+    == `"Water's on!" Give flashing eight unbroken minutes, or eleven below the patch.`
+
+  early = game.press("wwwwt")
+  expect hose_line(early) == "Hose: 8 min, since 9:05" and early.contains("board seam dry")
+  expect hose_line(game.press("wt")) == "Hose: 11 min, since 9:05"
+  expect game.press("t").contains("You feel around: board seam wet")
+
+  help = game.read_help()
+  expect help.contains("Runoff can take three minutes to arrive")
+  expect help.contains("flashing below the chimney needs the hose right on it")
+}

@@ -348,6 +348,13 @@ test "a slip of the finger doesn't end the job" {
   expect game.state.mode is :working and not game.session.has_quit()
 }
 
+// Opens the help and closes it, and returns its words, whichever lines they were on.
+pub fn Game.read_help(edit self) -> Text {
+  screen = @press("?")
+  _ = @press(" ")
+  screen.replace("│", " ").words().list().join(" ")
+}
+
 test "the help fits the screen, and the key that closes it does nothing else" {
   var game = Game.new(leaky_lean_to())
   screen = game.press("?")
