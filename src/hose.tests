@@ -1,10 +1,10 @@
 // What the screen says of the hose.
 import random
-import ./grid
-import ./house
+import ./grid { Square }
+import ./house { House }
 import ./sample { flashing_squares, go_to }
 import ./view { Game, arrow }
-import ./water { Patch }
+import ./water { Patch, Water }
 
 // The sidebar's line about the hose.
 fn hose_line(screen: Str) -> Text {
@@ -52,10 +52,8 @@ test "the hose's line agrees with a stopwatch" (has_flashing: Bool, pastimes: Pa
   }
 }
 
-// She stands under a hole, hoses this patch, and touches as soon as the sidebar shows these
-// minutes.
-fn feels_wet_after(edit game: Game, patch: Patch, minutes: Int) -> Bool {
-  game.state.perform(:start_hose(patch))
+// She stays in the attic, and feels the timber as soon as the sidebar shows these minutes.
+fn feels_wet_after(edit game: Game, minutes: Int) -> Bool {
   while minutes_shown(game.press("")) < minutes { game.state.perform(:toggle_pan) }
   game.press("t").cut_text("You feel around: ").1?.cut(',').0.ends_with(" wet") == true
 }
@@ -73,7 +71,8 @@ test "once the sidebar shows eight minutes, the timber under a hole in the patch
 
   // The hose may start in any quarter of a minute.
   _ = game.press("p".repeat(rng.below(4)))
-  expect feels_wet_after(edit game, patches[rng.below(patches.size)], 8)
+  game.state.perform(:start_hose(patches[rng.below(patches.size)]))
+  expect feels_wet_after(edit game, 8)
 }
 
 test "starting the hose in a flashing house allows for runoff, and so does the help" {
@@ -90,4 +89,64 @@ test "starting the hose in a flashing house allows for runoff, and so does the h
   help = game.read_help()
   expect help.contains("Runoff can take three minutes to arrive")
   expect help.contains("flashing below the chimney needs the hose right on it")
+}
+
+const number_words: List<Text> = [
+  "one", "two", "three", "four", "five", "six", "seven", "eight", "nine", "ten", "eleven", "twelve",
+]
+
+// The largest number that this advice spells out.
+fn most_minutes(advice: Str) -> Int {
+  said = advice.lower_ascii()
+  1 + (number_words.find_last_where(word => said.contains(word)) else panic("it gives no time"))
+}
+
+// The tick at which the hose's water first comes to each square of the roof that it ever reaches.
+fn arrivals(home: House, patch: Patch) -> Map<Square, Int> {
+  var wet = Water.new(), firsts = Map<Square, Int>()
+  loop {
+    wet.tick(home, patch, [])
+    news = wet.drops.filter(drop => drop.spot.layer is :roof and not firsts.has(drop.spot.square))
+    if news.is_empty() { return firsts }
+    for drop in news { firsts[drop.spot.square] = wet.now }
+  }
+}
+
+test "if she soaks for as long as she's told, she finds the hole from the patch that's slowest" (
+  number: u32,
+) {
+  set_time_limit(120s)
+  var rng = random.new(number)
+  home = house.generate(number, 1, has_flashing: true)
+  hole = flashing_squares(home)[rng.below(10)]
+  slowest = grid.all_squares()
+      .filter(center => (center.y - hole.y).abs() <= 2)
+      .map(center => Patch { center })
+      .max_by(patch => arrivals(home, patch).get(hole) else 0)
+    else panic("there's a patch over the hole")
+
+  var game = Game.new(house.with_slow_hole(home, hole, 8))
+  go_to(edit game.state.job, :attic, hole)
+  game.state.perform(:start_hose(slowest))
+  expect feels_wet_after(edit game, most_minutes(game.state.message))
+}
+
+test "from any patch, runoff takes three minutes at most, and never gets below the chimney" (
+  number: u32,
+) {
+  set_time_limit(120s)
+  home = house.generate(number, 1, has_flashing: true)
+  below_chimney = flashing_squares(home).filter(at => {
+    at.step(if at.x < 12 { :east } else { :west }) is some(above) and home.is_chimney(above)
+  })
+
+  expect below_chimney.size == 2
+  for center in grid.all_squares() {
+    patch = Patch { center }
+    firsts = arrivals(home, patch)
+
+    // The patch itself is wet after one tick.
+    expect firsts.all((_, tick) => 15 * (tick - 1) <= 3 * 60)
+    expect below_chimney.all(at => firsts.has(at) == patch.covers(at))
+  }
 }
