@@ -102,7 +102,10 @@
   Any break starts the count again, even after it has leaked. Moving the hose is a break, even to the
   same patch, unless runoff keeps the square wet for that minute.
 - Until the storm, flashing with a hole looks and feels like sound flashing, and she isn't told a soak
-  time or its progress. The help and the messages say that eight minutes of water opens any hole.
+  time or its progress.
+- The help and the welcome say that eight minutes of water opens any hole. The help adds that runoff
+  can take three minutes to arrive, and that the flashing below the chimney needs the hose right on
+  it. Starting the hose says to give flashing eight unbroken minutes, or eleven below the patch.
 - She knows where the chimney, the vents and the flashing are from the start, as she does the walls
   and the ladder. Every plan shows the chimney and the vents, and the roof's shows the flashing. The
   side view shows their tops from any row.

@@ -34,7 +34,9 @@ test. Don't guess: a job with more wasted repairs than leaks earns one star at m
 
 Fix all four leaks of a plain house, and the next is a flashing house. The flashing (`=`) at its
 chimney (`#`) and vents (`V`) can leak too, but only after 3 to 8 minutes of water without a break.
-Water goes round the chimney, so the flashing below it needs a test of its own. Par is 30 minutes more.
+Runoff can take three minutes to arrive, so give flashing eight minutes of hose, or eleven if it's
+below the patch. The sidebar counts them. Water goes round the chimney, so the flashing below it needs
+the hose right on it. Par is 30 minutes more.
 
 ## What's proved
 

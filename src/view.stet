@@ -41,6 +41,8 @@ const flashing_help = """
   The flashing (=) at the chimney (#) and the vents (V) can leak too, but
   only after a soak, from the hose or its runoff. Any break starts the count
   again. Eight minutes of water opens any hole, so wait before you touch.
+  Runoff can take three minutes to arrive, so allow eleven below the patch.
+  The flashing below the chimney needs the hose right on it.
   """
 
 const aiming_help = "Aim the hose with the arrows. Enter or h starts the water, and Esc cancels."
@@ -188,9 +190,15 @@ fn storm_keys(edit state: App) {
 }
 
 fn help_dialog(edit state: App) {
-  ui.dialog("help", "Follow the Drip Uphill", width: :fixed(least_columns - 2), gap: 1, () => {
-    ui.text(help)
-    if state.job.house.has_flashing() { ui.text(flashing_help) }
+  ui.dialog("help", "Follow the Drip Uphill", width: :fixed(least_columns - 2), () => {
+    // A flashing house's help has only one row to spare for a blank line.
+    if state.job.house.has_flashing() {
+      ui.text("{help.replace("\n\n", "\n")}\n\n{flashing_help}")
+    } else {
+      ui.text(help)
+      ui.label("")
+    }
+
     ui.label("Press any key.", style: Style { bold: true })
     ui.on_event(event => {
       if not closes_help(event) { return false }

@@ -368,7 +368,8 @@ test "in a flashing house, the help and the messages explain flashing, and fit t
   for keys in ["", "hh", "uu"] {
     shown = game.press(keys).lines()[22..].map(line => line.trim()).join(" ").trim()
     expect shown == game.state.message and shown.lower_ascii().contains("flashing")
-    expect keys == "uu" or shown.contains("Eight minutes of water opens any hole.")
+    expect keys != "" or shown.contains("Eight minutes of water opens any hole.")
+    expect keys != "hh" or shown.contains("eight unbroken minutes, or eleven below the patch.")
   }
 
   screen = game.press("?")

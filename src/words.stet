@@ -40,7 +40,7 @@ pub table welcome(has_flashing: Bool) -> Str {
 
 pub table water_on(has_flashing: Bool) -> Str {
   false => "\"Water's on!\" It runs down the roof from that patch, and takes a while to show inside."
-  true  => "\"Water's on!\" Eight minutes of water opens any hole. Flashing needs an unbroken soak."
+  true  => "\"Water's on!\" Give flashing eight unbroken minutes, or eleven below the patch."
 }
 
 pub table arrival(level: Level, has_flashing: Bool) -> Str {
