@@ -79,6 +79,21 @@ test "a drip that she can't see doesn't end a watch" {
   expect game.state.job.water.spilled_ticks > 0
 }
 
+test "a watch that misses a drip four squares away says that it only saw and heard nothing" {
+  unnoticed = "You keep watch for 10 min. Nothing new that you can see or hear."
+  var game = Game.new(house.generate(12, 1))
+  _ = game.press("u{arrow(:north).repeat(5)}{arrow(:east).repeat(2)}h{arrow(:west)}h")
+  expect watch(edit game) == (unnoticed, "9:15") and game.state.job.water.spilled_ticks > 0
+
+  game = Game.new(house.generate(12, 1))
+  expect watch(edit game).0 == unnoticed
+}
+
+test "the help says that a watch only notices a drip in her sight" {
+  var game = Game.new(each(house.generate(12, 1), house.generate(36, 1, has_flashing: true)))
+  expect game.read_help().contains("A watch only notices a drip in your sight.")
+}
+
 test "a flashing hole takes two watches, and moving the hose starts its soak again" {
   (is_moved, clock) = each((false, "9:20"), (true, "9:27"))
   var game = Game.new(house.generate(0, 1, has_flashing: true))
