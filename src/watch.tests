@@ -1,8 +1,10 @@
 // Keeping watch, as the player sees it.
-import ./grid { Square }
+import random
+import ./grid { Direction, Square }
 import ./job { Level }
 import ./sample { go_to, square }
-import ./view { Game, arrow }
+import ./view { Game, arrow, squares_showing }
+import ./water { Patch }
 import ./house
 
 const nothing_new = "You keep watch for 10 min. Nothing new."
@@ -87,6 +89,29 @@ test "a watch that misses a drip four squares away says that it only saw and hea
 
   game = Game.new(house.generate(12, 1))
   expect watch(edit game).0 == unnoticed
+}
+
+// She hoses a hole, and keeps watch from anywhere, with no pan out, until the floor is wet.
+test "a watch tells of each drip that the plan gains, and never says that there's no other" (
+  number: u32,
+  has_flashing: Bool,
+  level: Level,
+) {
+  set_time_limit(120s)
+  var rng = random.new(number), game = Game.new(house.generate(number, 1, has_flashing))
+  leak = copy game.state.job.house.secret_leaks()[0]
+  go_to(edit game.state.job, level, game.state.job.house.plan.ladder)
+  for _ in 0..rng.below(4) { _ = game.press(arrow(Direction.all[rng.below(4)]).repeat(4)) }
+  game.state.perform(:start_hose(Patch { center: leak.entry }))
+  while game.state.job.water.spilled_ticks == 0 {
+    before = squares_showing(game.press(""), 1, "♦")
+    message = watch(edit game).0
+    if before.has_all(squares_showing(game.press(""), 1, "♦")) {
+      expect message == "You keep watch for 10 min. Nothing new that you can see or hear."
+    } else {
+      expect message.ends_with(" min. A drip starts.")
+    }
+  }
 }
 
 test "the help says that a watch only notices a drip in her sight" {
