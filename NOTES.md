@@ -1,9 +1,7 @@
 # Notes
 
 ## Open questions about the spec
-- Should a drip that she can't see end a watch? The ticket on keeping watch says "a drip", wherever
-  it is. But the message and the clock would then tell her of water that she hasn't seen, heard or
-  felt, which breaks rule 7. So only a drip in her sight ends one.
+None.
 
 ## Rules that must always hold
 1. Water only runs downhill to a surface that's joined to the one it's on, or falls straight down.
@@ -52,8 +50,11 @@
 - A drip starts when she sees one on a square where she saw none in the quarter of a minute before,
   which is when the plan gains a ♦. Water that gets in at a hole, or runs along a surface, isn't a
   drip. A drip or a pan that was already going doesn't end a watch, and nor does one that stops.
-- A watch's message gives its minutes, rounded up, and then "A drip starts." or "Nothing new." If a
-  pan starts, with or without a drip, it has neither, and begins with each such pan's "Plink!".
+- A drip's place is its square. One that she can't see doesn't end a watch, and every house's help
+  says so.
+- A watch's message gives its minutes, rounded up, and then "A drip starts." or "Nothing new that you
+  can see or hear." If a pan starts, with or without a drip, it has neither, and begins with each such
+  pan's "Plink!".
 - She can mark a repair from the attic or from the roof. A repair is one square, and she may mark as
   many as she likes. A mark is only chalk, and doesn't stop the hose.
 - Until the storm, she isn't told how many leaks there are, or whether she has marked too many squares.

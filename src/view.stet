@@ -26,6 +26,7 @@ const help = """
   2. Climb the ladder (u, d), and work out what could feed each stain.
   3. Have your helper hose a patch of roof (h). Wait (w), or keep watch (k)
      for a drip. The roof below gets wet too, so a high patch tests more.
+     A watch only notices a drip in your sight. You hear pans from anywhere.
   4. Touch the timbers (t), and follow the wet uphill. The hole is over
      the highest wet one. Turn the hose off (o) when you're done.
   5. Mark that very square (x), and call the test storm (s). Don't guess:

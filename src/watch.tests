@@ -7,7 +7,7 @@ import ./view { Game, arrow, squares_showing }
 import ./water { Patch }
 import ./house
 
-const nothing_new = "You keep watch for 10 min. Nothing new."
+const nothing_new = "You keep watch for 10 min. Nothing new that you can see or hear."
 
 // Presses k, and returns the message and the clock.
 fn watch(edit game: Game) -> (Text, Text) {
@@ -82,13 +82,12 @@ test "a drip that she can't see doesn't end a watch" {
 }
 
 test "a watch that misses a drip four squares away says that it only saw and heard nothing" {
-  unnoticed = "You keep watch for 10 min. Nothing new that you can see or hear."
   var game = Game.new(house.generate(12, 1))
   _ = game.press("u{arrow(:north).repeat(5)}{arrow(:east).repeat(2)}h{arrow(:west)}h")
-  expect watch(edit game) == (unnoticed, "9:15") and game.state.job.water.spilled_ticks > 0
+  expect watch(edit game) == (nothing_new, "9:15") and game.state.job.water.spilled_ticks > 0
 
   game = Game.new(house.generate(12, 1))
-  expect watch(edit game).0 == unnoticed
+  expect watch(edit game).0 == nothing_new
 }
 
 // She hoses a hole, and keeps watch from anywhere, with no pan out, until the floor is wet.
@@ -107,7 +106,7 @@ test "a watch tells of each drip that the plan gains, and never says that there'
     before = squares_showing(game.press(""), 1, "♦")
     message = watch(edit game).0
     if before.has_all(squares_showing(game.press(""), 1, "♦")) {
-      expect message == "You keep watch for 10 min. Nothing new that you can see or hear."
+      expect message == nothing_new
     } else {
       expect message.ends_with(" min. A drip starts.")
     }

@@ -63,7 +63,7 @@ pub fn watch_report(ticks: Int, news: News) -> Text {
   "You keep watch for {minutes(ticks)}." + match news {
     :pan => ""
     :drip => " A drip starts."
-    :nothing => " Nothing new."
+    :nothing => " Nothing new that you can see or hear."
   }
 }
 
