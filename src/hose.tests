@@ -3,7 +3,7 @@ import random
 import ./grid { Square }
 import ./house { House }
 import ./sample { flashing_squares, go_to }
-import ./view { Game, arrow }
+import ./view { Game, arrow, squares_showing }
 import ./water { Patch, Water }
 
 // The sidebar's line about the hose.
@@ -149,4 +149,25 @@ test "from any patch, runoff takes three minutes at most, and never gets below t
     expect firsts.all((_, tick) => 15 * (tick - 1) <= 3 * 60)
     expect below_chimney.all(at => firsts.has(at) == patch.covers(at))
   }
+}
+
+fn squares(places: [(Int, Int)]) -> Set<Square> { Set.of(places.map(((x, y)) => Square { x, y })) }
+
+// A screen's text has no color, so these hold on a terminal without it.
+test "her sketch of the roof shows the hose on the east slope" {
+  var game = Game.new(house.generate(12, 1))
+  sketch = game.press("h{arrow(:east).repeat(8)}hw\t\t")
+  expect squares_showing(sketch, 1, ":")
+    == Set.of(grid.all_squares().filter(at => 16 <= at.x <= 18 and 4 <= at.y <= 6))
+
+  after = game.press("o\t\t")
+  expect after.contains("Roof (your sketch)") and squares_showing(after, 1, ":").is_empty()
+}
+
+test "her sketch of the roof shows the hose on flashing, and not on the chimney" {
+  var game = Game.new(house.generate(0, 1, has_flashing: true))
+  sketch = game.press("h{arrow(:east).repeat(7)}{arrow(:north).repeat(4)}h\t\t")
+  expect squares_showing(sketch, 1, ":") == squares([(18, 0), (19, 0), (20, 0), (18, 1)])
+  expect squares_showing(sketch, 0, "=").has_all(squares([(19, 0), (20, 0), (18, 1)]))
+  expect squares_showing(sketch, 1, "#").has_all(squares([(19, 1), (20, 1)]))
 }
