@@ -2,6 +2,7 @@
 import random
 import ./grid { Square }
 import ./house { House }
+import ./job { Level }
 import ./sample { flashing_squares, go_to }
 import ./view { Game, arrow, squares_showing }
 import ./water { Patch, Water }
@@ -170,4 +171,36 @@ test "her sketch of the roof shows the hose on flashing, and not on the chimney"
   expect squares_showing(sketch, 1, ":") == squares([(18, 0), (19, 0), (20, 0), (18, 1)])
   expect squares_showing(sketch, 0, "=").has_all(squares([(19, 0), (20, 0), (18, 1)]))
   expect squares_showing(sketch, 1, "#").has_all(squares([(19, 1), (20, 1)]))
+}
+
+test "from any level, the roof's plan shows the hose wherever there's no note or stain" (
+  number: u32,
+  has_flashing: Bool,
+  level: Level,
+) {
+  set_time_limit(120s)
+  var rng = random.new(number), game = Game.new(house.generate(number, 1, has_flashing))
+  home = copy game.state.job.house
+  leak = copy home.secret_leaks()[0]
+
+  // She sees the stain, and marks and feels the roof at the hole.
+  go_to(edit game.state.job, :rooms, leak.stain)
+  go_to(edit game.state.job, :roof, leak.entry)
+  _ = game.press("xt")
+  go_to(edit game.state.job, level, home.plan.ladder)
+
+  anywhere = rng.sample(grid.all_squares(), 3) + rng.sample(flashing_squares(home), 2)
+  for center in [leak.stain, leak.entry, home.plan.ladder] + anywhere {
+    game.state.perform(:start_hose(Patch { center }))
+    if rng.chance(0.5) { game.state.perform(:wait) }
+    game.state.sketch = :roof
+    hosed = Set.of(grid.all_squares().filter(at => {
+      (at.x - center.x).abs() <= 1 and (at.y - center.y).abs() <= 1 and not home.is_chimney(at)
+    }))
+
+    // On the roof, she sees the runoff too.
+    expected = hosed.difference(Set.of([leak.stain, leak.entry]))
+    shown = squares_showing(game.press(""), 1, ":")
+    expect expected == if level is :roof { shown.intersection(hosed) } else { shown }
+  }
 }
