@@ -96,7 +96,9 @@ fn add_hose(edit shown: Tile, work: Job, level: Level, square: Square) {
     and work.water.drops.any(drop => drop.spot == Spot { square, layer: :roof })
   is_hosed = work.hose is some(patch) and patch.wets(work.house, square)
   if is_hosed { shown.background = palette.spray }
-  if is_running or (is_hosed and shown.right.char == ' ') {
+
+  // A roof square's right cell can be spared, but indoors it may show a wall or the water's way.
+  if is_running or (is_hosed and (level is :roof or shown.right.char == ' ')) {
     shown.right = Glyph { char: ':', color: palette.wet }
   }
 }
