@@ -60,7 +60,21 @@ pub type Job {
   claim @water.keeps_to_paths(@house) and @water.avoids_chimney(@house)
   claim not @house.is_chimney(@square)
   claim every square in @repairs { @repairs.count_of(square) == 1 }
+  claim every pan in @pans {
+    every spot in pan.covers { spot.layer is not :framing }
+  }
   claim every method { @continues(old self) }
+
+  // The hose has soaked its patch since the test began, so after eight minutes its holes leak.
+  claim if @hose is some(patch) {
+    @test_began <= @water.now and @water.has_soaked(@house, patch, @water.now - @test_began)
+  }
+
+  claim every timber: Spot {
+    if @is_under_hosed_hole(timber) and 15 * (@water.now - @test_began) > 8 * 60 {
+      @water.last_wet.get(timber) == @water.now
+    }
+  }
 
   // With the hose off and the house drained, nothing that she does wets anything.
   claim every method {
@@ -81,6 +95,16 @@ pub type Job {
 // Since `before`, no hole has moved, the clock hasn't gone back, and nothing has been dried early.
 pub spec fn Job.continues(self, before: Job) -> Bool {
   identical(@house, before.house) and @water.follows(before.water)
+}
+
+// Whether this is the timber under a hole in the hose's patch. No generated hole needs a longer
+// soak.
+spec fn Job.is_under_hosed_hole(self, timber: Spot) -> Bool {
+  timber.layer is :framing
+    and @hose is some(patch)
+    and patch.covers(timber.square)
+    and @house.structure.fall_from(Spot { ..timber, layer: :roof }) == timber
+    and any leak in @house.secret_leaks() { leak.entry == timber.square and leak.soak_minutes <= 8 }
 }
 
 pub fn Job.new(take home: House) -> Job {
@@ -167,6 +191,13 @@ pub fn Job.touch(edit self) {
     @notes.get(spot) is some(note)
       and note.at == @water.now
       and note.feel == @water.promised_feel(spot, @house.structure.surfaces[spot].material)
+  }
+
+  // Once the hose has had eight minutes, she can't miss a hole in its patch.
+  claim every spot in @spots_in_reach() {
+    if (old self).hose_minutes() is some(minutes) and minutes >= 8 and @is_under_hosed_hole(spot) {
+      @notes[spot].feel is :wet
+    }
   }
 
   // She learns nothing about any other square.
@@ -311,16 +342,28 @@ fn Job.look_around(edit self) {
 
 fn Job.spend(edit self, ticks: Int) {
   claim identical(self, (old self).after_standing(ticks))
+  claim @ticks_since(old self) == max(ticks, 0)
 
   for done in 0..ticks {
-    invariant identical(self, (old self).after_standing(done))
+    invariant @ticks_since(old self) == done and identical(self, (old self).after_standing(done))
 
     @tick()
   }
 }
 
 fn Job.tick(edit self) {
+  prove every spot in @covered_spots() { spot.layer is not :framing }
+  prove every timber: Spot {
+    if @is_under_hosed_hole(timber) { not @house.is_chimney(timber.square) }
+  }
+
   @water.tick(@house, @hose, @covered_spots())
+  prove every timber: Spot {
+    if (old self).is_under_hosed_hole(timber) and @water.now - @test_began > 32 {
+      @water.last_wet.get(timber) == @water.now
+    }
+  }
+
   for edit pan in @pans {
     if pan.covers.any(spot => @water.landings.has(spot)) { pan.catch_drip(@water.now) }
   }

@@ -77,6 +77,13 @@ fn on_roof(square: Square) -> Spot { Spot { square, layer: :roof } }
 
 pub fn Water.longest_soak(self, square: Square) -> Size { @soaks.longest(square) }
 
+// Whether all that the patch wets has had water on it for the last `ticks` ticks, or longer.
+pub spec fn Water.has_soaked(self, home: House, patch: Patch, ticks: Int) -> Bool {
+  ticks == 0 or every square: Square {
+    if patch.wets(home, square) { @is_on(on_roof(square)) and @soaks.ticks(square) >= ticks }
+  }
+}
+
 pub fn Water.new() -> Water { Water {} }
 
 // Whether the clock, and each spot's last wetting, are no earlier than they were in `before`.
