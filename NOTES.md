@@ -60,6 +60,7 @@
 - A watch's message gives its minutes, rounded up, and then "A drip starts." or "Nothing new that you
   can see or hear." If a pan starts, with or without a drip, it has neither, and begins with each such
   pan's "Plink!".
+- When several pans start together, their "Plink!"s may cut off the end of a hint.
 - She can mark a repair from the attic or from the roof. A repair is one square, and she may mark as
   many as she likes. A mark is only chalk, and doesn't stop the hose.
 - Until the storm, she isn't told how many leaks there are, or whether she has marked too many squares.

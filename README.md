@@ -17,7 +17,7 @@ It needs a terminal of at least 80 by 24.
 |-|-|
 | arrows | Walk or crawl |
 | `u` `d` | Climb the ladder (`H`) between the rooms, the attic and the roof |
-| `t` | Touch everything in reach, and note on the plan whether it's wet, damp or dry |
+| `t` | Touch everything in reach, and note on this level's plan whether it's wet, damp or dry |
 | `p` | Set a pan, or pick one up |
 | `h` | Aim the hose with the arrows, and start it with `h` or Enter |
 | `o` | Turn the hose off |
@@ -40,8 +40,8 @@ the hose right on it. Par is 30 minutes more.
 
 ## What's proved
 
-The proofs are about the game's rules. They don't cover what the screen shows, such as the notes on
-the plan, and they don't rule out a crash or a hang. They also take some things as given, which are
+The proofs are about the game's rules. They don't cover what the screen shows, such as how the plan
+is drawn, and they don't rule out a crash or a hang. They also take some things as given, which are
 only tested: which key does what, where the hose and your pans are, which squares are the chimney and
 the flashing, which way down the water picks, and how long it takes to cross each surface.
 
@@ -54,12 +54,19 @@ the flashing, which way down the water picks, and how long it takes to cross eac
   on the hole for its whole soak time, from the hose or from runoff. Any break starts the count
   again. Once the time is up, water gets in until the next break. A hole that needs no soak lets it
   in from the start.
+- **Eight minutes of hose is enough in the patch.** Once the hose has been on a patch for eight whole
+  minutes, and while it stays on, a touch finds wet timber under any hole in that patch, wherever your
+  pans are. That the timber is the first thing under a hole, that the sidebar shows those minutes, and
+  that eleven are enough below the patch are only tested.
 - **Water never gets into the chimney,** and nor do you. The hose's water never wets its squares, on
   any level, and no path in the storm's report crosses them indoors.
 - **Things dry in their own time.** A house starts dry, and a surface gets wet only when water is on
   it. Wood feels dry again an hour after the water has gone, and no sooner. A ceiling takes 90
   minutes, a floor 30, and pipes, shingles and flashing 10. Each feels wet for the first third of
   that, and then damp. Before the storm, no key dries anything early or moves a hole.
+- **A touch is noted only on its own level.** It notes the wettest surface that you felt, for your
+  square on your level, and changes no note for any other square or level. Nothing else that you do on
+  the job changes one. That each plan draws its own level's notes, and fades them, is only tested.
 - **A watch is just standing there.** It takes from a quarter of a minute to ten minutes, and leaves
   the water, your pans, your notes and all else that the storm judges exactly as standing there for
   that long would. A wait is two minutes of the same standing.
@@ -116,8 +123,11 @@ how long you soaked one (see package.stet).
   their number, the hidden water, the soaks, and the unseen stains, timbers and shingles are all
   swapped for others. The screen has to stay the same, and so does a key's effect, apart from what
   you feel or hear, or a drip that you see while you keep watch.
+- That the advice on soaking is true: runoff arrives within three minutes, never reaches the flashing
+  below the chimney, and has opened any hole that it reaches once the sidebar shows eleven.
+- That the sidebar and the side view give each surface's latest touch, from either side.
 - That `k` keeps watch, and that its message gives the right minutes and the right news.
 - That the storm draws just the report's paths, verdicts and stars.
-- That stains and old notes stand out on a terminal without color.
+- That stains, old notes and the hose on the roof's plan stand out on a terminal without color.
 - How long each action takes, what you can reach and see, what the keys do, and the rest of the
   drawing.

@@ -1,5 +1,8 @@
 # Reviews
 
+Every bug below has since been fixed, and the owner has settled every question. NOTES.md has today's
+rules.
+
 ## Independent review, 2027-01-08
 
 **Tried.** I read the code, the claims and the guards against SPEC.md and NOTES.md. I played the

@@ -352,6 +352,7 @@ fn Job.spend(edit self, ticks: Int) {
 }
 
 fn Job.tick(edit self) {
+  // These steps show that neither a pan nor the chimney keeps water from a hosed hole's timber.
   prove every spot in @covered_spots() { spot.layer is not :framing }
   prove every timber: Spot {
     if @is_under_hosed_hole(timber) { not @house.is_chimney(timber.square) }
