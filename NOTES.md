@@ -1,9 +1,7 @@
 # Notes
 
 ## Open questions about the spec
-- Should the roof's plan show the hose under her aim? The ticket on misleading screens lets only a
-  note or a stain hide its `:`, and doesn't mention aiming. Without color, the aim's `+` is all that
-  shows where she's aiming, so it's still drawn over the `:`, as it is over a note.
+There are none.
 
 ## Rules that must always hold
 1. Water only runs downhill to a surface that's joined to the one it's on, or falls straight down.
@@ -35,8 +33,8 @@
 - While the hose is on, the sidebar reads "Hose: 7 min, since 9:05", with the minutes rounded down.
   Moving the hose, even to the same patch, starts them again from 0.
 - With color or without, and from any level, the roof's plan shows `:` on every square of the patch
-  that the hose wets, unless a note or a stain is drawn there. Flashing keeps one `=` beside it, and a
-  vent its `V`. The other plans tint the patch, and show `:` only where they have room.
+  that the hose wets, unless a note, a stain or her aim's `+` is drawn there. Flashing keeps one `=`
+  beside it, and a vent its `V`. The other plans tint the patch, and show `:` only where they have room.
 - Wood dries in an hour, the ceiling in 90 minutes, the floor in 30, and pipes, shingles and flashing
   in 10. Each feels wet for the first third of that and damp for the rest. A house starts dry.
 - She can't see dampness indoors. She sees drips within her torch's three squares, or in her room.
