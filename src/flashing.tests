@@ -32,6 +32,31 @@ test "the storm's plan shows a vent that's over a stain, and the stain still sta
   expect view.stains_stand_out(game.frame_after(""), [vent])
 }
 
+// The two cells of a square of the plan.
+fn plan_at(screen: Str, at: Square) -> Text {
+  cells = screen.lines()[at.y + 1].char_list()
+  "{cells[2 * at.x + 1]}{cells[2 * at.x + 2]}"
+}
+
+test "on the roof's sketch a vent has its flashing beside it, or else the hose" {
+  vent = Square { x: 3, y: 5 }
+  var game = Game.new(house.generate(36, 1, has_flashing: true))
+  expect plan_at(game.press("\t\t"), vent) == "V="
+  expect plan_at(game.press("h{view.arrow(:west).repeat(6)}h\t\t"), vent) == "V:"
+}
+
+test "in the storm a vent has a seam's arrow or a hole's number beside it, and its soak is told" {
+  var game = Game.new(house.generate(36, 1, has_flashing: true))
+  _ = game.press("u{view.arrow(:west).repeat(4)}x")
+  screen = game.sit_out_storm()
+  expect sample.squares([(7, 4), (3, 5), (0, 4)]).map(at => plan_at(screen, at))
+    == ["V↑", "V1", "▒≈"]
+  expect view.message_lines(screen) == [
+    "Nearest try: 2 squares off. Needs 8 min of water; your longest was 0 min.",
+    "Water takes 16 min: board seam → rafter → pipe → ceiling seam → floor.",
+  ]
+}
+
 test "a plain house's screens say nothing of flashing" {
   screen = Game.new(house.generate(12, 4)).press(each("", "u", "uu", "hh", "?", "sy"))
   expect not ["lashing", "chimney", "vent", "#", "="].any(word => screen.contains(word))

@@ -4,7 +4,7 @@ import ./grid { Square }
 import ./house { House }
 import ./job { Level }
 import ./sample { flashing_squares, go_to }
-import ./view { Game, arrow, squares_showing }
+import ./view { Game, arrow, message, squares_showing }
 import ./water { Patch, Water }
 
 // The sidebar's line about the hose.
@@ -203,4 +203,27 @@ test "from any level, the roof's plan shows the hose wherever there's no note or
     shown = squares_showing(game.press(""), 1, ":")
     expect expected == if level is :roof { shown.intersection(hosed) } else { shown }
   }
+}
+
+// The squares from one corner to the other.
+fn block(northwest: (Int, Int), southeast: (Int, Int)) -> Set<Square> {
+  Set.of(grid.all_squares().filter(at => {
+    northwest.0 <= at.x <= southeast.0 and northwest.1 <= at.y <= southeast.1
+  }))
+}
+
+test "her aim is drawn over the hose, q cancels it, and it stops at the edge" {
+  var game = Game.new(house.generate(12, 1))
+  aiming = game.press("uuhhh" + arrow(:east))
+  expect message(aiming)
+    == "Aim the hose with the arrows. Enter or h starts the water, and Esc cancels."
+  expect squares_showing(aiming, 1, "+") == block((9, 4), (11, 6))
+  expect squares_showing(aiming, 1, ":") == block((8, 4), (8, 6))
+
+  canceled = game.press("q")
+  expect not canceled.contains("Are you sure?") and canceled.lines()[0].ends_with("9:03")
+  expect squares_showing(canceled, 1, ":") == block((8, 4), (10, 6))
+
+  cornered = game.press("h" + arrow(:north).repeat(6) + arrow(:west).repeat(10))
+  expect squares_showing(cornered, 1, "+") == block((0, 0), (1, 1))
 }

@@ -146,6 +146,31 @@ test "numbered houses keep their rooms, timbers, pipes, holes, stains and worn s
   expect codec.hex(hash.digest()[..8]) == "7fb10207165ec95b"
 }
 
+test "a numbered flashing house keeps its chimney, vents, hole, soak and stain" {
+  (number, chimney, vents, leak) = each(
+    (0, [(19, 1), (20, 1), (19, 2), (20, 2)], [(4, 8), (8, 11)], ((19, 0), 8, (23, 5))),
+    (36, [(19, 10), (20, 10), (19, 11), (20, 11)], [(3, 5), (7, 4)], ((3, 5), 8, (0, 4))),
+  )
+
+  home = generate(u32(number), 1, has_flashing: true)
+  expect sample.chimney_squares(home) == sample.squares(chimney)
+  expect Set.of(sample.vent_squares(home)) == Set.of(sample.squares(vents))
+  expect home.leaks.map(it => ((it.entry.x, it.entry.y), it.soak_minutes, (it.stain.x, it.stain.y)))
+    == [leak]
+}
+
+test "numbered flashing houses keep all that plain ones do, and their chimneys, vents and soaks" {
+  var hash = sha256.Sha256.new()
+  for number in 0..100 {
+    home = generate(u32(number), 1 + number % max_leaks, has_flashing: true)
+    fitted = home.fittings else panic("it's a flashing house")
+    leaks = home.leaks.map(leak => (leak.entry, leak.stain, leak.route, leak.soak_minutes))
+    hash.add("{home.plan} {home.structure} {leaks} {home.worn_shingles.keys()} {fitted}")
+  }
+
+  expect codec.hex(hash.digest()[..8]) == "b8c4a36557dc33eb"
+}
+
 test "with two or more leaks one is at flashing, and just those need a soak" (number: u32) {
   house = generate(number, each(2..=4), has_flashing: true)
   expect house.leaks.any(leak => house.is_flashing(leak.entry))

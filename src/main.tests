@@ -19,6 +19,16 @@ test "q quits, and the terminal is put back" {
   expect Stdout.out.contains("Attic")
 }
 
+test "once the terminal has shrunk too far, q quits without asking" {
+  run_as_written()
+  Env.arguments = ["--house", "12"]
+  Stdin.after(1s, " ")
+  Terminal.after(2s, 79, 24)
+  Signals.after(2s, :winch)
+  Stdin.after(3s, "q")
+  expect main() == 0 and Terminal.mode is :normal and not Stdout.out.contains("Are you sure?")
+}
+
 test "--house and --leaks choose the house" {
   run_as_written()
   Env.arguments = ["--house", "77", "--leaks", "3"]

@@ -93,3 +93,12 @@ test "the sidebar and the side view give a ceiling's latest touch, from either s
   expect view.sidebar_words(screen).contains(latest)
   expect screen.lines()[20].char_list()[2 * stain.x + 2] == '≈'
 }
+
+test "the side view shows the timber's note, though the shingles over it have a later one" {
+  var game = Game.new(house.generate(12, 1))
+  screen = game.press("u{to_the_hole}t{to_the_ladder}u{to_the_hole}hht")
+  expect view.squares_showing(screen, 0, "@").has(over_the_hole)
+  expect view.squares_showing(screen, 1, "≈").has(over_the_hole)
+  expect view.sidebar_words(screen).contains("shingles ← wet at 9:11")
+  expect screen.lines()[15].char_list()[21..23] == ['@', '·']
+}

@@ -6,6 +6,8 @@ import ./structure { Layer, Material, Spot, Structure, Surface }
 
 pub fn square(x: grid.Column) -> Square { Square { x, y: 0 } }
 
+pub fn squares(places: [(Int, Int)]) -> List<Square> { places.map(((x, y)) => Square { x, y }) }
+
 pub fn spot(x: grid.Column, layer: Layer) -> Spot { Spot { square: square(x), layer } }
 
 fn sloping(material: Material, height: Int) -> Surface {
@@ -39,6 +41,10 @@ pub fn leaky_lean_to() -> House {
 
 pub fn chimney_squares(home: House) -> List<Square> {
   grid.all_squares().filter(at => home.is_chimney(at))
+}
+
+pub fn vent_squares(home: House) -> List<Square> {
+  grid.all_squares().filter(at => home.is_vent(at))
 }
 
 pub fn flashing_squares(home: House) -> List<Square> {

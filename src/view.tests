@@ -58,6 +58,21 @@ test "a refusal is explained until the next key" {
   expect not game.press("u").contains("The ladder goes no further.")
 }
 
+test "she's told what each key did, and asked before the job ends" {
+  var game = Game.new(house.generate(12, 1))
+  expect message(game.press("p")) == "You set pan A here. You'll hear it from anywhere."
+  expect message(game.press("p")) == "You pick up the pan and empty it."
+  expect message(game.press("x")) == "You can only mark the roof from the attic or from on top."
+  expect message(game.press("o")) == "The hose is already off."
+  expect message(game.press("ux"))
+    == "You chalk this square for repair. When you've marked every leak, press s for the storm."
+  expect game.press("s").contains("Make 1 repair and call the test storm?")
+  expect message(game.press("nx")) == "You rub out the mark."
+  expect message(game.press("hho"))
+    == `"Water's off!" What's already inside will keep coming for a while.`
+  expect game.press("q").contains("Walk off the job? It isn't saved.")
+}
+
 test "h aims the hose without moving her, and Esc cancels" {
   var game = Game.new(leaky_lean_to())
   start = game.state.job.square
@@ -187,6 +202,23 @@ test "a pan is heard when it starts to ring, and its drip is seen" {
   expect game.press(arrow(:south)).lines()[1].contains("A♦•♦")
   expect not game.press("w").contains("Plink!")
   expect game.press("owww").contains("Pan A: quiet since")
+}
+
+test "three pans that start together are each announced" {
+  var game = Game.new(house.generate(988, 3))
+  for stain in sample.squares([(7, 12), (20, 8), (21, 9)]) {
+    _ = game.walk_to(stain)
+    _ = game.press("p")
+  }
+
+  _ = game.walk_to(game.state.job.house.plan.ladder)
+  _ = game.press("u")
+  game.state.perform(:start_hose(Patch { center: grid.Square { x: 12, y: 11 } }))
+  screen = game.press("wwwwu")
+  expect message(screen).starts_with(
+    "Plink! Pan C starts to ring. Plink! Pan B starts to ring. Plink! Pan A starts to ring. You climb out on the roof."
+  )
+  expect ["A", "B", "C"].all(letter => sidebar_words(screen).contains("Pan {letter}: ringing"))
 }
 
 test "the side view shows her under the rafter, with what she felt on each surface" {
@@ -390,6 +422,18 @@ test "a screen of any size can be drawn" (columns: u8, rows: u8) {
   expect game.press("u").contains("Attic") == (columns >= 80 and rows >= 24)
 }
 
+test "a terminal that's too small says so, and takes no key but q" {
+  var game = Game.new(house.generate(12, 1))
+  before = game.press("")
+  game.session.resize((79, 24))
+  expect game.press("").trim() == "Make the terminal at least 80 by 24, or press q to quit."
+  _ = game.press("u")
+  game.session.resize((80, 24))
+  expect game.press("") == before and before.contains("Rooms") and before.contains("9:00")
+  game.session.resize((79, 24))
+  expect not game.press("q").contains("Are you sure?") and game.session.has_quit()
+}
+
 table Press | keys: Str {
   north     | "\x1b[A"
   south     | "\x1b[B"
@@ -487,6 +531,20 @@ test "a pan that she left under the stain catches the water that's still on its 
   expect screen.contains("Took 12 min, par 55 min")
 }
 
+test "each number of stars has its own verdict, and the leak's story stays the same" {
+  (keys, stars, verdict) = each(
+    ("{arrow(:east)}x", 4, "A master's job!"),
+    ("x{arrow(:east)}x", 3, "A journeyman's job."),
+    ("x{arrow(:east)}xhht", 2, "A sound day's work."),
+  )
+
+  var game = Game.new(house.generate(12, 1))
+  _ = game.press("u{arrow(:north).repeat(5)}{keys}")
+  screen = game.sit_out_storm()
+  expect message(screen) == "Fixed. Water took 9 min: rafter → pipe → ceiling seam → floor."
+  expect screen.count("★") == stars and screen.contains(verdict)
+}
+
 test "Shift-Tab, Shift-Up and the keypad's middle key close the help, and do nothing else" {
   var game = Game.new(leaky_lean_to())
   before = game.press("")
@@ -540,6 +598,14 @@ pub fn sidebar_words(screen: Str) -> Text {
   rows = screen.lines()[..22].map(line => line.pad_end(80).char_list()[51..].map(char => "{char}"))
   rows.map(row => row.join("")).join(" ").words().list().join(" ")
 }
+
+// The two lines under the plan.
+pub fn message_lines(screen: Str) -> List<Text> {
+  screen.lines()[22..].map(line => copy line.trim())
+}
+
+// The message, whichever lines it was wrapped onto.
+pub fn message(screen: Str) -> Text { message_lines(screen).join(" ").trim() }
 
 const guesswork_verdict = "Too many wasted repairs to earn more stars."
 
