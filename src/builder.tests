@@ -1,18 +1,12 @@
-import ./floorplan
+import ./sample { placed }
 
 fn built(seed: u32, fitted: Fittings? = none) -> Structure {
   var rng = random.new(seed)
   build(edit rng, fitted)
 }
 
-fn placed(seed: u32) -> Fittings {
-  var rng = random.stream(seed, 1)
-  plan = floorplan.generate(edit rng)
-  fittings.place(edit rng, plan)
-}
-
 test "the layers of every square are stacked in order, and a chimney has none" (seed: u32) {
-  fitted: Fittings? = each(none, placed(seed))
+  fitted: Fittings? = each(none, placed(seed).1)
   house = built(seed, fitted)
   for square in grid.all_squares() {
     layers = Layer.all.filter(layer => house.has(Spot { square, layer }))
@@ -34,7 +28,7 @@ test "the shingles shed water straight to the nearer eave" {
 }
 
 test "a board seam leads to a rafter" (seed: u32) {
-  house = built(seed, each(none, placed(seed)))
+  house = built(seed, each(none, placed(seed).1))
   for spot, surface in house.surfaces {
     if surface.material is :board_seam {
       next = house.next(spot) else panic("the water stopped")
@@ -56,7 +50,7 @@ fn missing_materials(house: Structure) -> List<Material> {
 test "a house has every material, but for flashing in a plain one" {
   seed = u32(each(1..20))
   expect missing_materials(built(seed)) == [:flashing]
-  expect missing_materials(built(seed, placed(seed))) == []
+  expect missing_materials(built(seed, placed(seed).1)) == []
 }
 
 // The squares that water crosses from a spot on the roof to the gutter.
@@ -66,7 +60,7 @@ fn runoff(house: Structure, from: Square) -> List<Square> {
 }
 
 test "on the roof, water goes round the chimney and stays in the rows beside it" (seed: u32) {
-  fitted = placed(seed)
+  fitted = placed(seed).1
   house = built(seed, fitted)
   corner = fitted.chimney.northwest
   for from in grid.all_squares().filter(square => not fitted.chimney.holds(square)) {
@@ -89,7 +83,7 @@ test "on the roof, water goes round the chimney and stays in the rows beside it"
 test "indoors, water goes round the chimney, and only leaves the timber at a nail or an eave" (
   seed: u32,
 ) {
-  fitted = placed(seed)
+  fitted = placed(seed).1
   house = built(seed, fitted)
   for hole in grid.all_squares().filter(square => not fitted.chimney.holds(square)) {
     spots = house.route(hole).map(stop => stop.spot)

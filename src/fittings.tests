@@ -1,9 +1,4 @@
-fn placed(seed: u32) -> (Floorplan, Fittings) {
-  var rng = random.new(seed)
-  plan = floorplan.generate(edit rng)
-  fitted = place(edit rng, plan)
-  (plan, fitted)
-}
+import ./sample { placed }
 
 test "the chimney is two squares by two, on one slope, with roof on every side" (seed: u32) {
   chimney = placed(seed).1.chimney

@@ -1,14 +1,15 @@
 // Flashing houses, as the player sees them.
 import ./grid { Square }
+import ./harness { Game, arrow, marked_from_roof }
 import ./house { House, Leak, LeakCount }
 import ./job { Level }
-import ./sample { chimney_squares, flashing_squares, go_to }
-import ./view { Game, squares_showing }
+import ./sample { chimney_squares, flashing_squares, go_to, vent_squares }
+import ./view { squares_showing }
 import ./water { Patch }
 
 test "every plan shows the chimney and the vents, and the roof's shows the flashing" (number: u32) {
   home = house.generate(number, 1, has_flashing: true)
-  vents = Set.of(grid.all_squares().filter(at => home.is_vent(at)))
+  vents = Set.of(vent_squares(home))
   var game = Game.new(home)
   for keys in ["", "\t", "\t", "u", "u", "sy"] {
     screen = game.press(keys)
@@ -28,7 +29,7 @@ test "the storm's plan shows a vent that's over a stain, and the stain still sta
   var game = Game.new(home)
   screen = game.press("sy")
   expect squares_showing(screen, 0, "V").has(vent) and squares_showing(screen, 1, "▒").has(vent)
-  expect squares_showing(game.watch(120), 0, "V").has(vent)
+  expect squares_showing(game.play_storm(120), 0, "V").has(vent)
   expect view.stains_stand_out(game.frame_after(""), [vent])
 }
 
@@ -42,12 +43,12 @@ test "on the roof's sketch a vent has its flashing beside it, or else the hose" 
   vent = Square { x: 3, y: 5 }
   var game = Game.new(house.generate(36, 1, has_flashing: true))
   expect plan_at(game.press("\t\t"), vent) == "V="
-  expect plan_at(game.press("h{view.arrow(:west).repeat(6)}h\t\t"), vent) == "V:"
+  expect plan_at(game.press("h{arrow(:west).repeat(6)}h\t\t"), vent) == "V:"
 }
 
 test "in the storm a vent has a seam's arrow or a hole's number beside it, and its soak is told" {
   var game = Game.new(house.generate(36, 1, has_flashing: true))
-  _ = game.press("u{view.arrow(:west).repeat(4)}x")
+  _ = game.press("u{arrow(:west).repeat(4)}x")
   screen = game.sit_out_storm()
   expect sample.squares([(7, 4), (3, 5), (0, 4)]).map(at => plan_at(screen, at))
     == ["V↑", "V1", "▒≈"]
@@ -76,7 +77,7 @@ test "the side view shows the tops of the chimney and the vents, and cuts the ch
   set_time_limit(120s)
   home = house.generate(number, 1, has_flashing: true)
   corner = chimney_squares(home)[0]
-  vents = grid.all_squares().filter(at => home.is_vent(at))
+  vents = vent_squares(home)
   var game = Game.new(home)
   for (dy, keys, is_cut) in [(-1, "", false), (0, "", true), (1, "", true), (1, "sy", false)] {
     go_to(edit game.state.job, :attic, Square { x: corner.x - 1, y: corner.y + dy })
@@ -93,7 +94,7 @@ test "the side view shows the tops of the chimney and the vents, and cuts the ch
 
 test "she can stand on a vent, and feel its flashing" {
   home = house.generate(12, 1, has_flashing: true)
-  vent = grid.all_squares().filter(at => home.is_vent(at))[each(0, 1)]
+  vent = vent_squares(home)[each(0, 1)]
   var game = Game.new(home)
   for level in Level.all { go_to(edit game.state.job, level, vent) }
   expect game.press("t").contains("You feel around: flashing dry.")
@@ -118,30 +119,18 @@ fn under_the_hole(is_at_flashing: Bool) -> (Game, Leak) {
   (game, leak)
 }
 
-// Touches, and returns what the screen says of the timber overhead.
-fn feel_timber(edit game: Game) -> Text {
-  report = game.press("t").cut_text("You feel around: ").1 else panic("she didn't touch")
-  report.cut(',').0.cut_last(' ').1 else panic("a surface and its feel are two words")
-}
-
-// Goes on from the storm, and returns whether that house has flashing, and how many leaks.
-fn next_house(edit game: Game) -> (Bool, Int) {
-  screen = game.press("n")
-  (screen.contains("flashing house"), game.state.job.house.secret_leaks().size)
-}
-
 test "under the hose, the timber at a flashing hole stays dry for its soak time" {
   (start, leak) = under_the_hole(true)
   var game = start
   _ = game.press("hh")
-  for _ in 0..2 * leak.soak_minutes { expect feel_timber(edit game) == "dry" }
-  expect feel_timber(edit game) == "wet"
+  for _ in 0..2 * leak.soak_minutes { expect game.feel_timber() == "dry" }
+  expect game.feel_timber() == "wet"
 }
 
 test "five short soaks don't add up to a long one" {
   var game = under_the_hole(true).0
   _ = game.press("hhwow".repeat(5))
-  expect feel_timber(edit game) == "dry"
+  expect game.feel_timber() == "dry"
   _ = game.press("x")
   screen = game.sit_out_storm()
   expect screen.contains("Dripped on floors: 0 min") and screen.count("★") == 4
@@ -153,7 +142,7 @@ test "a long soak opens the hole, and wets the floor" {
   _ = game.press("hhwwwwwx")
   screen = game.sit_out_storm()
   expect screen.count("★") == 3 and screen.contains("☆ Floors kept dry")
-  expect screen.contains("your longest was 10 min.") and next_house(edit game) == (true, 2)
+  expect screen.contains("your longest was 10 min.") and game.next_house() == (true, 2)
 }
 
 test "water that drains in the storm counts toward the soak, and can open the hole" {
@@ -189,14 +178,14 @@ test "hosing above the chimney leaves its downhill flashing dry" {
     expect game.press("t").contains("You feel around: flashing dry.")
   }
 
-  expect game.press(view.arrow(if west < 12 { :east } else { :west }))
+  expect game.press(arrow(if west < 12 { :east } else { :west }))
     .contains("The chimney is in the way.")
 }
 
 test "in a flashing house, a hole at a worn shingle still leaks at once" {
   var game = under_the_hole(false).0
   _ = game.press("hh")
-  expect feel_timber(edit game) == "wet"
+  expect game.feel_timber() == "wet"
   screen = game.sit_out_storm()
   expect not screen.contains("Needs") and not screen.contains("your longest")
 }
@@ -207,9 +196,9 @@ test "the storm's time and replay for a flashing leak include the soak" {
   ticks = at_once[at_once.size - 1].ticks - 1 + 4 * leak.soak_minutes
   var game = Game.new(home)
   expect game.press("sy").contains("Water takes {ticks.ceil_div(4)} min")
-  expect squares_showing(game.watch(4 * leak.soak_minutes), 1, "≈").is_empty()
-  expect game.watch(ticks - 4 * leak.soak_minutes - 1).contains("The rain comes down")
-  expect game.watch(1).contains("The owner calls back.")
+  expect squares_showing(game.play_storm(4 * leak.soak_minutes), 1, "≈").is_empty()
+  expect game.play_storm(ticks - 4 * leak.soak_minutes - 1).contains("The rain comes down")
+  expect game.play_storm(1).contains("The owner calls back.")
 }
 
 test "all that the storm says of each leak fits the screen" (number: u32, count: LeakCount) {
@@ -232,7 +221,7 @@ test "calling the storm at once earns no star, and tells her the soak time" {
   screen = game.sit_out_storm()
   expect screen.count("★") == 0 and screen.contains("Took 0 min, par 85 min")
   expect screen.contains("Needs {leak.soak_minutes} min of water; your longest was 0 min.")
-  expect next_house(edit game) == (true, 1)
+  expect game.next_house() == (true, 1)
 
   hardest = house.generate(home.number, 4, has_flashing: true)
   expect Game.new(hardest).sit_out_storm().contains("Took 0 min, par 190 min")
@@ -240,26 +229,20 @@ test "calling the storm at once earns no star, and tells her the soak time" {
 
 test "marking all of the flashing is guesswork" {
   home = first_house(true).0
-  var game = Game.new(home)
-  _ = game.press("uu")
-  for at in flashing_squares(home) {
-    _ = game.walk_to(at)
-    _ = game.press("x")
-  }
-
+  var game = marked_from_roof(home, flashing_squares(home))
   screen = game.sit_out_storm()
   expect screen.count("★") == 1 and screen.contains("Wasted repairs: 9")
   expect view.sidebar_words(screen).contains("Too many wasted repairs to earn more stars.")
-  expect next_house(edit game) == (true, 1)
+  expect game.next_house() == (true, 1)
 }
 
 test "fixing four leaks in a plain house leads to a flashing house, unless it was guesswork" {
   plain = house.generate(12, 4)
-  holes = [(10, 0), (13, 4), (15, 9), (15, 8)].map(((x, y)) => Square { x, y })
+  holes = sample.squares([(10, 0), (13, 4), (15, 9), (15, 8)])
   expect plain.secret_leaks().map(leak => leak.entry) == holes and chimney_squares(plain) == []
 
   (wasted, leaks, has_flashing) = each((0, 1, true), (4, 1, true), (5, 4, false))
-  var game = view.marked_from_roof(4, holes + List.filled_by(wasted, x => Square { x, y: 0 }))
+  var game = marked_from_roof(plain, holes + List.filled_by(wasted, x => Square { x, y: 0 }))
   expect game.sit_out_storm().contains("par 160 min")
   _ = game.press("n")
   expect game.state.job.house == house.generate(13, leaks, has_flashing)
@@ -267,8 +250,9 @@ test "fixing four leaks in a plain house leads to a flashing house, unless it wa
 
 test "after a flashing house comes another, with one more leak if she fixed them all" {
   (count, is_fixed, leaks) = each((3, true, 4), (4, true, 4), (4, false, 4), (2, false, 2))
-  holes = house.generate(12, count, has_flashing: true).secret_leaks().map(leak => leak.entry)
-  var game = view.marked_from_roof(count, holes[if is_fixed { 0 } else { 1 }..], has_flashing: true)
+  home = house.generate(12, count, has_flashing: true)
+  holes = home.secret_leaks().map(leak => leak.entry)
+  var game = marked_from_roof(home, holes[if is_fixed { 0 } else { 1 }..])
   _ = game.press("syn")
   expect game.state.job.house == house.generate(13, leaks, has_flashing: true)
 }

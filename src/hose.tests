@@ -1,10 +1,11 @@
 // What the screen says of the hose.
 import random
 import ./grid { Square }
+import ./harness { Game, arrow }
 import ./house { House }
 import ./job { Level }
 import ./sample { flashing_squares, go_to }
-import ./view { Game, arrow, message, squares_showing }
+import ./view { message, squares_showing }
 import ./water { Patch, Water }
 
 // The sidebar's line about the hose.
@@ -53,10 +54,9 @@ test "the hose's line agrees with a stopwatch" (has_flashing: Bool, pastimes: Pa
   }
 }
 
-// She stays in the attic, and feels the timber as soon as the sidebar shows these minutes.
-fn feels_wet_after(edit game: Game, minutes: Int) -> Bool {
+// She stays where she is, a quarter of a minute at a time, until the sidebar shows these minutes.
+fn hose_for(edit game: Game, minutes: Int) {
   while minutes_shown(game.press("")) < minutes { game.state.perform(:toggle_pan) }
-  game.press("t").cut_text("You feel around: ").1?.cut(',').0.ends_with(" wet") == true
 }
 
 test "once the sidebar shows eight minutes, the timber under a hole in the patch is wet" (
@@ -73,7 +73,8 @@ test "once the sidebar shows eight minutes, the timber under a hole in the patch
   // The hose may start in any quarter of a minute.
   _ = game.press("p".repeat(rng.below(4)))
   game.state.perform(:start_hose(patches[rng.below(patches.size)]))
-  expect feels_wet_after(edit game, 8)
+  hose_for(edit game, 8)
+  expect game.feel_timber() == "wet"
 }
 
 test "starting the hose in a flashing house allows for runoff, and so does the help" {
@@ -129,7 +130,8 @@ test "if she soaks for as long as she's told, she finds the hole from the patch 
   var game = Game.new(house.with_slow_hole(home, hole, 8))
   go_to(edit game.state.job, :attic, hole)
   game.state.perform(:start_hose(slowest))
-  expect feels_wet_after(edit game, most_minutes(game.state.message))
+  hose_for(edit game, most_minutes(game.state.message))
+  expect game.feel_timber() == "wet"
 }
 
 test "from any patch, runoff takes three minutes at most, and never gets below the chimney" (
@@ -152,7 +154,7 @@ test "from any patch, runoff takes three minutes at most, and never gets below t
   }
 }
 
-fn squares(places: [(Int, Int)]) -> Set<Square> { Set.of(places.map(((x, y)) => Square { x, y })) }
+fn squares(places: [(Int, Int)]) -> Set<Square> { Set.of(sample.squares(places)) }
 
 // A screen's text has no color, so these hold on a terminal without it.
 test "her sketch of the roof shows the hose on the east slope" {

@@ -1,18 +1,15 @@
 // Her notes of what she has felt, as the player sees them.
 import random
 import ./grid { Square }
+import ./harness { Game, arrow, to_the_hole, to_the_ladder }
 import ./house
 import ./job { Level }
 import ./sample { go_to }
-import ./view { Age, Game, arrow, note_at }
+import ./view { Age, note_at }
 import ./water { Patch }
 import ./words
 
 const over_the_hole = Square { x: 10, y: 0 }
-
-// These go between house 12's ladder and the square of its hole, in the rooms or the attic.
-const to_the_hole = arrow(:north).repeat(5) + arrow(:east)
-const to_the_ladder = arrow(:west) + arrow(:south).repeat(5)
 
 test "feeling a ceiling from the room leaves the attic's old note faded" {
   var game = Game.new(house.generate(12, 1))

@@ -1,4 +1,7 @@
 // Houses that several modules' tests share.
+import random
+import ./fittings { Fittings }
+import ./floorplan { Floorplan }
 import ./grid { Direction, Square }
 import ./house { House }
 import ./job { Job, Level }
@@ -37,6 +40,15 @@ pub fn leaky_lean_to() -> House {
   for at, surface in lean_to().surfaces { built.surfaces[at] = surface }
   built.surfaces[spot(5, :roof)].open_sides = [:west]
   house.rebuilt(home, built, [square(1)])
+}
+
+// A random floorplan, with a chimney and vents that suit it. It has its own stream of numbers, so
+// that a test can build the structure from the same seed.
+pub fn placed(seed: u32) -> (Floorplan, Fittings) {
+  var rng = random.stream(seed, 1)
+  plan = floorplan.generate(edit rng)
+  fitted = fittings.place(edit rng, plan)
+  (plan, fitted)
 }
 
 pub fn chimney_squares(home: House) -> List<Square> {

@@ -3,11 +3,11 @@
 import random { Rng }
 import ./app { App, Mode }
 import ./grid { Square }
+import ./harness { Game }
 import ./house { House, Leak, LeakCount }
 import ./job { Job, Level }
 import ./sample
 import ./structure { Layer, Spot, Structure }
-import ./view { Game }
 import ./water { Patch, Water }
 
 // What she can see from where she stands. This is from the notes, and doesn't ask the Job.

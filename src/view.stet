@@ -16,7 +16,7 @@ const least_columns = 80
 const least_rows = 24
 
 // How long one tick of the storm is shown.
-const storm_beat = 80ms
+pub const storm_beat = 80ms
 
 const help = """
   A ceiling stain is seldom right below its hole. Water creeps down boards

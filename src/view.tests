@@ -1,40 +1,6 @@
-// A Session runs the view with no terminal.
+import ./harness { Game, Press, arrow, marked_from_roof, to_the_hole }
 import ./house { House }
 import ./sample { leaky_lean_to, square }
-
-pub data Game { state: App, session: ui.Session = ui.Session.new((80, 24)) }
-
-pub fn Game.new(take home: House) -> Game { Game { state: App.new(home) } }
-
-pub fn Game.frame_after(edit self, keys: Str) -> Frame {
-  edit state = @state
-  @session.send_keys(keys)
-  @session.render((edit provider) => with ui.View = edit provider { show(edit state) })
-}
-
-// Returns the text on the screen after these keys.
-pub fn Game.press(edit self, keys: Str) -> Text { @frame_after(keys).text() }
-
-pub table arrow(direction: Direction) -> Str {
-  :north => "\x1b[A"
-  :south => "\x1b[B"
-  :east  => "\x1b[C"
-  :west  => "\x1b[D"
-}
-
-pub fn Game.walk_to(edit self, goal: grid.Square) -> Text {
-  @press(sample.way_to(@state.job, goal).map(direction => arrow(direction)).join(""))
-}
-
-// Lets the storm play for this many ticks.
-pub fn Game.watch(edit self, ticks: Int) -> Text {
-  for _ in 0..ticks {
-    _ = @press("")
-    @session.advance(storm_beat)
-  }
-
-  @press("")
-}
 
 test "the first screen names the stained room, and the stain appears when she goes in" {
   var game = Game.new(leaky_lean_to())
@@ -180,8 +146,8 @@ test "without color, every stain stands out on every plan, and no old note looks
 
   // She makes the beginner's mistake, and marks the roof right over a stain.
   sample.go_to(edit game.state.job, :roof, stains[0])
-  _ = game.press("xsy")
-  if edit game.state.mode is :storm(replay) { replay.tick = replay.report.storm_ticks() }
+  _ = game.press("x")
+  _ = game.sit_out_storm()
   expect stains_stand_out(game.frame_after(""), stains)
 }
 
@@ -236,9 +202,9 @@ test "the storm traces a missed leak bit by bit, and says how close she was" {
   _ = game.press("u")
   _ = game.walk_to(square(0))
   expect game.press("xsy").lines()[1].starts_with("│X══1▒▒•━━")
-  expect game.watch(4).lines()[1].starts_with("│X══1▒≈•━━")
+  expect game.play_storm(4).lines()[1].starts_with("│X══1▒≈•━━")
 
-  screen = game.watch(18)
+  screen = game.play_storm(18)
   expect screen.lines()[1].starts_with("│X══1▒≈•≈━")
   expect screen.contains("Leak 1  MISSED") and screen.contains("The owner calls back.")
   expect screen.contains("1 square off. Water takes 6 min: rafter → pipe → plaster")
@@ -251,7 +217,7 @@ test "the storm shows a fixed leak's path too, and the next house has one more l
   _ = game.press("u")
   _ = game.walk_to(square(1))
   _ = game.press("xsy")
-  screen = game.watch(22)
+  screen = game.play_storm(22)
   expect screen.lines()[1].starts_with("│══X1▒≈•≈━")
   expect screen.contains("Leak 1  fixed") and screen.count("★") == 4
   expect game.press("n").contains("House 2") and game.state.job.house.secret_leaks().size == 2
@@ -280,7 +246,7 @@ test "the storm gives each leak its own verdict, and fills in just the stars tha
   }
 
   _ = game.press("sy")
-  screen = game.watch(120)
+  screen = game.play_storm(120)
   for index, marked in is_marked {
     expect screen.contains("Leak {index + 1}  {if marked { "fixed" } else { "MISSED" }}")
   }
@@ -300,7 +266,7 @@ test "a repair that fixed one leak isn't called a near miss of another" {
 test "Tab goes through the leaks, and each one's whole path is drawn" {
   var game = Game.new(house.generate(u32.max_value(), 4))
   _ = game.press("sy")
-  _ = game.watch(120)
+  _ = game.play_storm(120)
   for index, leak in copy game.state.job.house.secret_leaks() {
     screen = game.press(if index == 0 { "" } else { "\t" })
     expect screen.contains("▸ Leak {index + 1}  MISSED")
@@ -341,8 +307,7 @@ test "the storm draws just the squares that the hose wets, and numbers each hole
   home = house.generate(number, count, has_flashing)
   holes = home.secret_leaks().map(leak => leak.entry)
   var game = Game.new(home)
-  _ = game.press("sy")
-  if edit game.state.mode is :storm(replay) { replay.tick = replay.report.storm_ticks() }
+  _ = game.sit_out_storm()
   for index, hole in holes {
     screen = game.press(if index == 0 { "" } else { "\t" })
     expect squares_showing(screen, 1, "{index + 1}") == Set.of([hole])
@@ -378,13 +343,6 @@ test "a slip of the finger doesn't end the job" {
   expect game.press(each("s", "q")).contains("Are you sure?")
   _ = game.press(each("n", "\x1b"))
   expect game.state.mode is :working and not game.session.has_quit()
-}
-
-// Opens the help and closes it, and returns its words, whichever lines they were on.
-pub fn Game.read_help(edit self) -> Text {
-  screen = @press("?")
-  _ = @press(" ")
-  screen.replace("│", " ").words().list().join(" ")
 }
 
 test "the help fits the screen, and the key that closes it does nothing else" {
@@ -434,27 +392,6 @@ test "a terminal that's too small says so, and takes no key but q" {
   expect not game.press("q").contains("Are you sure?") and game.session.has_quit()
 }
 
-table Press | keys: Str {
-  north     | "\x1b[A"
-  south     | "\x1b[B"
-  east      | "\x1b[C"
-  west      | "\x1b[D"
-  up        | "u"
-  down      | "d"
-  touch     | "t"
-  pan       | "p"
-  mark      | "x"
-  wait      | "w"
-  watch     | "k"
-  sketch    | "\t"
-  hose_off  | "o"
-  hose      | "h"
-  cancel    | "\x1b"
-  storm     | "sy"
-  replay    | "r"
-  next      | "n"
-}
-
 type Runs = List<List<tui.Run>>
 
 // The two houses differ only in that one's hole is a square further down the same rafter. With the
@@ -496,23 +433,10 @@ test "no keys put her inside a wall, or cut off the sidebar" (
   }
 }
 
-// Crawls from the ladder of house 12 to its hole, hoses that, and feels the rafter.
-fn Game.hose_the_hole(edit self) {
-  _ = @press("u" + arrow(:north).repeat(5) + arrow(:east) + "hht")
-}
-
-// Calls the storm, and returns the screen once it's over.
-pub fn Game.sit_out_storm(edit self) -> Text {
-  _ = @press("sy")
-  if edit @state.mode is :storm(replay) { replay.tick = replay.report.storm_ticks() }
-  @press("")
-}
-
 test "water that's still on its way when she calls the storm costs the star for dry floors" {
   (wait, dripped, took) = each(("", 1, 6), ("w", 3, 8))
   var game = Game.new(house.generate(12, 1))
-  game.hose_the_hole()
-  _ = game.press("{wait}x")
+  _ = game.press("u{to_the_hole}hht{wait}x")
   screen = game.sit_out_storm()
   expect screen.count("★") == 3 and screen.contains("☆ Floors kept dry")
   expect screen.contains("Dripped on floors: {dripped} min")
@@ -524,8 +448,7 @@ test "a pan that she left under the stain catches the water that's still on its 
   _ = game.walk_to(grid.Square { x: 3, y: 3 })
   _ = game.press("p")
   _ = game.walk_to(grid.Square { x: 9, y: 5 })
-  game.hose_the_hole()
-  _ = game.press("wx")
+  _ = game.press("u{to_the_hole}hhtwx")
   screen = game.sit_out_storm()
   expect screen.count("★") == 4 and screen.contains("Dripped on floors: 0 min")
   expect screen.contains("Took 12 min, par 55 min")
@@ -572,27 +495,6 @@ test "any key closes the help and does nothing else, but for Ctrl-C and Ctrl-Z" 
   }
 }
 
-// Climbs to the roof of house 12, and presses x on each of these squares in turn.
-pub fn marked_from_roof(
-  count: house.LeakCount,
-  squares: [grid.Square],
-  has_flashing: Bool = false,
-) -> Game {
-  var game = Game.new(house.generate(12, count, has_flashing))
-  _ = game.press("uu")
-  for at in squares {
-    _ = game.walk_to(at)
-    _ = game.press("x")
-  }
-
-  game
-}
-
-fn Game.leaks_in_next_house(edit self) -> Int {
-  _ = @press("n")
-  @state.job.house.secret_leaks().size
-}
-
 // The sidebar's words, whichever lines they were wrapped onto.
 pub fn sidebar_words(screen: Str) -> Text {
   rows = screen.lines()[..22].map(line => line.pad_end(80).char_list()[51..].map(char => "{char}"))
@@ -612,10 +514,10 @@ const guesswork_verdict = "Too many wasted repairs to earn more stars."
 // Marks these squares, and returns the stars, the wasted repairs, whether the verdict is the one
 // for guesswork, and the leaks in the next house.
 fn judged(count: house.LeakCount, marks: [(Int, Int)]) -> (Int, Int?, Bool, Int) {
-  var game = marked_from_roof(count, marks.map(((x, y)) => grid.Square { x, y }))
+  var game = marked_from_roof(house.generate(12, count), sample.squares(marks))
   card = sidebar_words(game.sit_out_storm())
   wasted = card.cut_text("Wasted repairs: ").1?.cut(' ').0.to_int()
-  (card.count("★"), wasted, card.contains(guesswork_verdict), game.leaks_in_next_house())
+  (card.count("★"), wasted, card.contains(guesswork_verdict), game.next_house().1)
 }
 
 test judged {
@@ -627,27 +529,28 @@ test judged {
 }
 
 test "guesswork that misses the leak is judged like any other miss" {
-  var game = marked_from_roof(1, [square(9), square(8), square(7)])
+  var game = marked_from_roof(house.generate(12, 1), [square(9), square(8), square(7)])
   screen = game.sit_out_storm()
   expect screen.count("★") == 0 and screen.contains("The owner calls back.")
-  expect not sidebar_words(screen).contains(guesswork_verdict) and game.leaks_in_next_house() == 1
+  expect not sidebar_words(screen).contains(guesswork_verdict) and game.next_house() == (false, 1)
 }
 
 test "one star that wasn't guesswork keeps its own verdict, and earns a harder house" {
-  var game = marked_from_roof(1, [square(9), square(10)])
+  var game = marked_from_roof(house.generate(12, 1), [square(9), square(10)])
   _ = game.press("hh" + "w".repeat(30))
   screen = game.sit_out_storm()
   expect screen.count("★") == 1 and screen.contains("Dry, at a price.")
-  expect game.leaks_in_next_house() == 2
+  expect game.next_house() == (false, 2)
 }
 
 test "marking every worn shingle earns one star, and no harder house" {
   count: house.LeakCount = each(1..=4)
-  var game = marked_from_roof(count, house.generate(12, count).worn_shingles.keys())
+  home = house.generate(12, count)
+  var game = marked_from_roof(home, home.worn_shingles.keys())
   screen = game.sit_out_storm()
   expect screen.count("★") == 1 and screen.contains("★ Every leak fixed")
   expect sidebar_words(screen).contains(guesswork_verdict)
-  expect screen.contains("q quit") and game.leaks_in_next_house() == count
+  expect screen.contains("q quit") and game.next_house() == (false, count)
 }
 
 test "nothing before the storm tells her that she has wasted too many repairs" {

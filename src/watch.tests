@@ -1,11 +1,12 @@
 // Keeping watch, as the player sees it.
 import random
 import ./grid { Direction, Square }
+import ./harness { Game, arrow }
+import ./house
 import ./job { Level }
 import ./sample { go_to, square }
-import ./view { Game, arrow, squares_showing }
+import ./view { squares_showing }
 import ./water { Patch }
-import ./house
 
 const nothing_new = "You keep watch for 10 min. Nothing new that you can see or hear."
 
