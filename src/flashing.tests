@@ -4,7 +4,10 @@ import ./harness { Game, arrow, marked_from_roof }
 import ./house { House, Leak, LeakCount }
 import ./job { Level }
 import ./sample { chimney_squares, flashing_squares, go_to, vent_squares }
-import ./view { squares_showing }
+import ./screen_parts {
+  message_lines, plan_at, plan_title, side_view_at, sidebar_words, squares_showing,
+  stains_stand_out,
+}
 import ./water { Patch }
 
 test "every plan shows the chimney and the vents, and the roof's shows the flashing" (number: u32) {
@@ -13,12 +16,13 @@ test "every plan shows the chimney and the vents, and the roof's shows the flash
   var game = Game.new(home)
   for keys in ["", "\t", "\t", "u", "u", "sy"] {
     screen = game.press(keys)
-    expect screen.lines()[0].contains("flashing house")
+    expect plan_title(screen).contains("flashing house")
     expect screen.contains("# chimney") and screen.contains("V vent")
-    expect squares_showing(screen, 0, "#") == Set.of(chimney_squares(home))
-    expect squares_showing(screen, 0, "V") == vents and vents.size == 2
-    is_roof = screen.lines()[0].contains("Roof")
-    expect squares_showing(screen, 1, "=") == Set.of(flashing_squares(home).filter(_ => is_roof))
+    expect squares_showing(screen, :left, "#") == Set.of(chimney_squares(home))
+    expect squares_showing(screen, :left, "V") == vents and vents.size == 2
+    is_roof = plan_title(screen).contains("Roof")
+    expect squares_showing(screen, :right, "=")
+      == Set.of(flashing_squares(home).filter(_ => is_roof))
   }
 }
 
@@ -28,15 +32,10 @@ test "the storm's plan shows a vent that's over a stain, and the stain still sta
   expect home.is_vent(vent) and home.has_stain(vent)
   var game = Game.new(home)
   screen = game.press("sy")
-  expect squares_showing(screen, 0, "V").has(vent) and squares_showing(screen, 1, "▒").has(vent)
-  expect squares_showing(game.play_storm(120), 0, "V").has(vent)
-  expect view.stains_stand_out(game.frame_after(""), [vent])
-}
-
-// The two cells of a square of the plan.
-fn plan_at(screen: Str, at: Square) -> Text {
-  cells = screen.lines()[at.y + 1].char_list()
-  "{cells[2 * at.x + 1]}{cells[2 * at.x + 2]}"
+  expect squares_showing(screen, :left, "V").has(vent)
+    and squares_showing(screen, :right, "▒").has(vent)
+  expect squares_showing(game.play_storm(120), :left, "V").has(vent)
+  expect stains_stand_out(game.frame_after(""), [vent])
 }
 
 test "on the roof's sketch a vent has its flashing beside it, or else the hose" {
@@ -52,7 +51,7 @@ test "in the storm a vent has a seam's arrow or a hole's number beside it, and i
   screen = game.sit_out_storm()
   expect sample.squares([(7, 4), (3, 5), (0, 4)]).map(at => plan_at(screen, at))
     == ["V↑", "V1", "▒≈"]
-  expect view.message_lines(screen) == [
+  expect message_lines(screen) == [
     "Nearest try: 2 squares off. Needs 8 min of water; your longest was 0 min.",
     "Water takes 16 min: board seam → rafter → pipe → ceiling seam → floor.",
   ]
@@ -61,14 +60,6 @@ test "in the storm a vent has a seam's arrow or a hole's number beside it, and i
 test "a plain house's screens say nothing of flashing" {
   screen = Game.new(house.generate(12, 4)).press(each("", "u", "uu", "hh", "?", "sy"))
   expect not ["lashing", "chimney", "vent", "#", "="].any(word => screen.contains(word))
-}
-
-// What the side view has in a square's column, from the top down.
-fn side_view_at(screen: Str, x: grid.Column) -> List<Text> {
-  screen.lines()[15..22].map(line => {
-    cells = line.pad_end(80).char_list()
-    "{cells[2 * x + 1]}{cells[2 * x + 2]}"
-  })
 }
 
 test "the side view shows the tops of the chimney and the vents, and cuts the chimney in her row" (
@@ -196,7 +187,7 @@ test "the storm's time and replay for a flashing leak include the soak" {
   ticks = at_once[at_once.size - 1].ticks - 1 + 4 * leak.soak_minutes
   var game = Game.new(home)
   expect game.press("sy").contains("Water takes {ticks.ceil_div(4)} min")
-  expect squares_showing(game.play_storm(4 * leak.soak_minutes), 1, "≈").is_empty()
+  expect squares_showing(game.play_storm(4 * leak.soak_minutes), :right, "≈").is_empty()
   expect game.play_storm(ticks - 4 * leak.soak_minutes - 1).contains("The rain comes down")
   expect game.play_storm(1).contains("The owner calls back.")
 }
@@ -232,7 +223,7 @@ test "marking all of the flashing is guesswork" {
   var game = marked_from_roof(home, flashing_squares(home))
   screen = game.sit_out_storm()
   expect screen.count("★") == 1 and screen.contains("Wasted repairs: 9")
-  expect view.sidebar_words(screen).contains("Too many wasted repairs to earn more stars.")
+  expect sidebar_words(screen).contains("Too many wasted repairs to earn more stars.")
   expect game.next_house() == (true, 1)
 }
 

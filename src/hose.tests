@@ -5,13 +5,11 @@ import ./harness { Game, arrow }
 import ./house { House }
 import ./job { Level }
 import ./sample { flashing_squares, go_to }
-import ./view { message, squares_showing }
+import ./screen_parts { clock, message, message_lines, sidebar_lines, squares_showing }
 import ./water { Patch, Water }
 
 // The sidebar's line about the hose.
-fn hose_line(screen: Str) -> Text {
-  "Hose: " + (screen.lines()[3].cut_text("Hose: ").1 else panic("it's the fourth line")).trim()
-}
+fn hose_line(screen: Str) -> Text { sidebar_lines(screen)[3] }
 
 fn minutes_shown(screen: Str) -> Int {
   hose_line(screen).words().get(1)?.to_int() else panic("the sidebar doesn't give the minutes")
@@ -23,7 +21,7 @@ test "the sidebar counts whole minutes of hose, whatever the clock says" {
   expect hose_line(screen) == "Hose: 0 min, since 9:05"
 
   early = game.press("wwwttp")
-  expect early.lines()[0].ends_with("9:13") and hose_line(early) == "Hose: 7 min, since 9:05"
+  expect clock(early) == "9:13" and hose_line(early) == "Hose: 7 min, since 9:05"
   expect hose_line(game.press("pt")) == "Hose: 8 min, since 9:05"
   expect game.press("t").contains("You feel around: board seam wet")
   expect hose_line(game.press("hh")) == "Hose: 0 min, since 9:15"
@@ -80,7 +78,7 @@ test "once the sidebar shows eight minutes, the timber under a hole in the patch
 test "starting the hose in a flashing house allows for runoff, and so does the help" {
   var game = Game.new(house.generate(36, 1, has_flashing: true))
   screen = game.press("u{arrow(:west).repeat(6)}h{arrow(:east).repeat(8)}h")
-  expect screen.lines()[22].trim()
+  expect message_lines(screen)[0]
     == `"Water's on!" Give flashing eight unbroken minutes, or eleven below the patch.`
 
   early = game.press("wwwwt")
@@ -160,19 +158,19 @@ fn squares(places: [(Int, Int)]) -> Set<Square> { Set.of(sample.squares(places))
 test "her sketch of the roof shows the hose on the east slope" {
   var game = Game.new(house.generate(12, 1))
   sketch = game.press("h{arrow(:east).repeat(8)}hw\t\t")
-  expect squares_showing(sketch, 1, ":")
+  expect squares_showing(sketch, :right, ":")
     == Set.of(grid.all_squares().filter(at => 16 <= at.x <= 18 and 4 <= at.y <= 6))
 
   after = game.press("o\t\t")
-  expect after.contains("Roof (your sketch)") and squares_showing(after, 1, ":").is_empty()
+  expect after.contains("Roof (your sketch)") and squares_showing(after, :right, ":").is_empty()
 }
 
 test "her sketch of the roof shows the hose on flashing, and not on the chimney" {
   var game = Game.new(house.generate(0, 1, has_flashing: true))
   sketch = game.press("h{arrow(:east).repeat(7)}{arrow(:north).repeat(4)}h\t\t")
-  expect squares_showing(sketch, 1, ":") == squares([(18, 0), (19, 0), (20, 0), (18, 1)])
-  expect squares_showing(sketch, 0, "=").has_all(squares([(19, 0), (20, 0), (18, 1)]))
-  expect squares_showing(sketch, 1, "#").has_all(squares([(19, 1), (20, 1)]))
+  expect squares_showing(sketch, :right, ":") == squares([(18, 0), (19, 0), (20, 0), (18, 1)])
+  expect squares_showing(sketch, :left, "=").has_all(squares([(19, 0), (20, 0), (18, 1)]))
+  expect squares_showing(sketch, :right, "#").has_all(squares([(19, 1), (20, 1)]))
 }
 
 test "from any level, the roof's plan shows the hose wherever there's no note or stain" (
@@ -202,7 +200,7 @@ test "from any level, the roof's plan shows the hose wherever there's no note or
 
     // On the roof, she sees the runoff too.
     expected = hosed.difference(Set.of([leak.stain, leak.entry]))
-    shown = squares_showing(game.press(""), 1, ":")
+    shown = squares_showing(game.press(""), :right, ":")
     expect expected == if level is :roof { shown.intersection(hosed) } else { shown }
   }
 }
@@ -219,13 +217,13 @@ test "her aim is drawn over the hose, q cancels it, and it stops at the edge" {
   aiming = game.press("uuhhh" + arrow(:east))
   expect message(aiming)
     == "Aim the hose with the arrows. Enter or h starts the water, and Esc cancels."
-  expect squares_showing(aiming, 1, "+") == block((9, 4), (11, 6))
-  expect squares_showing(aiming, 1, ":") == block((8, 4), (8, 6))
+  expect squares_showing(aiming, :right, "+") == block((9, 4), (11, 6))
+  expect squares_showing(aiming, :right, ":") == block((8, 4), (8, 6))
 
   canceled = game.press("q")
-  expect not canceled.contains("Are you sure?") and canceled.lines()[0].ends_with("9:03")
-  expect squares_showing(canceled, 1, ":") == block((8, 4), (10, 6))
+  expect not canceled.contains("Are you sure?") and clock(canceled) == "9:03"
+  expect squares_showing(canceled, :right, ":") == block((8, 4), (10, 6))
 
   cornered = game.press("h" + arrow(:north).repeat(6) + arrow(:west).repeat(10))
-  expect squares_showing(cornered, 1, "+") == block((0, 0), (1, 1))
+  expect squares_showing(cornered, :right, "+") == block((0, 0), (1, 1))
 }

@@ -5,18 +5,22 @@ import ./harness { Game, arrow, to_the_hole, to_the_ladder }
 import ./house
 import ./job { Level }
 import ./sample { go_to }
-import ./view { Age, note_at }
+import ./screen_parts { Age, note_at, plan_at, side_view_at, sidebar_words }
 import ./water { Patch }
 import ./words
 
 const over_the_hole = Square { x: 10, y: 0 }
+
+// These are lines of the side view.
+const ridge_line = 0
+const ceiling_line = 5
 
 test "feeling a ceiling from the room leaves the attic's old note faded" {
   var game = Game.new(house.generate(12, 1))
   _ = game.press("u{to_the_hole}thh")
   rooms = game.frame_after("{to_the_ladder}d{to_the_hole}t")
   expect note_at(rooms, over_the_hole) == ('·', :fresh)
-  expect view.sidebar_words(rooms.text()).contains("plaster dry at 9:11")
+  expect sidebar_words(rooms.text()).contains("plaster dry at 9:11")
   expect note_at(game.frame_after("\t"), over_the_hole) == ('·', :faded)
 }
 
@@ -87,15 +91,14 @@ test "the sidebar and the side view give a ceiling's latest touch, from either s
 
   go_to(edit game.state.job, first, stain)
   screen = game.press("")
-  expect view.sidebar_words(screen).contains(latest)
-  expect screen.lines()[20].char_list()[2 * stain.x + 2] == '≈'
+  expect sidebar_words(screen).contains(latest)
+  expect side_view_at(screen, stain.x)[ceiling_line].ends_with("≈")
 }
 
 test "the side view shows the timber's note, though the shingles over it have a later one" {
   var game = Game.new(house.generate(12, 1))
   screen = game.press("u{to_the_hole}t{to_the_ladder}u{to_the_hole}hht")
-  expect view.squares_showing(screen, 0, "@").has(over_the_hole)
-  expect view.squares_showing(screen, 1, "≈").has(over_the_hole)
-  expect view.sidebar_words(screen).contains("shingles ← wet at 9:11")
-  expect screen.lines()[15].char_list()[21..23] == ['@', '·']
+  expect plan_at(screen, over_the_hole) == "@≈"
+  expect sidebar_words(screen).contains("shingles ← wet at 9:11")
+  expect side_view_at(screen, over_the_hole.x)[ridge_line] == "@·"
 }

@@ -1,13 +1,17 @@
 import ./harness { Game, Press, arrow, marked_from_roof, to_the_hole }
 import ./house { House }
 import ./sample { leaky_lean_to, square }
+import ./screen_parts {
+  Look, findings, message, note_looks, plan_at, plan_row, side_view, side_view_at, sidebar_words,
+  squares_showing, stains_stand_out,
+}
 
 test "the first screen names the stained room, and the stain appears when she goes in" {
   var game = Game.new(leaky_lean_to())
   screen = game.press("")
   expect screen.contains("Stained: {game.state.job.house.plan.rooms[0].name}")
-  expect not screen.lines()[1].contains("▒")
-  expect game.walk_to(square(2)).lines()[1].contains("@▒")
+  expect not plan_row(screen, 0).contains("▒")
+  expect plan_row(game.walk_to(square(2)), 0).contains("@▒")
 }
 
 test "the attic shows the rafter, its nail and the pipe below" {
@@ -15,7 +19,7 @@ test "the attic shows the rafter, its nail and the pipe below" {
   _ = game.press("u")
   screen = game.walk_to(square(1))
   expect screen.contains("Attic") and screen.contains("rafter →")
-  expect screen.lines()[1].starts_with("│══@═o━•━━━═")
+  expect plan_row(screen, 0).starts_with("│══@═o━•━━━═")
 }
 
 test "a refusal is explained until the next key" {
@@ -53,35 +57,10 @@ test "a touch is reported, and noted on the plan" {
   var game = Game.new(leaky_lean_to())
   _ = game.press("u")
   _ = game.walk_to(square(1))
-  expect game.press("t").lines()[1].contains("@·")
+  expect plan_row(game.press("t"), 0).contains("@·")
   screen = game.press("hhwt")
   expect screen.contains("You feel around: rafter wet, plaster dry.")
-  expect screen.lines()[1].contains("@≈") and screen.contains("wet at 9:")
-}
-
-// What a terminal with no color shows in one cell.
-type Look = (Char, Style)
-
-fn uncolored(frame: Frame) -> List<List<Look>> {
-  frame.runs().map(runs => runs.flat_map(run => {
-    style = Style { ..run.style, color: :usual, background: :usual }
-    run.text.char_list().map(char => (char, style))
-  }))
-}
-
-// The right-hand cell of a square of the plan, where her findings go.
-fn finding(cells: [List<Look>], at: grid.Square) -> Look { cells[at.y + 1][2 * at.x + 2] }
-
-pub type Age = fresh | faded
-
-// The note that the plan has on a square, without color.
-pub fn note_at(frame: Frame, at: grid.Square) -> (Char, Age)? {
-  (char, style) = finding(uncolored(frame), at)
-  if char is '·' | '~' | '≈' {
-    (char, if style.dim { :faded } else { :fresh })
-  } else {
-    none
-  }
+  expect plan_row(screen, 0).contains("@≈") and screen.contains("wet at 9:")
 }
 
 test "without color, a stain that she has touched still stands out from a clean ceiling" {
@@ -91,28 +70,16 @@ test "without color, a stain that she has touched still stands out from a clean 
     _ = game.press("t")
   }
 
-  cells = uncolored(game.frame_after(""))
-  expect finding(cells, square(2)) != finding(cells, square(3))
+  looks = findings(game.frame_after(""))
+  expect looks[square(2)] != looks[square(3)]
 }
 
 test "without color, a note still fades when the next test begins" {
   var game = Game.new(leaky_lean_to())
   _ = game.press("u")
   _ = game.walk_to(square(1))
-  fresh = finding(uncolored(game.frame_after("hht")), square(1))
-  expect finding(uncolored(game.frame_after("hh")), square(1)) != fresh
-}
-
-// Whether no stained square of the plan looks like one without a stain.
-pub fn stains_stand_out(frame: Frame, stains: [grid.Square]) -> Bool {
-  cells = uncolored(frame)
-  looks = stains.map(stain => finding(cells, stain))
-  grid.all_squares().all(at => stains.has(at) == looks.has(finding(cells, at)))
-}
-
-// The notes on the plan and in the side view.
-fn note_looks(frame: Frame) -> List<Look> {
-  uncolored(frame)[..22].flat_map(row => row[..50].filter(look => look.0 is '·' | '~' | '≈'))
+  fresh = findings(game.frame_after("hht"))[square(1)]
+  expect findings(game.frame_after("hh"))[square(1)] != fresh
 }
 
 test "without color, every stain stands out on every plan, and no old note looks fresh" (
@@ -165,7 +132,7 @@ test "a pan is heard when it starts to ring, and its drip is seen" {
   expect game.press("phhw").contains("Pan A: dry")
   screen = game.press("w")
   expect screen.contains("Plink! Pan A") and screen.contains("Pan A: ringing since")
-  expect game.press(arrow(:south)).lines()[1].contains("A♦•♦")
+  expect plan_row(game.press(arrow(:south)), 0).contains("A♦•♦")
   expect not game.press("w").contains("Plink!")
   expect game.press("owww").contains("Pan A: quiet since")
 }
@@ -191,21 +158,21 @@ test "the side view shows her under the rafter, with what she felt on each surfa
   var game = Game.new(leaky_lean_to())
   _ = game.press("u")
   _ = game.walk_to(square(3))
-  side_view = game.press("hhwt").lines()[15..22]
-  expect side_view[0].contains("__--‾‾‾‾--__")
-  expect side_view[2].starts_with("     : •·")
-  expect side_view[4].starts_with("     ━━@·━━")
+  lines = side_view(game.press("hhwt"))
+  expect lines[0].contains("__--‾‾‾‾--__")
+  expect lines[2].starts_with("     : •·")
+  expect lines[4].starts_with("     ━━@·━━")
 }
 
 test "the storm traces a missed leak bit by bit, and says how close she was" {
   var game = Game.new(leaky_lean_to())
   _ = game.press("u")
   _ = game.walk_to(square(0))
-  expect game.press("xsy").lines()[1].starts_with("│X══1▒▒•━━")
-  expect game.play_storm(4).lines()[1].starts_with("│X══1▒≈•━━")
+  expect plan_row(game.press("xsy"), 0).starts_with("│X══1▒▒•━━")
+  expect plan_row(game.play_storm(4), 0).starts_with("│X══1▒≈•━━")
 
   screen = game.play_storm(18)
-  expect screen.lines()[1].starts_with("│X══1▒≈•≈━")
+  expect plan_row(screen, 0).starts_with("│X══1▒≈•≈━")
   expect screen.contains("Leak 1  MISSED") and screen.contains("The owner calls back.")
   expect screen.contains("1 square off. Water takes 6 min: rafter → pipe → plaster")
   expect game.press("r").contains("The rain comes down")
@@ -218,7 +185,7 @@ test "the storm shows a fixed leak's path too, and the next house has one more l
   _ = game.walk_to(square(1))
   _ = game.press("xsy")
   screen = game.play_storm(22)
-  expect screen.lines()[1].starts_with("│══X1▒≈•≈━")
+  expect plan_row(screen, 0).starts_with("│══X1▒≈•≈━")
   expect screen.contains("Leak 1  fixed") and screen.count("★") == 4
   expect game.press("n").contains("House 2") and game.state.job.house.secret_leaks().size == 2
 }
@@ -229,7 +196,7 @@ test "a mark stays on the plan through all that she does next, and counts in the
   _ = game.walk_to(square(1))
   _ = game.press("x" + arrow(:south))
   for keys in ["hh", "w", "k", "o", "o", "t", "p", "p", "u", "\t\t\t", "? ", "sn", "qn", "hq"] {
-    expect game.press(keys).lines()[1].starts_with("│══X")
+    expect plan_row(game.press(keys), 0).starts_with("│══X")
   }
 
   expect game.press("sy").contains("Leak 1  fixed")
@@ -271,19 +238,12 @@ test "Tab goes through the leaks, and each one's whole path is drawn" {
     screen = game.press(if index == 0 { "" } else { "\t" })
     expect screen.contains("▸ Leak {index + 1}  MISSED")
     for stop in leak.route {
-      drawn = screen.lines()[stop.spot.square.y + 1].char_list()[2 * stop.spot.square.x + 2]
+      drawn = plan_at(screen, stop.spot.square).char_list()[1]
       expect "{drawn}" == if stop.spot.square == leak.entry { "{index + 1}" } else { "≈" }
     }
   }
 
   expect game.press("n").contains("House 0")
-}
-
-// The squares of the plan whose left (0) or right (1) cell is one of these characters.
-pub fn squares_showing(screen: Str, side: Int, chars: Str) -> Set<grid.Square> {
-  rows = screen.lines().map(line => line.char_list())
-  wanted = chars.char_list()
-  Set.of(grid.all_squares().filter(at => wanted.has(rows[at.y + 1][2 * at.x + 1 + side])))
 }
 
 test "the owner names just the stained rooms, and the roof shows every worn shingle" (
@@ -292,7 +252,7 @@ test "the owner names just the stained rooms, and the roof shows every worn shin
 ) {
   home = house.generate(number, count, each(false, true))
   screen = Game.new(home).press("uu")
-  expect squares_showing(screen, 0, "%") == home.worn_shingles
+  expect squares_showing(screen, :left, "%") == home.worn_shingles
   for room in home.plan.rooms {
     expect screen.contains(room.name) == home.secret_leaks().any(leak => room.holds(leak.stain))
   }
@@ -310,18 +270,17 @@ test "the storm draws just the squares that the hose wets, and numbers each hole
   _ = game.sit_out_storm()
   for index, hole in holes {
     screen = game.press(if index == 0 { "" } else { "\t" })
-    expect squares_showing(screen, 1, "{index + 1}") == Set.of([hole])
+    expect squares_showing(screen, :right, "{index + 1}") == Set.of([hole])
     wetted = hosed_squares(house.with_holes(home, [hole]))
-    expect squares_showing(screen, 1, "≈") == wetted.difference(Set.of([hole]))
+    expect squares_showing(screen, :right, "≈") == wetted.difference(Set.of([hole]))
     if index == 0 {
-      expect squares_showing(screen, 1, "≈~1234") == hosed_squares(home)
+      expect squares_showing(screen, :right, "≈~1234") == hosed_squares(home)
     }
 
     // The side view has the same path.
-    side_view = screen.lines()[15..22].map(line => line.pad_end(80).char_list())
     columns = Set.of(wetted.keys().map(at => at.x))
     for x in 0..grid.width {
-      expect side_view.any(row => row[2 * x + 1..2 * x + 3].any(cell => cell is '≈' | '♦'))
+      expect side_view_at(screen, x).any(cells => cells.contains("≈") or cells.contains("♦"))
         == columns.has(x)
     }
   }
@@ -356,7 +315,7 @@ test "the help fits the screen, and the key that closes it does nothing else" {
 test "in a flashing house, the help and the messages explain flashing, and fit the screen" {
   var game = Game.new(house.generate(12, 1, has_flashing: true))
   for keys in ["", "hh", "uu"] {
-    shown = game.press(keys).lines()[22..].map(line => line.trim()).join(" ").trim()
+    shown = message(game.press(keys))
     expect shown == game.state.message and shown.lower_ascii().contains("flashing")
     expect keys != "" or shown.contains("Eight minutes of water opens any hole.")
     expect keys != "hh" or shown.contains("eight unbroken minutes, or eleven below the patch.")
@@ -494,20 +453,6 @@ test "any key closes the help and does nothing else, but for Ctrl-C and Ctrl-Z" 
     }
   }
 }
-
-// The sidebar's words, whichever lines they were wrapped onto.
-pub fn sidebar_words(screen: Str) -> Text {
-  rows = screen.lines()[..22].map(line => line.pad_end(80).char_list()[51..].map(char => "{char}"))
-  rows.map(row => row.join("")).join(" ").words().list().join(" ")
-}
-
-// The two lines under the plan.
-pub fn message_lines(screen: Str) -> List<Text> {
-  screen.lines()[22..].map(line => copy line.trim())
-}
-
-// The message, whichever lines it was wrapped onto.
-pub fn message(screen: Str) -> Text { message_lines(screen).join(" ").trim() }
 
 const guesswork_verdict = "Too many wasted repairs to earn more stars."
 

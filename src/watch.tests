@@ -5,16 +5,15 @@ import ./harness { Game, arrow }
 import ./house
 import ./job { Level }
 import ./sample { go_to, square }
-import ./view { squares_showing }
+import ./screen_parts { clock, message, plan_row, sidebar_words, squares_showing }
 import ./water { Patch }
 
 const nothing_new = "You keep watch for 10 min. Nothing new that you can see or hear."
 
 // Presses k, and returns the message and the clock.
 fn watch(edit game: Game) -> (Text, Text) {
-  lines = game.press("k").lines()
-  clock = lines[0].words().last() else panic("the top row has the clock")
-  (lines[22..].map(line => line.trim()).join(" ").trim(), clock)
+  screen = game.press("k")
+  (message(screen), clock(screen))
 }
 
 // Aims the hose at a square in her row, and starts it.
@@ -42,7 +41,7 @@ test "a watch ends when the first drip starts, and leaves the hose on" {
   before = game.state.job.water.now
   expect watch(edit game) == ("You keep watch for 4 min. A drip starts.", "9:09")
   expect game.state.job.water.now - before == 14 and game.state.job.notes.is_empty()
-  expect game.press("").contains("Hose: 3 min") and game.press("").lines()[1].contains("@♦")
+  expect game.press("").contains("Hose: 3 min") and plan_row(game.press(""), 0).contains("@♦")
 }
 
 test "a drip that was already going doesn't end a watch, and nor does one that stops" {
@@ -104,12 +103,12 @@ test "a watch tells of each drip that the plan gains, and never says that there'
   for _ in 0..rng.below(4) { _ = game.press(arrow(Direction.all[rng.below(4)]).repeat(4)) }
   game.state.perform(:start_hose(Patch { center: leak.entry }))
   while game.state.job.water.spilled_ticks == 0 {
-    before = squares_showing(game.press(""), 1, "♦")
-    message = watch(edit game).0
-    if before.has_all(squares_showing(game.press(""), 1, "♦")) {
-      expect message == nothing_new
+    before = squares_showing(game.press(""), :right, "♦")
+    said = watch(edit game).0
+    if before.has_all(squares_showing(game.press(""), :right, "♦")) {
+      expect said == nothing_new
     } else {
-      expect message.ends_with(" min. A drip starts.")
+      expect said.ends_with(" min. A drip starts.")
     }
   }
 }
@@ -120,7 +119,7 @@ test "the help says that a watch only notices a drip in her sight" {
 }
 
 test "a flashing hole takes two watches, and moving the hose starts its soak again" {
-  (is_moved, clock) = each((false, "9:20"), (true, "9:27"))
+  (is_moved, ends_at) = each((false, "9:20"), (true, "9:27"))
   var game = Game.new(house.generate(0, 1, has_flashing: true))
   go_to(edit game.state.job, :attic, square(22))
   hose(edit game, 19)
@@ -130,7 +129,7 @@ test "a flashing hole takes two watches, and moving the hose starts its soak aga
   }
 
   expect watch(edit game).0 == nothing_new
-  expect watch(edit game) == ("You keep watch for 2 min. A drip starts.", clock)
+  expect watch(edit game) == ("You keep watch for 2 min. A drip starts.", ends_at)
 }
 
 test "k does nothing while she's aiming, or in the storm" {
@@ -150,7 +149,7 @@ const listed_keys = """
 test "the list of keys and the help both give k, and nothing in them is cut off" {
   var game = Game.new(each(house.generate(12, 1), house.generate(0, 1, has_flashing: true)))
   screen = game.press(each("", "ut"))
-  expect view.sidebar_words(screen).ends_with(listed_keys.replace("\n", " "))
+  expect sidebar_words(screen).ends_with(listed_keys.replace("\n", " "))
   expect screen.contains("♦ drip") and not screen.contains("…")
 
   help = game.press("?")
