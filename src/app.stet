@@ -55,10 +55,10 @@ pub fn App.perform(edit self, command: Command) {
 
   @mode = :working
   started_at = @job.water.now
-  @message = @carry_out(command) catch refusal { refusal.message }
+  @message = @carry_out(command) catch refusal { words.refusal(refusal) }
   for pan in @job.pans {
     if pan.spell is some(spell) and spell.first > started_at {
-      @message = "Plink! Pan {pan.letter} starts to ring. {@message}"
+      @message = "{words.pan_rings(pan.letter)} {@message}"
     }
   }
 
@@ -90,11 +90,11 @@ fn App.carry_out(edit self, command: Command) -> Text {
     }
     :stop_hose => {
       @job.stop_hose()
-      "\"Water's off!\" What's already inside will keep coming for a while."
+      words.water_off
     }
     :wait => {
       @job.wait()
-      "You wait two minutes."
+      words.wait_report
     }
     :keep_watch => {
       started_at = @job.water.now
@@ -103,19 +103,11 @@ fn App.carry_out(edit self, command: Command) -> Text {
     }
     :toggle_pan => {
       @job.toggle_pan()
-      if @job.pan_at(@job.level, @job.square) is some(pan) {
-        "You set pan {pan.letter} here. You'll hear it from anywhere."
-      } else {
-        "You pick up the pan and empty it."
-      }
+      words.pan_report(@job)
     }
     :toggle_repair => {
       @job.toggle_repair()
-      if @job.repairs.has(@job.square) {
-        "You chalk this square for repair. When you've marked every leak, press s for the storm."
-      } else {
-        "You rub out the mark."
-      }
+      words.repair_report(@job)
     }
   }
 }

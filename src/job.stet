@@ -22,17 +22,17 @@ pub table Level | title: Str | pace: Int | in_reach: List<Layer>           | und
   roof          | "Roof"     | 1         | [:roof]                         | []
 }
 
-pub table Refusal   | message: Str {
-  wall              | "There's a wall in the way."
-  chimney           | "The chimney is in the way."
-  edge              | "That's the edge of the house."
-  off_ladder        | "You need to be at the ladder to climb."
-  no_such_level     | "The ladder goes no further."
-  hose_is_off       | "The hose is already off."
-  pan_on_roof       | "A pan would only slide off the roof."
-  out_of_pans       | "All three pans are out. Stand at one and press p to pick it up."
-  roof_out_of_reach | "You can only mark the roof from the attic or from on top."
-}
+// Why she can't do what was asked.
+pub type Refusal =
+  | wall
+  | chimney
+  | edge
+  | off_ladder
+  | no_such_level
+  | hose_is_off
+  | pan_on_roof
+  | out_of_pans
+  | roof_out_of_reach
 
 // What a surface felt like when she last touched it. It may have changed since.
 pub data Note { feel: Dampness, at: Size }

@@ -18,36 +18,6 @@ const least_rows = 24
 // How long one tick of the storm is shown.
 pub const storm_beat = 80ms
 
-const help = """
-  A ceiling stain is seldom right below its hole. Water creeps down boards
-  and rafters, turns at seams, drips from nails, and rides along pipes.
-
-  1. Walk the rooms (arrows) to find the stains. Set a pan (p) under each.
-  2. Climb the ladder (u, d), and work out what could feed each stain.
-  3. Have your helper hose a patch of roof (h). Wait (w), or keep watch (k)
-     for a drip. The roof below gets wet too, so a high patch tests more.
-     A watch only notices a drip in your sight. You hear pans from anywhere.
-  4. Touch the timbers (t), and follow the wet uphill. The hole is over
-     the highest wet one. Turn the hose off (o) when you're done.
-  5. Mark that very square (x), and call the test storm (s). Don't guess:
-     with more wasted repairs than the house has leaks, you earn one star
-     at most, and don't move up to a harder house.
-
-  Wood stays wet for an hour after a test, and pipes for ten minutes. Only
-  a drip or a ringing pan shows that water is running now. The roof's worn
-  shingles narrow the search. One stain can have two leaks behind it.
-  """
-
-const flashing_help = """
-  The flashing (=) at the chimney (#) and the vents (V) can leak too, but
-  only after a soak, from the hose or its runoff. Any break starts the count
-  again. Eight minutes of water opens any hole, so wait before you touch.
-  Runoff can take three minutes to arrive, so allow eleven below the patch.
-  The flashing below the chimney needs the hose right on it.
-  """
-
-const aiming_help = "Aim the hose with the arrows. Enter or h starts the water, and Esc cancels."
-
 const arrow_keys: List<(Key, Direction)> = [
   (:up, :north),
   (:right, :east),
@@ -78,7 +48,7 @@ pub fn show(edit state: App) {
 
   ui.with_size((columns, rows) => {
     if columns < least_columns or rows < least_rows {
-      ui.text("Make the terminal at least {least_columns} by {least_rows}, or press q to quit.")
+      ui.text(words.too_small(least_columns, least_rows))
       if ui.is_pressed(:char('q')) { ui.quit() }
       return
     }
@@ -123,7 +93,7 @@ fn work_screen(state: App) {
       work.house,
       state.sketch.title + if state.sketch == work.level { "" } else { " (your sketch)" },
     ),
-    if aim is none { state.message } else { aiming_help },
+    if aim is none { state.message } else { words.aiming },
     (edit frame) => plan_view.draw(edit frame, work, state.sketch, aim),
     (edit frame) => section_view.draw(edit frame, work),
     () => sidebar.show(work, state.sketch),
@@ -192,14 +162,9 @@ fn storm_keys(edit state: App) {
 
 fn help_dialog(edit state: App) {
   ui.dialog("help", "Follow the Drip Uphill", width: :fixed(least_columns - 2), () => {
-    // A flashing house's help has only one row to spare for a blank line.
-    if state.job.house.has_flashing() {
-      ui.text("{help.replace("\n\n", "\n")}\n\n{flashing_help}")
-    } else {
-      ui.text(help)
-      ui.label("")
-    }
-
+    has_flashing = state.job.house.has_flashing()
+    ui.text(words.help(has_flashing))
+    if not has_flashing { ui.label("") }  // A flashing house's help fills the screen.
     ui.label("Press any key.", style: Style { bold: true })
     ui.on_event(event => {
       if not closes_help(event) { return false }
@@ -219,9 +184,8 @@ table closes_help(event: Event) -> Bool {
 
 fn confirm_dialog(edit state: App, ending: Ending) {
   question = match ending {
-    :storm =>
-      "Make {state.job.repairs.size.with_noun("repair", "repairs")} and call the test storm?"
-    :quit => "Walk off the job? It isn't saved."
+    :storm => words.storm_question(state.job.repairs.size)
+    :quit => words.quit_question
   }
 
   ui.dialog("confirm", "Are you sure?", gap: 1, () => {

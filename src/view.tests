@@ -307,7 +307,8 @@ test "a slip of the finger doesn't end the job" {
 test "the help fits the screen, and the key that closes it does nothing else" {
   var game = Game.new(leaky_lean_to())
   screen = game.press("?")
-  expect help.lines().all(line => screen.contains(line)) and screen.contains("Press any key.")
+  expect words.help(false).lines().all(line => screen.contains(line))
+    and screen.contains("Press any key.")
   expect screen.contains("more wasted repairs than the house has leaks")
   expect game.press("u").contains("Rooms") and game.state.mode is :working
 }
@@ -322,7 +323,7 @@ test "in a flashing house, the help and the messages explain flashing, and fit t
   }
 
   screen = game.press("?")
-  expect (help.lines() + flashing_help.lines()).all(line => screen.contains(line))
+  expect (words.help(false).lines() + words.help(true).lines()).all(line => screen.contains(line))
   expect screen.contains("Eight minutes of water opens any hole")
   expect screen.contains("Follow the Drip Uphill") and screen.contains("Press any key.")
 }

@@ -1,7 +1,8 @@
-// How times, surfaces and findings are put into words.
+// What the game says: its help, messages, refusals, questions and verdicts. Only titles, labels and
+// legends are elsewhere, beside what they name.
 import ./grid { Square }
 import ./house { House }
-import ./job { Job, Level, News }
+import ./job { Job, Level, News, Refusal }
 import ./storm { Outcome }
 import ./structure { Spot, minute }
 
@@ -33,15 +34,77 @@ pub fn plan_title(home: House, subject: Str) -> Text {
   subject + if home.has_flashing() { " - flashing house" } else { "" }
 }
 
+const help_on_water = """
+  A ceiling stain is seldom right below its hole. Water creeps down boards
+  and rafters, turns at seams, drips from nails, and rides along pipes.
+  """
+
+const help_on_steps = """
+  1. Walk the rooms (arrows) to find the stains. Set a pan (p) under each.
+  2. Climb the ladder (u, d), and work out what could feed each stain.
+  3. Have your helper hose a patch of roof (h). Wait (w), or keep watch (k)
+     for a drip. The roof below gets wet too, so a high patch tests more.
+     A watch only notices a drip in your sight. You hear pans from anywhere.
+  4. Touch the timbers (t), and follow the wet uphill. The hole is over
+     the highest wet one. Turn the hose off (o) when you're done.
+  5. Mark that very square (x), and call the test storm (s). Don't guess:
+     with more wasted repairs than the house has leaks, you earn one star
+     at most, and don't move up to a harder house.
+  """
+
+const help_on_clues = """
+  Wood stays wet for an hour after a test, and pipes for ten minutes. Only
+  a drip or a ringing pan shows that water is running now. The roof's worn
+  shingles narrow the search. One stain can have two leaks behind it.
+  """
+
+const help_on_flashing = """
+  The flashing (=) at the chimney (#) and the vents (V) can leak too, but
+  only after a soak, from the hose or its runoff. Any break starts the count
+  again. Eight minutes of water opens any hole, so wait before you touch.
+  Runoff can take three minutes to arrive, so allow eleven below the patch.
+  The flashing below the chimney needs the hose right on it.
+  """
+
+// A flashing house's help has only one row to spare for a blank line.
+pub fn help(has_flashing: Bool) -> Text {
+  paragraphs = [help_on_water, help_on_steps, help_on_clues]
+  if has_flashing {
+    "{paragraphs.join("\n")}\n\n{help_on_flashing}"
+  } else {
+    paragraphs.join("\n\n")
+  }
+}
+
+pub fn too_small(least_columns: Int, least_rows: Int) -> Text {
+  "Make the terminal at least {least_columns} by {least_rows}, or press q to quit."
+}
+
 pub table welcome(has_flashing: Bool) -> Str {
   false => "Find the stains, and then climb the ladder (H) to the attic. Press ? for help."
   true  => "This house has flashing at its chimney (#) and vents (V), which leaks only after a soak. Eight minutes of water opens any hole. Press ? for help."
 }
 
+pub table refusal(reason: Refusal) -> Str {
+  :wall              => "There's a wall in the way."
+  :chimney           => "The chimney is in the way."
+  :edge              => "That's the edge of the house."
+  :off_ladder        => "You need to be at the ladder to climb."
+  :no_such_level     => "The ladder goes no further."
+  :hose_is_off       => "The hose is already off."
+  :pan_on_roof       => "A pan would only slide off the roof."
+  :out_of_pans       => "All three pans are out. Stand at one and press p to pick it up."
+  :roof_out_of_reach => "You can only mark the roof from the attic or from on top."
+}
+
+pub const aiming = "Aim the hose with the arrows. Enter or h starts the water, and Esc cancels."
+
 pub table water_on(has_flashing: Bool) -> Str {
   false => "\"Water's on!\" It runs down the roof from that patch, and takes a while to show inside."
   true  => "\"Water's on!\" Give flashing eight unbroken minutes, or eleven below the patch."
 }
+
+pub const water_off = "\"Water's off!\" What's already inside will keep coming for a while."
 
 pub table arrival(level: Level, has_flashing: Bool) -> Str {
   :rooms | _     => "You're back in the rooms."
@@ -58,6 +121,26 @@ pub fn touch_report(work: Job) -> Text {
   "You feel around: {findings.join(", ")}."
 }
 
+pub fn pan_report(work: Job) -> Text {
+  if work.pan_at(work.level, work.square) is some(pan) {
+    "You set pan {pan.letter} here. You'll hear it from anywhere."
+  } else {
+    "You pick up the pan and empty it."
+  }
+}
+
+pub fn pan_rings(letter: Char) -> Text { "Plink! Pan {letter} starts to ring." }
+
+pub fn repair_report(work: Job) -> Text {
+  if work.repairs.has(work.square) {
+    "You chalk this square for repair. When you've marked every leak, press s for the storm."
+  } else {
+    "You rub out the mark."
+  }
+}
+
+pub const wait_report = "You wait two minutes."
+
 // A pan that starts to ring is announced whatever she was doing, so it isn't mentioned here.
 pub fn watch_report(ticks: Int, news: News) -> Text {
   "You keep watch for {minutes(ticks)}." + match news {
@@ -66,6 +149,12 @@ pub fn watch_report(ticks: Int, news: News) -> Text {
     :nothing => " Nothing new that you can see or hear."
   }
 }
+
+pub fn storm_question(repairs: Int) -> Text {
+  "Make {repairs.with_noun("repair", "repairs")} and call the test storm?"
+}
+
+pub const quit_question = "Walk off the job? It isn't saved."
 
 // What the owner reports.
 pub fn stained_rooms(home: House) -> Text {
