@@ -4,7 +4,7 @@ import ./grid { Square }
 import ./harness { Game, arrow }
 import ./house { House }
 import ./job { Level }
-import ./sample { flashing_squares, go_to }
+import ./sample { flashing_squares, go_to, leaky_lean_to }
 import ./screen_parts { clock, message, message_lines, sidebar_lines, squares_showing }
 import ./water { Patch, Water }
 
@@ -13,6 +13,16 @@ fn hose_line(screen: Str) -> Text { sidebar_lines(screen)[3] }
 
 fn minutes_shown(screen: Str) -> Int {
   hose_line(screen).words().get(1)?.to_int() else panic("the sidebar doesn't give the minutes")
+}
+
+test "h aims the hose without moving her, and Esc cancels" {
+  var game = Game.new(leaky_lean_to())
+  start = game.state.job.square
+  expect game.press("h" + arrow(:north)).count("+") == 9
+  expect game.press("\x1b").contains("Hose: off")
+  expect game.press("h" + arrow(:west) + "\r").contains("Hose: 0 min, since 9:01")
+  expect game.state.job.hose?.center == start.step(:west) and game.state.job.square == start
+  expect game.press("o").contains("Hose: off")
 }
 
 test "the sidebar counts whole minutes of hose, whatever the clock says" {

@@ -4,8 +4,8 @@ import ./grid { Square }
 import ./harness { Game, arrow, to_the_hole, to_the_ladder }
 import ./house
 import ./job { Level }
-import ./sample { go_to }
-import ./screen_parts { Age, note_at, plan_at, side_view_at, sidebar_words }
+import ./sample { go_to, leaky_lean_to }
+import ./screen_parts { Age, note_at, plan_at, plan_row, side_view_at, sidebar_words }
 import ./water { Patch }
 import ./words
 
@@ -14,6 +14,16 @@ const over_the_hole = Square { x: 10, y: 0 }
 // These are lines of the side view.
 const ridge_line = 0
 const ceiling_line = 5
+
+test "a touch is reported, and noted on the plan" {
+  var game = Game.new(leaky_lean_to())
+  _ = game.press("u")
+  _ = game.walk_to(sample.square(1))
+  expect plan_row(game.press("t"), 0).contains("@·")
+  screen = game.press("hhwt")
+  expect screen.contains("You feel around: rafter wet, plaster dry.")
+  expect plan_row(screen, 0).contains("@≈") and screen.contains("wet at 9:")
+}
 
 test "feeling a ceiling from the room leaves the attic's old note faded" {
   var game = Game.new(house.generate(12, 1))

@@ -1,9 +1,9 @@
-// Rule 7. At each step of a random job, everything that she hasn't seen, heard or felt is swapped
-// for something else, and the screen has to stay the same.
+// Until the storm, the screen shows only what she has seen, heard or felt.
 import random { Rng }
+import extra/tui
 import ./app { App, Mode }
 import ./grid { Square }
-import ./harness { Game }
+import ./harness { Game, Press }
 import ./house { House, Leak, LeakCount }
 import ./job { Job, Level }
 import ./sample
@@ -144,10 +144,12 @@ fn effects(state: App) -> (Text, Mode, Level, Square, Size, List<Square>, Patch?
   (state.message, state.mode, work.level, work.square, work.water.now, work.repairs, work.hose)
 }
 
-const keys: List<Text> = [
+const tried_keys: List<Text> = [
   "t", "t", "p", "x", "w", "w", "k", "k", "o", "u", "d", "hh", "h", "s", "q", "?",
 ]
 
+// At each step of a random job, all that she doesn't know is swapped for something else, and the
+// screen has to stay the same.
 test "the screen and the keys depend only on what she has seen, heard or felt" (
   number: u32,
   count: LeakCount,
@@ -164,7 +166,7 @@ test "the screen and the keys depend only on what she has seen, heard or felt" (
     var twin = Game { state: with_other_secrets(edit rng, outing.state, other) }
     expect real.frame_after("").runs() == twin.frame_after("").runs()
 
-    key = keys[rng.below(keys.size)]
+    key = tried_keys[rng.below(tried_keys.size)]
     (screen, twin_screen) = (real.frame_after(key), twin.frame_after(key))
     if real.state.mode is not :working { expect screen.runs() == twin_screen.runs() }
 
@@ -180,4 +182,47 @@ test "the screen and the keys depend only on what she has seen, heard or felt" (
     outing.wander(edit rng)
     expect outing.state.job.seen == outing.seen
   }
+}
+
+type Runs = List<List<tui.Run>>
+
+// The two houses differ only in that one's hole is a square further down the same rafter. With the
+// hose off nothing tells them apart. With it running steadily only a touch does, though she could
+// fairly time the last drip after turning it off.
+test "the screen doesn't give the hole away" (presses: List<Press>, is_hosing: Bool) {
+  set_time_limit(120s)
+  var frames = List<List<Runs>>()
+  for hole in [sample.square(1), sample.square(2)] {
+    var game = Game.new(house.with_holes(sample.leaky_lean_to(), [hole])), seen = List<Runs>()
+    _ = game.press("uud")
+    _ = game.walk_to(sample.square(1))
+    if is_hosing { _ = game.press("hhwwww") }
+    for press in presses.first_items(30) {
+      if press is :storm | :hose or (is_hosing and press is :touch | :hose_off) { continue }
+      seen.push(game.frame_after(press.keys).runs())
+    }
+
+    frames.push(seen)
+  }
+
+  expect frames[0] == frames[1]
+}
+
+test "nothing before the storm tells her that she has wasted too many repairs" {
+  keys = each("", "t", "s", "?", "h", "\t")
+  var frames = List<List<Runs>>()
+
+  // Her two marks are guesswork just if neither is on the hole.
+  for hole in [sample.square(1), sample.square(2)] {
+    var game = Game.new(house.with_holes(sample.leaky_lean_to(), [hole])), seen = List<Runs>()
+    _ = game.press("uu")
+    for x in [1, 0] {
+      _ = game.walk_to(sample.square(x))
+      seen.push(game.frame_after("x").runs())
+    }
+
+    frames.push(seen + [game.frame_after(keys).runs()])
+  }
+
+  expect frames[0] == frames[1]
 }
