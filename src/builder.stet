@@ -1,34 +1,22 @@
-// Builds a random structure: a gable roof whose ridge runs from north to south, with pipes and a
-// seamed ceiling below it. It only lays out surfaces. The water's way follows from their heights.
+// Builds a random structure: a roof and its framing, with pipes and a seamed ceiling below it. It
+// only lays out surfaces. The water's way follows from their heights.
 import random { Rng }
 import ./fittings { Chimney, Fittings }
 import ./grid { Direction, Square }
 import ./structure { Layer, Material, Spot, Structure, Surface }
+import ./roof
 
-// These are in millimeters.
-const eave_height = 3300
-const rise_per_square = 150
 const pipe_height = 3000
 const ceiling_height = 2400
 const sag_per_square = 5
 
-pub const rafter_spacing = 3
 const pipe_count = 5
 const ceiling_seam_count = 9
-
-// Squares from the nearer eave.
-pub fn rise(x: grid.Column) -> Int { min(x, grid.width - 1 - x) }
-
-pub fn uphill(x: grid.Column) -> Direction {
-  if x < grid.width / 2 { :east } else { :west }
-}
-
-fn roof_height(x: grid.Column) -> Int { eave_height + rise_per_square * rise(x) }
 
 // What each step of the building keeps true.
 spec fn is_roofed(house: Structure) -> Bool {
   house.is_shingled() and every spot, surface in house.surfaces {
-    (spot.layer is :roof) == (surface.height >= roof_height(spot.square.x))
+    (spot.layer is :roof) == (surface.height >= roof.height(spot.square.x))
   }
 }
 
@@ -49,18 +37,18 @@ pub fn build(edit rng: Rng, fitted: Fittings? = none) -> Structure {
 
   var house = Structure {}
   for square in grid.all_squares() { add_shell(edit house, square) }
-  for y in 0..grid.depth by rafter_spacing {
+  for y in 0..grid.depth by roof.rafter_spacing {
     invariant is_roofed(house)
 
     for slope in [Direction.west, Direction.east] {
       for (low, high) in [(1, 3), (5, 8)] {
-        nail = Square { x: column_on(slope, rng.between(low, high)), y }
+        nail = Square { x: roof.column_on(slope, rng.between(low, high)), y }
         house.surfaces[Spot { square: nail, layer: :framing }].has_nail = true
       }
 
       if y == grid.depth - 1 { continue }
       for (low, high) in [(2, 5), (7, 9)] {
-        add_board_seam(edit house, edit rng, column_on(slope, rng.between(low, high)), y)
+        add_board_seam(edit house, edit rng, roof.column_on(slope, rng.between(low, high)), y)
       }
     }
   }
@@ -81,16 +69,12 @@ pub fn build(edit rng: Rng, fitted: Fittings? = none) -> Structure {
   house
 }
 
-fn column_on(slope: Direction, from_eave: Int) -> grid.Column {
-  if slope is :west { from_eave } else { grid.width - 1 - from_eave }
-}
-
 fn add_shell(edit house: Structure, square: Square) {
   claim if is_roofed(old house) { is_roofed(house) }
 
-  top = roof_height(square.x)
+  top = roof.height(square.x)
   along_slope: List<Direction> = [:east, :west]
-  framing = if square.y % rafter_spacing == 0 {
+  framing = if square.y % roof.rafter_spacing == 0 {
     Surface { material: :rafter, height: top - 120, open_sides: Direction.all }
   } else {
     Surface { material: :boards, height: top - 20, open_sides: along_slope }
@@ -117,13 +101,13 @@ fn add_board_seam(edit house: Structure, edit rng: Rng, x: grid.Column, rafter: 
   claim if is_roofed(old house) { is_roofed(house) }
 
   toward: Direction = if rng.chance(0.5) { :north } else { :south }
-  for along in 1..rafter_spacing {
-    y = if toward is :south { rafter + along } else { rafter + rafter_spacing - along }
-    var open_sides: List<Direction> = [uphill(x), toward]
+  for along in 1..roof.rafter_spacing {
+    y = if toward is :south { rafter + along } else { rafter + roof.rafter_spacing - along }
+    var open_sides: List<Direction> = [roof.uphill(x), toward]
     if along > 1 { open_sides.push(grid.opposite(toward)) }
     house.surfaces[Spot { square: Square { x, y }, layer: :framing }] = Surface {
       material: :board_seam,
-      height: roof_height(x) - 20 - sag_per_square * along,
+      height: roof.height(x) - 20 - sag_per_square * along,
       open_sides,
     }
   }
@@ -150,7 +134,7 @@ fn lead_round(edit house: Structure, edit rng: Rng, chimney: Chimney) {
   for (y, side) in [(north, Direction.north), (north + 1, Direction.south)] {
     edit raised = house.surfaces[Spot { square: Square { x, y }, layer: :roof }]
     raised.height += sag_per_square
-    raised.open_sides = [uphill(x), side]
+    raised.open_sides = [roof.uphill(x), side]
     beside = Spot { square: Square { x, y: y + side.dy }, layer: :roof }
     house.surfaces[beside].open_sides.push(grid.opposite(side))
   }
@@ -176,7 +160,7 @@ fn add_pipe(edit house: Structure, edit rng: Rng, start: Square) {
   claim if is_roofed(old house) { is_roofed(house) }
 
   var legs: List<Direction> = [
-    if rng.chance(0.7) { uphill(start.x) } else { grid.opposite(uphill(start.x)) },
+    if rng.chance(0.7) { roof.uphill(start.x) } else { grid.opposite(roof.uphill(start.x)) },
     if rng.below(grid.depth) < start.y { :north } else { :south },
   ]
   rng.shuffle(edit legs)
@@ -201,7 +185,7 @@ fn add_ceiling_seam(edit house: Structure, edit rng: Rng, start: Square) {
 // Lays a run that falls along `course`. It ends early at an outside wall, a chimney or another run,
 // and is left out if it can't leave its first square.
 fn lay_run(edit house: Structure, start: Spot, course: [Direction], material: Material, top: Int) {
-  proved require start.layer is not :roof and top < eave_height
+  proved require start.layer is not :roof and top < roof.eave_height
   claim adds_no_square(old house, house)
   claim if is_roofed(old house) { is_roofed(house) }
 

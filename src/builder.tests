@@ -1,4 +1,5 @@
 import ./sample { placed }
+import ./roof
 
 fn built(seed: u32, fitted: Fittings? = none) -> Structure {
   var rng = random.new(seed)
@@ -64,7 +65,8 @@ test "on the roof, water goes round the chimney and stays in the rows beside it"
   house = built(seed, fitted)
   corner = fitted.chimney.northwest
   for from in grid.all_squares().filter(square => not fitted.chimney.holds(square)) {
-    is_above = uphill(from.x) == uphill(corner.x) and rise(from.x) > rise(corner.x)
+    is_above =
+      roof.uphill(from.x) == roof.uphill(corner.x) and roof.rise(from.x) > roof.rise(corner.x)
     row = match from.y - corner.y {
       0 if is_above => from.y - 1
       1 if is_above => from.y + 1
@@ -73,7 +75,7 @@ test "on the roof, water goes round the chimney and stays in the rows beside it"
 
     way = runoff(house, from)
     expect way.last() == Square { x: if from.x < 12 { 0 } else { 23 }, y: row }
-    expect way.size == rise(from.x) + 1 + (row - from.y).abs()
+    expect way.size == roof.rise(from.x) + 1 + (row - from.y).abs()
     expect not way.any(square => fitted.chimney.holds(square))
     material = house.at(Spot { square: from, layer: :roof }).material
     expect (material is :flashing) == fitted.is_flashing(from)
@@ -89,6 +91,6 @@ test "indoors, water goes round the chimney, and only leaves the timber at a nai
     spots = house.route(hole).map(stop => stop.spot)
     expect spots.last()?.layer == :floor and not spots.any(it => fitted.chimney.holds(it.square))
     drip = spots.last_where(spot => spot.layer is :framing) else panic("it missed the timber")
-    expect house.at(drip).has_nail or rise(drip.square.x) == 0
+    expect house.at(drip).has_nail or roof.rise(drip.square.x) == 0
   }
 }

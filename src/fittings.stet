@@ -1,9 +1,9 @@
 // What goes through the roof of a flashing house: a chimney and two vents, and the flashing that
 // seals them.
 import random { Rng }
-import ./builder
 import ./floorplan { Floorplan }
 import ./grid { Direction, Square }
+import ./roof
 
 const vent_count = 2
 
@@ -22,7 +22,7 @@ pub fn Chimney.holds(self, square: Square) -> Bool {
 
 // The column beside the chimney that's nearer the ridge.
 pub fn Chimney.uphill_column(self) -> grid.Column {
-  if builder.uphill(@northwest.x) is :east { @northwest.x + 2 } else { @northwest.x - 1 }
+  if roof.uphill(@northwest.x) is :east { @northwest.x + 2 } else { @northwest.x - 1 }
 }
 
 // Whether the square is the chimney's, or touches it, if only at a corner.
@@ -47,7 +47,7 @@ pub fn is_flashing(fitted: Fittings?, square: Square) -> Bool {
 }
 
 fn is_mid_slope(x: Int) -> Bool {
-  grid.Column.of(x) is some(column) and least_rise <= builder.rise(column) <= most_rise
+  grid.Column.of(x) is some(column) and least_rise <= roof.rise(column) <= most_rise
 }
 
 // It fills the bay between two rafters. It has open floor all round, so it cuts nothing off.
@@ -55,7 +55,7 @@ fn Chimney.suits(self, plan: Floorplan) -> Bool {
   Square { x, y } = @northwest
   is_mid_slope(x)
     and is_mid_slope(x + 1)
-    and y % builder.rafter_spacing == 1
+    and y % roof.rafter_spacing == 1
     and not @borders(plan.ladder)
     and plan.rooms.any(room => {
       room.northwest.x < x < room.southeast.x - 1 and room.northwest.y < y < room.southeast.y - 1
@@ -65,7 +65,7 @@ fn Chimney.suits(self, plan: Floorplan) -> Bool {
 // It goes between rafters, and isn't over a wall, or the row where the plan has a room's name.
 fn suits_vent(square: Square, plan: Floorplan) -> Bool {
   is_mid_slope(square.x)
-    and square.y % builder.rafter_spacing != 0
+    and square.y % roof.rafter_spacing != 0
     and square != plan.ladder
     and plan.room_at(square) is some(room)
     and square.y != room.northwest.y
@@ -80,7 +80,7 @@ pub fn place(edit rng: Rng, plan: Floorplan) -> Fittings {
 
   // The chimney takes two soaks to test, and each vent one. Par is too short for all four, so the
   // vents go on the other slope, where they seldom feed the same stain.
-  across = squares.filter(square => builder.uphill(square.x) != builder.uphill(chimney.northwest.x))
+  across = squares.filter(square => roof.uphill(square.x) != roof.uphill(chimney.northwest.x))
   vents = rng.sample(across.filter(square => suits_vent(square, plan)), vent_count)
   Fittings { chimney, vents }
 }

@@ -1,6 +1,7 @@
 import codec
 import sha256
 import ./sample
+import ./roof
 
 // These make the houses that other modules' tests need, and that the generator wouldn't.
 pub fn rebuilt(home: House, take built: Structure, holes: [Square]) -> House {
@@ -61,7 +62,7 @@ test "in most houses, the hole doesn't stand out from the other worn shingles" {
     worn = grid.all_squares().filter(square => house.worn_shingles.has(square))
     guesses = [
       worn.min_by(square => square.steps_to(leak.stain)),
-      worn.max_by(square => builder.rise(square.x)),
+      worn.max_by(square => roof.rise(square.x)),
       worn.max_by(square => worn.count(other => other.steps_to(square) <= 1)),
       worn.max_by(square => worn.count(other => other.steps_to(square) <= 4)),
     ]

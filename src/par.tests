@@ -1,7 +1,6 @@
 // A brisk apprentice, who works uphill from each stain and only tests the worn shingles and the
 // flashing that could feed one. She doesn't know how many leaks there are, their soak times, or
 // anything about a square she hasn't seen.
-import ./builder
 import ./grid { Direction, Square }
 import ./house { LeakCount }
 import ./job { Job }
@@ -9,6 +8,7 @@ import ./sample { go_to, way_to }
 import ./storm { Merit }
 import ./structure { Layer, Spot, minute }
 import ./water { Patch }
+import ./roof
 
 fn seen_stains(work: Job) -> List<Square> {
   grid.all_squares().filter(square => work.has_seen_stain(square))
@@ -54,8 +54,8 @@ fn is_below_suspect(suspected: [Square], square: Square) -> Bool {
   }
 
   suspected.any(suspect => {
-    builder.uphill(suspect.x) == builder.uphill(square.x)
-      and builder.rise(suspect.x) >= builder.rise(square.x)
+    roof.uphill(suspect.x) == roof.uphill(square.x)
+      and roof.rise(suspect.x) >= roof.rise(square.x)
       and north <= suspect.y <= south
   })
 }
@@ -176,7 +176,7 @@ fn toward(work: Job, to: Square) -> Direction {
 fn next_errand(work: Job, errands: [Errand]) -> Errand? {
   soaking = untested_flashing(work).filter(square => soak_delay(work, square) is not none)
   errands.min_by(errand => {
-    is_near = soaking.any(square => builder.uphill(square.x) == builder.uphill(errand.square().x))
+    is_near = soaking.any(square => roof.uphill(square.x) == roof.uphill(errand.square().x))
     turn = if is_near and errand is :look_at(_) {
       0
     } else if soaking.has(errand.square()) {

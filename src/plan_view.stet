@@ -1,13 +1,13 @@
 // Draws one level of the house from above. A square is two characters wide: the left one shows
 // what's there, and the right one what she has found out about it.
 import extra/tui { Color, Frame, Style }
-import ./builder
 import ./grid { Square }
 import ./house { House }
 import ./job { Job, Level }
 import ./palette
 import ./structure { Spot }
 import ./water { Patch }
+import ./roof
 
 pub const columns = 2 * grid.width
 
@@ -143,7 +143,7 @@ fn room_tile(home: House, square: Square, background: Color) -> Tile {
 }
 
 fn roof_tile(home: House, square: Square, is_worn: Bool) -> Tile {
-  is_west = builder.uphill(square.x) is :east
+  is_west = roof.uphill(square.x) is :east
   background = if is_west { palette.torchlight } else { palette.shadow }
   if home.is_flashing(square) { return tile("==", palette.steel, background) }
   var shown = tile(if is_west { "( " } else { " )" }, palette.slate, background)

@@ -1,12 +1,12 @@
 // Draws the house from the south, cut along one row of the plan. Its columns line up with the
 // plan's, so that the player can see which way is downhill.
 import extra/tui { Color, Frame, Style }
-import ./builder
 import ./grid { Square }
 import ./house { House }
 import ./job { Job, Level }
 import ./palette
 import ./structure { Layer, Spot }
+import ./roof
 
 pub const rows = 7
 
@@ -16,7 +16,7 @@ const eave_row = 3
 
 pub fn row_of(spot: Spot) -> Int {
   match spot.layer {
-    :roof | :framing => eave_row - builder.rise(spot.square.x) / slope_chars.size
+    :roof | :framing => eave_row - roof.rise(spot.square.x) / slope_chars.size
     :plumbing => eave_row + 1
     :ceiling => eave_row + 2
     :floor => eave_row + 3
@@ -35,7 +35,7 @@ pub fn put(edit frame: Frame, spot: Spot, text: Str, color: Color) {
 }
 
 fn slope(square: Square) -> Text {
-  "{slope_chars[builder.rise(square.x) % slope_chars.size]}".repeat(2)
+  "{slope_chars[roof.rise(square.x) % slope_chars.size]}".repeat(2)
 }
 
 // Draws the roof, the ceiling and any wall at one square.

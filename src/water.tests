@@ -1,7 +1,7 @@
 import random
-import ./builder
 import ./house { LeakCount }
 import ./sample { leaky_lean_to, spot, square }
+import ./roof
 
 // Water that has left no dampness behind, for the tests of what the screen may know.
 pub fn made_up(now: Size, take drops: List<Drop>, take landings: List<Spot>) -> Water {
@@ -157,7 +157,7 @@ test "runoff soaks a hole, and goes on soaking it as the roof drains" {
 
   // Some of this patch's water goes round the chimney, so it takes three extra ticks to pass.
   above = Patch {
-    center: Square { x: chimney.uphill_column() + builder.uphill(hole.x).dx, y: hole.y },
+    center: Square { x: chimney.uphill_column() + roof.uphill(hole.x).dx, y: hole.y },
   }
 
   (hosed, leaks) = each((8, false), (9, true))
