@@ -1,68 +1,68 @@
 import ./sample { placed }
 import ./roof
 
-fn built(seed: u32, fitted: Fittings? = none) -> Structure {
+fn built_from(seed: u32, fitted: Fittings? = none) -> Structure {
   var rng = random.new(seed)
   build(edit rng, fitted)
 }
 
 test "the layers of every square are stacked in order, and a chimney has none" (seed: u32) {
   fitted: Fittings? = each(none, placed(seed).1)
-  house = built(seed, fitted)
+  built = built_from(seed, fitted)
   for square in grid.all_squares() {
-    layers = Layer.all.filter(layer => house.has(Spot { square, layer }))
+    layers = Layer.all.filter(layer => built.has(Spot { square, layer }))
     if fittings.is_chimney(fitted, square) {
       expect layers == []
       continue
     }
 
     expect layers.filter(layer => layer is not :plumbing) == [:roof, :framing, :ceiling, :floor]
-    heights = layers.map(layer => house.at(Spot { square, layer }).height)
+    heights = layers.map(layer => built.at(Spot { square, layer }).height)
     for i in 1..heights.size { expect heights[i] < heights[i - 1] }
   }
 }
 
 test "the shingles shed water straight to the nearer eave" {
-  house = built(1)
-  on_roof = [0, 11, 12, 23].map(x => house.next(Spot { square: Square { x, y: 4 }, layer: :roof }))
+  built = built_from(1)
+  on_roof = [0, 11, 12, 23].map(x => built.next(Spot { square: Square { x, y: 4 }, layer: :roof }))
   expect on_roof.map(spot => spot?.square.x) == [none, 10, 13, none]
 }
 
 test "a board seam leads to a rafter" (seed: u32) {
-  house = built(seed, each(none, placed(seed).1))
-  for spot, surface in house.surfaces {
+  built = built_from(seed, each(none, placed(seed).1))
+  for spot, surface in built.surfaces {
     if surface.material is :board_seam {
-      next = house.next(spot) else panic("the water stopped")
+      next = built.next(spot) else panic("the water stopped")
       expect next.square.x == spot.square.x
-      expect house.at(next).material is :board_seam | :rafter
+      expect built.at(next).material is :board_seam | :rafter
     }
   }
 }
 
 test "water from any hole comes through the ceiling to the floor" (seed: u32, hole: Square) {
-  layers = built(seed).route(hole).map(stop => stop.spot.layer)
+  layers = built_from(seed).route(hole).map(stop => stop.spot.layer)
   expect layers.first_items(2) == [:roof, :framing] and layers.last_items(2) == [:ceiling, :floor]
 }
 
-fn missing_materials(house: Structure) -> List<Material> {
-  Material.all.filter(material => not house.surfaces.any((_, it) => it.material == material))
+fn missing_materials(built: Structure) -> List<Material> {
+  Material.all.filter(material => not built.surfaces.any((_, it) => it.material == material))
 }
 
 test "a house has every material, but for flashing in a plain one" {
   seed = u32(each(1..20))
-  expect missing_materials(built(seed)) == [:flashing]
-  expect missing_materials(built(seed, placed(seed).1)) == []
+  expect missing_materials(built_from(seed)) == [:flashing]
+  expect missing_materials(built_from(seed, placed(seed).1)) == []
 }
 
 // The squares that water crosses from a spot on the roof to the gutter.
-fn runoff(house: Structure, from: Square) -> List<Square> {
-  next = house.next(Spot { square: from, layer: :roof }) else return [from]
-  [from] + runoff(house, next.square)
+fn runoff(built: Structure, from: Square) -> List<Square> {
+  next = built.next(Spot { square: from, layer: :roof }) else return [from]
+  [from] + runoff(built, next.square)
 }
 
 test "on the roof, water goes round the chimney and stays in the rows beside it" (seed: u32) {
   fitted = placed(seed).1
-  house = built(seed, fitted)
+  built = built_from(seed, fitted)
   corner = fitted.chimney.northwest
   for from in grid.all_squares().filter(square => not fitted.chimney.holds(square)) {
     is_above =
@@ -73,11 +73,11 @@ test "on the roof, water goes round the chimney and stays in the rows beside it"
       else => from.y
     }
 
-    way = runoff(house, from)
+    way = runoff(built, from)
     expect way.last() == Square { x: if from.x < 12 { 0 } else { 23 }, y: row }
     expect way.size == roof.rise(from.x) + 1 + (row - from.y).abs()
     expect not way.any(square => fitted.chimney.holds(square))
-    material = house.at(Spot { square: from, layer: :roof }).material
+    material = built.at(Spot { square: from, layer: :roof }).material
     expect (material is :flashing) == fitted.is_flashing(from)
   }
 }
@@ -86,11 +86,11 @@ test "indoors, water goes round the chimney, and only leaves the timber at a nai
   seed: u32,
 ) {
   fitted = placed(seed).1
-  house = built(seed, fitted)
+  built = built_from(seed, fitted)
   for hole in grid.all_squares().filter(square => not fitted.chimney.holds(square)) {
-    spots = house.route(hole).map(stop => stop.spot)
+    spots = built.route(hole).map(stop => stop.spot)
     expect spots.last()?.layer == :floor and not spots.any(it => fitted.chimney.holds(it.square))
     drip = spots.last_where(spot => spot.layer is :framing) else panic("it missed the timber")
-    expect house.at(drip).has_nail or roof.rise(drip.square.x) == 0
+    expect built.at(drip).has_nail or roof.rise(drip.square.x) == 0
   }
 }

@@ -140,7 +140,7 @@ test "water that drains in the storm counts toward the soak, and can open the ho
   whole = house.generate(12, 1, has_flashing: true)
   corner = chimney_squares(whole)[0]
   hole = Square { ..corner, y: corner.y - 1 }
-  var game = Game.new(house.with_slow_hole(whole, hole, 3))
+  var game = Game.new(house.with_one_hole(whole, hole, 3))
   go_to(edit game.state.job, :roof, hole)
 
   // From the ridge, the water takes a while to arrive and three ticks more than the hose to pass.

@@ -75,7 +75,7 @@ test "once the sidebar shows eight minutes, the timber under a hole in the patch
   home = house.generate(number, 1, has_flashing: true)
   hole = flashing_squares(home)[rng.below(10)]
   patches = grid.all_squares().map(center => Patch { center }).filter(patch => patch.covers(hole))
-  var game = Game.new(house.with_slow_hole(home, hole, 8))
+  var game = Game.new(house.with_one_hole(home, hole, 8))
   go_to(edit game.state.job, :attic, hole)
 
   // The hose may start in any quarter of a minute.
@@ -135,7 +135,7 @@ test "if she soaks for as long as she's told, she finds the hole from the patch 
       .max_by(patch => arrivals(home, patch).get(hole) else 0)
     else panic("there's a patch over the hole")
 
-  var game = Game.new(house.with_slow_hole(home, hole, 8))
+  var game = Game.new(house.with_one_hole(home, hole, 8))
   go_to(edit game.state.job, :attic, hole)
   game.state.perform(:start_hose(slowest))
   hose_for(edit game, most_minutes(game.state.message))

@@ -123,21 +123,21 @@ pub fn generate(number: u32, leak_count: LeakCount, has_flashing: Bool = false) 
   plan = floorplan.generate(edit rng)
 
   // This is settled first, or the structures that are thrown away would skew it.
-  needs_slow_leak = has_flashing and (leak_count > 1 or rng.chance(lone_flashing_chance))
-  slow_index = if needs_slow_leak { rng.below(leak_count) } else { none }
+  needs_flashing_hole = has_flashing and (leak_count > 1 or rng.chance(lone_flashing_chance))
+  flashing_index = if needs_flashing_hole { rng.below(leak_count) } else { none }
 
   // Now and then a structure has no room for enough good leaks.
   loop {
     fitted = if has_flashing { fittings.place(edit rng, plan) } else { none }
     built = builder.build(edit rng, fitted)
-    leaks = choose_leaks(edit rng, built, plan, fitted, leak_count, slow_index) else continue
-    prove if slow_index is some(index) { fittings.is_flashing(fitted, leaks[index].entry) }
+    leaks = choose_leaks(edit rng, built, plan, fitted, leak_count, flashing_index) else continue
+    prove if flashing_index is some(index) { fittings.is_flashing(fitted, leaks[index].entry) }
     worn_shingles = wear_shingles(edit rng, leaks, fitted, plan.ladder)
     return House { number, structure: built, plan, fittings: fitted, leaks, worn_shingles }
   }
 }
 
-pub fn Leak.is_slow(self) -> Bool { @soak_minutes > 0 }
+pub fn Leak.needs_soak(self) -> Bool { @soak_minutes > 0 }
 
 fn leak_at(built: Structure, entry: Square, soak_minutes: Size = 0) -> Leak {
   claim result.entry == entry and result.soak_minutes == soak_minutes and result.runs_through(built)
@@ -153,8 +153,8 @@ fn possible_leaks(edit rng: Rng, built: Structure, fitted: Fittings?) -> List<Le
   var leaks = List<Leak>()
   for entry in grid.all_squares() {
     if fittings.is_chimney(fitted, entry) { continue }
-    is_slow = fittings.is_flashing(fitted, entry)
-    soak_minutes = if is_slow { rng.between(least_soak_minutes, most_soak_minutes) } else { 0 }
+    is_flashing = fittings.is_flashing(fitted, entry)
+    soak_minutes = if is_flashing { rng.between(least_soak_minutes, most_soak_minutes) } else { 0 }
     leaks.push(leak_at(built, entry, soak_minutes))
   }
 
@@ -192,14 +192,14 @@ fn suits_lesson(leak: Leak, built: Structure, earlier: [Leak]) -> Bool {
   }
 }
 
-// The leak at `slow_index` has to be at flashing, and any other may be.
+// The leak at `flashing_index` has to be at flashing, and any other may be.
 fn choose_leaks(
   edit rng: Rng,
   built: Structure,
   plan: Floorplan,
   fitted: Fittings?,
   count: LeakCount,
-  slow_index: Int?,
+  flashing_index: Int?,
 ) -> List<Leak>? {
   claim if result is some(chosen) {
     every leak in chosen { leak.runs_through(built) and soaks_fairly(leak, fitted) }
@@ -207,7 +207,7 @@ fn choose_leaks(
 
   claim if result is some(chosen) { chosen.size == count and are_fair(chosen, plan) }
   claim if result is some(chosen) {
-    every i, leak in chosen { i != slow_index or leak.is_slow() }
+    every i, leak in chosen { i != flashing_index or leak.needs_soak() }
   }
 
   var candidates =
@@ -218,10 +218,10 @@ fn choose_leaks(
   while leaks.size < count {
     invariant leaks.size <= count and are_fair(leaks, plan)
     invariant every leak in leaks { leak.runs_through(built) and soaks_fairly(leak, fitted) }
-    invariant every i, leak in leaks { i != slow_index or leak.is_slow() }
+    invariant every i, leak in leaks { i != flashing_index or leak.needs_soak() }
 
     chosen = try candidates.first_where(leak => {
-      (leaks.size != slow_index or leak.is_slow())
+      (leaks.size != flashing_index or leak.needs_soak())
         and suits_lesson(leak, built, leaks)
         and leaks.all(other => can_tell_apart(leak, other))
     })
@@ -236,7 +236,7 @@ fn choose_leaks(
 // the one. The hole is in their cluster, but never at its middle, which would give it away. A
 // cluster beside flashing that leaks would give that away too, so it has none.
 fn wear_shingles(edit rng: Rng, leaks: [Leak], fitted: Fittings?, hatch: Square) -> Set<Square> {
-  claim every leak in leaks { leak.is_slow() or result.has(leak.entry) }
+  claim every leak in leaks { leak.needs_soak() or result.has(leak.entry) }
 
   squares = grid.all_squares().filter(square => {
     square != hatch
@@ -246,9 +246,9 @@ fn wear_shingles(edit rng: Rng, leaks: [Leak], fitted: Fittings?, hatch: Square)
 
   var worn = rng.sample(squares, decoys_anywhere)
   for at, leak in leaks {
-    invariant every i in 0..at { leaks[i].is_slow() or worn.has(leaks[i].entry) }
+    invariant every i in 0..at { leaks[i].needs_soak() or worn.has(leaks[i].entry) }
 
-    if leak.is_slow() { continue }
+    if leak.needs_soak() { continue }
     worn.push(leak.entry)
     others = squares.filter(square => square != leak.entry)
     clusters = grid.all_squares()

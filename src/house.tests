@@ -12,7 +12,7 @@ pub fn rebuilt(home: House, take built: Structure, holes: [Square]) -> House {
 pub fn with_holes(home: House, holes: [Square]) -> House { rebuilt(home, home.structure, holes) }
 
 // The same house with just one hole, which needs this long a soak.
-pub fn with_slow_hole(home: House, hole: Square, soak_minutes: Size) -> House {
+pub fn with_one_hole(home: House, hole: Square, soak_minutes: Size) -> House {
   House { ..home, leaks: [leak_at(home.structure, hole, soak_minutes)] }
 }
 
@@ -27,13 +27,13 @@ pub fn made_up(
 }
 
 test "each leak stains a room's ceiling, well away from its hole" (number: u32, count: LeakCount) {
-  house = generate(number, count, each(false, true))
-  expect Set.of(house.leaks.map(leak => leak.entry)).size == count
-  for leak in house.leaks {
+  home = generate(number, count, each(false, true))
+  expect Set.of(home.leaks.map(leak => leak.entry)).size == count
+  for leak in home.leaks {
     expect leak.route.last()?.spot == Spot { square: leak.stain, layer: :floor }
-    expect house.plan.room_at(leak.stain) is not none
+    expect home.plan.room_at(leak.stain) is not none
     expect leak.entry.steps_to(leak.stain) >= 4
-    expect house.worn_shingles.has(leak.entry) != house.is_flashing(leak.entry)
+    expect home.worn_shingles.has(leak.entry) != home.is_flashing(leak.entry)
   }
 }
 
@@ -41,14 +41,14 @@ test "a look at the roof doesn't find a hole, since sound shingles are worn near
   number: u32,
   count: LeakCount,
 ) {
-  house = generate(number, count, each(false, true))
-  holes = house.leaks.map(leak => leak.entry)
-  sound = house.worn_shingles.keys().filter(square => not holes.has(square))
-  expect sound.size >= 10 and not sound.has(house.plan.ladder)
-  expect not house.worn_shingles.any(at => house.is_chimney(at) or house.is_flashing(at))
-  for hole in holes.filter(at => not house.is_flashing(at)) {
+  home = generate(number, count, each(false, true))
+  holes = home.leaks.map(leak => leak.entry)
+  sound = home.worn_shingles.keys().filter(square => not holes.has(square))
+  expect sound.size >= 10 and not sound.has(home.plan.ladder)
+  expect not home.worn_shingles.any(at => home.is_chimney(at) or home.is_flashing(at))
+  for hole in holes.filter(at => not home.is_flashing(at)) {
     // A worn shingle near one hole can happen to be another hole.
-    expect house.worn_shingles.count(square => 1 <= square.steps_to(hole) <= 4) >= 4
+    expect home.worn_shingles.count(square => 1 <= square.steps_to(hole) <= 4) >= 4
     expect sound.any(square => square.steps_to(hole) <= 4)
   }
 }
@@ -57,9 +57,9 @@ test "a look at the roof doesn't find a hole, since sound shingles are worn near
 test "in most houses, the hole doesn't stand out from the other worn shingles" {
   var guessed_right = [0; 4], elsewhere = 0
   for number in 0..40 {
-    house = generate(u32(number), 1)
-    leak = house.leaks[0]
-    worn = grid.all_squares().filter(square => house.worn_shingles.has(square))
+    home = generate(u32(number), 1)
+    leak = home.leaks[0]
+    worn = grid.all_squares().filter(square => home.worn_shingles.has(square))
     guesses = [
       worn.min_by(square => square.steps_to(leak.stain)),
       worn.max_by(square => roof.rise(square.x)),
@@ -78,10 +78,10 @@ test "in most houses, the hole doesn't stand out from the other worn shingles" {
 
 // The chance of finding the hole by picking the worn shingle with the most others within `reach`
 // steps. A tie is an even chance among those tied.
-fn chance_by_crowding(house: House, reach: Int) -> F64 {
-  worn = house.worn_shingles.keys()
+fn chance_by_crowding(home: House, reach: Int) -> F64 {
+  worn = home.worn_shingles.keys()
   crowds = worn.map(square => worn.count(other => other.steps_to(square) <= reach))
-  hole = worn.find(house.leaks[0].entry) else panic("a hole is at a worn shingle")
+  hole = worn.find(home.leaks[0].entry) else panic("a hole is at a worn shingle")
   if crowds[hole] == crowds.max() { 1.0 / F64(crowds.count(it => it == crowds[hole])) } else { 0.0 }
 }
 
@@ -89,9 +89,9 @@ test "the most crowded worn shingle is the hole at most one time in five" {
   set_time_limit(120s)
   var found = Map<Int, F64>()
   for number in 0..1000 {
-    house = generate(u32(number), 1)
+    home = generate(u32(number), 1)
     for reach in 1..=6 {
-      found.get_or_insert(reach, 0.0) += chance_by_crowding(house, reach)
+      found.get_or_insert(reach, 0.0) += chance_by_crowding(home, reach)
     }
   }
 
@@ -139,9 +139,9 @@ test "a numbered house keeps its hole and its stain" {
 test "numbered houses keep their rooms, timbers, pipes, holes, stains and worn shingles" {
   var hash = sha256.Sha256.new()
   for number in 0..100 {
-    house = generate(u32(number), 1 + number % max_leaks)
-    leaks = house.leaks.map(leak => (leak.entry, leak.stain, leak.route))
-    hash.add("{house.plan} {house.structure} {leaks} {house.worn_shingles.keys()}")
+    home = generate(u32(number), 1 + number % max_leaks)
+    leaks = home.leaks.map(leak => (leak.entry, leak.stain, leak.route))
+    hash.add("{home.plan} {home.structure} {leaks} {home.worn_shingles.keys()}")
   }
 
   expect codec.hex(hash.digest()[..8]) == "7fb10207165ec95b"
@@ -173,10 +173,10 @@ test "numbered flashing houses keep all that plain ones do, and their chimneys, 
 }
 
 test "with two or more leaks one is at flashing, and just those need a soak" (number: u32) {
-  house = generate(number, each(2..=4), has_flashing: true)
-  expect house.leaks.any(leak => house.is_flashing(leak.entry))
-  for leak in house.leaks {
-    expect if house.is_flashing(leak.entry) {
+  home = generate(number, each(2..=4), has_flashing: true)
+  expect home.leaks.any(leak => home.is_flashing(leak.entry))
+  for leak in home.leaks {
+    expect if home.is_flashing(leak.entry) {
       3 <= leak.soak_minutes <= 8
     } else {
       leak.soak_minutes == 0
@@ -185,9 +185,9 @@ test "with two or more leaks one is at flashing, and just those need a soak" (nu
 }
 
 // Which of the ten it is: 0 to 7 beside the chimney, from the northwest, and then the vents.
-fn flashing_number(house: House, square: Square) -> Int? {
-  fitted = try house.fittings
-  beside = sample.flashing_squares(house).filter(at => not fitted.vents.has(at))
+fn flashing_number(home: House, square: Square) -> Int? {
+  fitted = try home.fittings
+  beside = sample.flashing_squares(home).filter(at => not fitted.vents.has(at))
   (beside + fitted.vents).find(square)
 }
 
@@ -195,13 +195,13 @@ test "a lone leak is at flashing in 50 to 75% of houses, and nothing hints at wh
   set_time_limit(120s)
   var places = Map<Int, Int>(), soaks = Set<Int>(), worn_near = Map<Bool, List<Int>>()
   for number in 0..1000 {
-    house = generate(u32(number), 1, has_flashing: true)
-    leak = house.leaks[0]
-    places.increment(flashing_number(house, leak.entry) else continue)
+    home = generate(u32(number), 1, has_flashing: true)
+    leak = home.leaks[0]
+    places.increment(flashing_number(home, leak.entry) else continue)
     soaks.add(leak.soak_minutes)
-    expect house.worn_shingles.size == decoys_anywhere
-    for at in sample.flashing_squares(house) {
-      crowd = house.worn_shingles.count(worn => worn.steps_to(at) <= 4)
+    expect home.worn_shingles.size == decoys_anywhere
+    for at in sample.flashing_squares(home) {
+      crowd = home.worn_shingles.count(worn => worn.steps_to(at) <= 4)
       worn_near.get_or_insert(at == leak.entry, []).push(crowd)
     }
   }

@@ -278,7 +278,7 @@ test "a pan ends a watch from anywhere when it starts to ring, and not after" {
 
 test "a drip in the last quarter of the tenth minute still counts" {
   (head_start, news) = each((0, News.nothing), (1, News.drip))
-  var job = Job.new(house.with_slow_hole(leaky_lean_to(), square(1), 8))
+  var job = Job.new(house.with_one_hole(leaky_lean_to(), square(1), 8))
   go_to(edit job, :attic, square(3))
   job.start_hose(Patch { center: square(1) })
   job.spend(1 + head_start)
@@ -294,7 +294,7 @@ fn squares_with_drips(job: Job) -> Set<Square> {
 }
 
 // A plain model of a watch. She stands there, and looks and listens after each 15 seconds.
-fn slow_watch(edit job: Job) -> News {
+fn model_watch(edit job: Job) -> News {
   var seconds = 0
   while seconds < 600 {
     (heard, seen) = (ringing_pans(job), squares_with_drips(job))
@@ -329,7 +329,7 @@ test "a watch ends when a plain model's does, and leaves the job as standing the
     for _ in 0..3 {
       var model = copy job, standing = copy job
       (news, ticks) = watch(edit job)
-      expect news == slow_watch(edit model) and job == model
+      expect news == model_watch(edit model) and job == model
       standing.spend(ticks)
       expect job == standing and 1 <= ticks <= 40
       if job.hose is not none and rng.chance(0.2) { job.stop_hose() }

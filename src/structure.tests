@@ -19,19 +19,19 @@ test "sound shingles shed water to the gutter" {
 }
 
 test "water doesn't cross a gap, whichever side is closed" {
-  var house = lean_to()
-  house.surfaces[spot(each(1, 2), :framing)].open_sides.clear()
-  expect house.next(spot(1, :framing)) == spot(1, :ceiling)
+  var built = lean_to()
+  built.surfaces[spot(each(1, 2), :framing)].open_sides.clear()
+  expect built.next(spot(1, :framing)) == spot(1, :ceiling)
 }
 
 test "water doesn't run along a level surface" {
-  var house = lean_to()
-  house.surfaces[spot(2, :plumbing)].height = house.at(spot(3, :plumbing)).height
-  expect house.next(spot(3, :plumbing)) == spot(3, :ceiling)
+  var built = lean_to()
+  built.surfaces[spot(2, :plumbing)].height = built.at(spot(3, :plumbing)).height
+  expect built.next(spot(3, :plumbing)) == spot(3, :ceiling)
 }
 
 test "water takes the steeper of two ways down" {
-  var house = lean_to()
-  house.surfaces[spot(4, :plumbing)].height = 2900
-  expect house.next(spot(3, :plumbing)) == spot(4, :plumbing)
+  var built = lean_to()
+  built.surfaces[spot(4, :plumbing)].height = 2900
+  expect built.next(spot(3, :plumbing)) == spot(4, :plumbing)
 }

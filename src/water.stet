@@ -7,7 +7,7 @@ import ./house { House, Leak }
 import ./soaks { Soaks }
 import ./structure { Material, Spot, minute }
 
-// The part of the roof that the hose wets: a square and the eight around it.
+// Where the hose is aimed: a square and the eight around it. It wets those that aren't the chimney.
 pub data Patch { center: Square }
 
 pub data Drop { spot: Spot, leaves_at: Int }

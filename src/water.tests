@@ -90,7 +90,7 @@ test "the hose's water follows a leak's route, and keeps its times" (
   set_time_limit(120s)
   whole = house.generate(number, count, each(false, true))
   leak = whole.secret_leaks()[count - 1]
-  home = house.with_slow_hole(whole, leak.entry, leak.soak_minutes)
+  home = house.with_one_hole(whole, leak.entry, leak.soak_minutes)
   var water = Water.new()
   for tick in 0..leak.route[leak.route.size - 1].ticks + minute {
     water.tick(home, Patch { center: leak.entry }, [])
@@ -125,10 +125,10 @@ test "the hose wets its patch but not the chimney, wherever it's aimed" (number:
 }
 
 // House 12 with one hole, at the flashing of this number.
-fn slow_house(flashing: Int, soak_minutes: Size) -> (House, Square) {
+fn with_flashing_hole(flashing: Int, soak_minutes: Size) -> (House, Square) {
   home = house.generate(12, 1, has_flashing: true)
   hole = sample.flashing_squares(home)[flashing]
-  (house.with_slow_hole(home, hole, soak_minutes), hole)
+  (house.with_one_hole(home, hole, soak_minutes), hole)
 }
 
 fn Water.last_wet_under(self, hole: Square) -> Size? {
@@ -137,7 +137,7 @@ fn Water.last_wet_under(self, hole: Square) -> Size? {
 
 test "the timber gets wet just the soak time after the flashing, and a break starts that again" {
   minutes = each(3, 8)
-  (home, hole) = slow_house(each(0..10), minutes)
+  (home, hole) = with_flashing_hole(each(0..10), minutes)
   var water = Water.new()
   for _ in 0..2 {
     before = water.last_wet_under(hole)
@@ -153,7 +153,7 @@ test "runoff soaks a hole, and goes on soaking it as the roof drains" {
   whole = house.generate(12, 1, has_flashing: true)
   chimney = (whole.fittings else panic("it's a flashing house")).chimney
   hole = Square { ..chimney.northwest, y: chimney.northwest.y - 1 }
-  home = house.with_slow_hole(whole, hole, 3)
+  home = house.with_one_hole(whole, hole, 3)
 
   // Some of this patch's water goes round the chimney, so it takes three extra ticks to pass.
   above = Patch {
@@ -172,7 +172,7 @@ test "however the hose is moved, a hole lets water in just when it has had its s
   set_time_limit(120s)
   var rng = random.new(seed), water = Water.new(), was_wet = List<Bool>()
   minutes = rng.between(3, 8)
-  (home, hole) = slow_house(rng.below(10), minutes)
+  (home, hole) = with_flashing_hole(rng.below(10), minutes)
   near = grid.all_squares().filter(at => (at.y - hole.y).abs() <= 2 and (at.x - hole.x).abs() <= 3)
   for _ in 0..12 {
     hose = if rng.chance(0.8) { rng.choice(near).map(center => Patch { center }) } else { none }

@@ -170,8 +170,8 @@ pub fn debrief(work: Job, outcome: Outcome, wasted_repairs: [Square]) -> Text {
   leak = outcome.leak
   nearest = wasted_repairs.map(repair => repair.steps_to(leak.entry)).min()
 
-  // A slow leak's soak has to fit on the first line too.
-  nearest_try = if leak.is_slow() { "Nearest try:" } else { "Your nearest try is" }
+  // A flashing hole's soak has to fit on the first line too.
+  nearest_try = if leak.needs_soak() { "Nearest try:" } else { "Your nearest try is" }
   opening = match nearest {
     _ if outcome.is_fixed => "Fixed."
     some(steps) => "{nearest_try} {steps.with_noun("square", "squares")} off."
@@ -182,7 +182,7 @@ pub fn debrief(work: Job, outcome: Outcome, wasted_repairs: [Square]) -> Text {
   surfaces.dedup()
   took = if outcome.is_fixed { "took" } else { "takes" }
   way = "Water {took} {minutes(leak.route[leak.route.size - 1].ticks)}: {surfaces.join(" → ")}."
-  if leak.is_slow() { "{opening} {soak_report(outcome)}\n{way}" } else { "{opening} {way}" }
+  if leak.needs_soak() { "{opening} {soak_report(outcome)}\n{way}" } else { "{opening} {way}" }
 }
 
 // Her longest is rounded down, so it's only enough if the hole did open.
