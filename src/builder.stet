@@ -3,12 +3,13 @@
 import random { Rng }
 import ./fittings { Chimney, Fittings }
 import ./grid { Direction, Square }
-import ./structure { Layer, Material, Spot, Structure, Surface }
 import ./roof
+import ./structure { Layer, Material, Spot, Structure, Surface }
 
 const pipe_height = 3000
 const ceiling_height = 2400
 const sag_per_square = 5
+const flashing_lift = 5
 
 const pipe_count = 5
 const ceiling_seam_count = 9
@@ -23,12 +24,6 @@ spec fn is_roofed(built: Structure) -> Bool {
 // A chimney's squares have no surfaces, so water has no way into it.
 pub spec fn keeps_clear(built: Structure, fitted: Fittings?) -> Bool {
   every spot, _ in built.surfaces { not fittings.is_chimney(fitted, spot.square) }
-}
-
-spec fn adds_no_square(before: Structure, after: Structure) -> Bool {
-  every spot, _ in after.surfaces {
-    any earlier, _ in before.surfaces { earlier.square == spot.square }
-  }
 }
 
 pub fn build(edit rng: Rng, fitted: Fittings? = none) -> Structure {
@@ -57,13 +52,13 @@ pub fn build(edit rng: Rng, fitted: Fittings? = none) -> Structure {
   for start in rng.sample(drip_points(built), pipe_count) {
     invariant is_roofed(built) and keeps_clear(built, fitted)
 
-    add_pipe(edit built, edit rng, start)
+    add_pipe(edit built, edit rng, fitted, start)
   }
 
   for start in rng.sample(drip_points(built), ceiling_seam_count) {
     invariant is_roofed(built) and keeps_clear(built, fitted)
 
-    add_ceiling_seam(edit built, edit rng, start)
+    add_ceiling_seam(edit built, edit rng, fitted, start)
   }
 
   built
@@ -133,7 +128,7 @@ fn lead_round(edit built: Structure, edit rng: Rng, chimney: Chimney) {
   (x, north) = (chimney.uphill_column(), chimney.northwest.y)
   for (y, side) in [(north, Direction.north), (north + 1, Direction.south)] {
     edit raised = built.surfaces[Spot { square: Square { x, y }, layer: :roof }]
-    raised.height += sag_per_square
+    raised.height += flashing_lift
     raised.open_sides = [roof.uphill(x), side]
     beside = Spot { square: Square { x, y: y + side.dy }, layer: :roof }
     built.surfaces[beside].open_sides.push(grid.opposite(side))
@@ -155,8 +150,8 @@ fn drip_points(built: Structure) -> List<Square> {
 }
 
 // A pipe has one bend.
-fn add_pipe(edit built: Structure, edit rng: Rng, start: Square) {
-  claim adds_no_square(old built, built)
+fn add_pipe(edit built: Structure, edit rng: Rng, fitted: Fittings?, start: Square) {
+  claim if keeps_clear(old built, fitted) { keeps_clear(built, fitted) }
   claim if is_roofed(old built) { is_roofed(built) }
 
   var legs: List<Direction> = [
@@ -165,16 +160,17 @@ fn add_pipe(edit built: Structure, edit rng: Rng, start: Square) {
   ]
   rng.shuffle(edit legs)
   course = legs.flat_map(leg => List.filled(rng.between(2, 5), leg))
-  lay_run(edit built, Spot { square: start, layer: :plumbing }, course, :pipe, pipe_height)
+  lay_run(edit built, fitted, Spot { square: start, layer: :plumbing }, course, :pipe, pipe_height)
 }
 
-fn add_ceiling_seam(edit built: Structure, edit rng: Rng, start: Square) {
-  claim adds_no_square(old built, built)
+fn add_ceiling_seam(edit built: Structure, edit rng: Rng, fitted: Fittings?, start: Square) {
+  claim if keeps_clear(old built, fitted) { keeps_clear(built, fitted) }
   claim if is_roofed(old built) { is_roofed(built) }
 
   course = List.filled(rng.between(2, 4), Direction.all[rng.below(4)])
   lay_run(
     edit built,
+    fitted,
     Spot { square: start, layer: :ceiling },
     course,
     :ceiling_seam,
@@ -184,16 +180,23 @@ fn add_ceiling_seam(edit built: Structure, edit rng: Rng, start: Square) {
 
 // Lays a run that falls along `course`. It ends early at an outside wall, a chimney or another run,
 // and is left out if it can't leave its first square.
-fn lay_run(edit built: Structure, start: Spot, course: [Direction], material: Material, top: Int) {
+fn lay_run(
+  edit built: Structure,
+  fitted: Fittings?,
+  start: Spot,
+  course: [Direction],
+  material: Material,
+  top: Int,
+) {
   proved require start.layer is not :roof and top < roof.eave_height
-  claim adds_no_square(old built, built)
+  claim if keeps_clear(old built, fitted) { keeps_clear(built, fitted) }
   claim if is_roofed(old built) { is_roofed(built) }
 
-  if is_blocked(built, start, material) { return }
+  if is_blocked(built, fitted, start, material) { return }
   var end = start, surface = Surface { material, height: top }
   for direction in course {
     next = Spot { square: end.square.step(direction) else break, layer: start.layer }
-    if is_blocked(built, next, material) { break }
+    if is_blocked(built, fitted, next, material) { break }
     surface.open_sides.push(direction)
     built.surfaces[end] = surface
     end = next
@@ -207,7 +210,7 @@ fn lay_run(edit built: Structure, start: Spot, course: [Direction], material: Ma
   if end != start { built.surfaces[end] = surface }
 }
 
-fn is_blocked(built: Structure, spot: Spot, material: Material) -> Bool {
-  is_chimney = not built.has(Spot { ..spot, layer: :floor })
-  is_chimney or (built.has(spot) and built.at(spot).material == material)
+fn is_blocked(built: Structure, fitted: Fittings?, spot: Spot, material: Material) -> Bool {
+  fittings.is_chimney(fitted, spot.square)
+    or (built.has(spot) and built.at(spot).material == material)
 }

@@ -1,5 +1,5 @@
-import ./sample { placed }
 import ./roof
+import ./sample { placed }
 
 fn built_from(seed: u32, fitted: Fittings? = none) -> Structure {
   var rng = random.new(seed)

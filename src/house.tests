@@ -1,7 +1,7 @@
 import codec
 import sha256
-import ./sample
 import ./roof
+import ./sample
 
 // These make the houses that other modules' tests need, and that the generator wouldn't.
 pub fn rebuilt(home: House, take built: Structure, holes: [Square]) -> House {

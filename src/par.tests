@@ -4,11 +4,11 @@
 import ./grid { Direction, Square }
 import ./house { LeakCount }
 import ./job { Job }
+import ./roof
 import ./sample { go_to, way_to }
 import ./storm { Merit }
 import ./structure { Layer, Spot, minute }
 import ./water { Patch }
-import ./roof
 
 fn seen_stains(work: Job) -> List<Square> {
   grid.all_squares().filter(square => work.has_seen_stain(square))

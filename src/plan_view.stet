@@ -5,9 +5,9 @@ import ./grid { Square }
 import ./house { House }
 import ./job { Job, Level }
 import ./palette
+import ./roof
 import ./structure { Spot }
 import ./water { Patch }
-import ./roof
 
 pub const columns = 2 * grid.width
 

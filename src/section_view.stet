@@ -5,8 +5,8 @@ import ./grid { Square }
 import ./house { House }
 import ./job { Job, Level }
 import ./palette
-import ./structure { Layer, Spot }
 import ./roof
+import ./structure { Layer, Spot }
 
 pub const rows = 7
 
