@@ -5,7 +5,7 @@ import ./app { Replay }
 import ./grid { Square }
 import ./job { Job }
 import ./palette
-import ./plan_view { Glyph }
+import ./plan_view { Glyph, Tile }
 import ./section_view
 import ./storm { Merit, Outcome, Report }
 import ./structure { Spot, Stop }
@@ -20,36 +20,39 @@ fn stops_so_far(outcome: Outcome, replay: Replay) -> List<Stop> {
   outcome.leak.route.filter(stop => stop.ticks <= replay.tick)
 }
 
+fn has_reached(outcome: Outcome, replay: Replay, square: Square) -> Bool {
+  stops_so_far(outcome, replay).any(stop => stop.spot.square == square)
+}
+
 pub fn draw_plan(edit frame: Frame, work: Job, replay: Replay) {
-  outcomes = replay.report.outcomes
   for square in grid.all_squares() {
-    var shown = plan_view.attic_tile(work.house, square, palette.shadow)
-    if work.house.is_vent(square) { shown.add_vent() }
-    if work.house.has_stain(square) { shown.add_stain() }
-
-    // Where paths meet, the selected one is on top, and only it has a background.
-    for index, outcome in outcomes {
-      if not stops_so_far(outcome, replay).any(stop => stop.spot.square == square) { continue }
-      (bright, dark) = colors(outcome)
-      if index == replay.selected {
-        shown.background = dark
-        shown.right = Glyph { char: '≈', color: bright }
-      } else if shown.right.char != '≈' {
-        shown.right = Glyph { char: '~', color: bright }
-      }
-    }
-
-    // A vent keeps its cell, since the stain is underlined anyway.
-    if work.house.has_stain(square) and not work.house.is_vent(square) {
-      shown.left = Glyph { char: '▒', color: palette.timber }
-    }
-
+    // The layers go from the bottom up.
+    var shown = Tile.blank(palette.gray, palette.shadow)
+    shown.add_attic(work.house, square)
+    if work.house.has_stain(square) { shown.add_stain(fills_square: true) }
+    shown.add_fittings(work.house, square)
+    add_paths(edit shown, replay, square)
     if work.repairs.has(square) { shown.add_repair() }
-    if outcomes.find_where(outcome => outcome.leak.entry == square) is some(index) {
+    if replay.report.outcomes.find_where(outcome => outcome.leak.entry == square) is some(index) {
       shown.right = Glyph { char: Char(u8('1' + index)), color: palette.paper }
     }
 
     shown.draw(edit frame, square)
+  }
+}
+
+// Where paths meet, the selected one is on top, and only it has a background.
+fn add_paths(edit shown: Tile, replay: Replay, square: Square) {
+  for index, outcome in replay.report.outcomes {
+    if index != replay.selected and has_reached(outcome, replay, square) {
+      shown.right = Glyph { char: '~', color: colors(outcome).0 }
+    }
+  }
+
+  if has_reached(replay.outcome(), replay, square) {
+    (bright, dark) = colors(replay.outcome())
+    shown.background = dark
+    shown.right = Glyph { char: '≈', color: bright }
   }
 }
 
