@@ -4,7 +4,8 @@ import ./builder
 import ./fittings { Fittings }
 import ./floorplan { Floorplan, Room }
 import ./grid { Square }
-import ./structure { Material, Spot, Stop, Structure, minute }
+import ./structure { Material, Spot, Stop, Structure }
+import ./timing { minute }
 
 pub const max_leaks = 4
 

@@ -3,7 +3,8 @@
 import ./grid { Direction, Square }
 import ./house { House }
 import ./pans { Pan }
-import ./structure { Layer, Spot, minute }
+import ./structure { Layer, Spot }
+import ./timing { minute, minutes_rounded_down }
 import ./water { Dampness, Patch, Water }
 
 const ladder_ticks = minute
@@ -133,9 +134,9 @@ pub fn Job.has_seen_stain(self, square: Square) -> Bool {
 // Whether she made this note since the latest hose test began.
 pub fn Job.is_fresh(self, note: Note) -> Bool { note.at > @test_began }
 
-// The whole minutes for which the hose has been on its patch, or none if it's off.
-pub fn Job.hose_minutes(self) -> Int? {
-  if @hose is none { none } else { (@water.now - @test_began) / minute }
+// How long the hose has been on its patch, or none if it's off.
+pub fn Job.hose_minutes_rounded_down(self) -> Int? {
+  if @hose is none { none } else { minutes_rounded_down(@water.now - @test_began) }
 }
 
 pub fn Job.spots_in_reach(self) -> List<Spot> {
@@ -195,7 +196,9 @@ pub fn Job.touch(edit self) {
 
   // Once the hose has had eight minutes, she can't miss a hole in its patch.
   claim every spot in @spots_in_reach() {
-    if (old self).hose_minutes() is some(minutes) and minutes >= 8 and @is_under_hosed_hole(spot) {
+    if (old self).hose_minutes_rounded_down() is some(minutes)
+        and minutes >= 8
+        and @is_under_hosed_hole(spot) {
       @notes[spot].feel is :wet
     }
   }

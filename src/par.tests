@@ -7,7 +7,8 @@ import ./job { Job }
 import ./roof
 import ./sample { go_to, way_to }
 import ./storm { Merit }
-import ./structure { Layer, Spot, minute }
+import ./structure { Layer, Spot }
+import ./timing { minute }
 import ./water { Patch }
 
 fn seen_stains(work: Job) -> List<Square> {

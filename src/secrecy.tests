@@ -8,6 +8,7 @@ import ./house { House, Leak, LeakCount }
 import ./job { Job, Level }
 import ./sample
 import ./structure { Layer, Spot, Structure }
+import ./timing { minute }
 import ./water { Patch, Water }
 
 // What she can see from where she stands. This is from the notes, and doesn't ask the Job.
@@ -61,7 +62,7 @@ fn other_leaks(edit rng: Rng, work: Job) -> List<Leak> {
     for stain in stains {
       for entry in rng.sample(squares, rng.between(1, 2)) {
         soak_minutes = if work.house.is_flashing(entry) { rng.between(3, 8) } else { 0 }
-        route = work.house.structure.route(entry, soak_minutes * structure.minute)
+        route = work.house.structure.route(entry, soak_minutes * minute)
         leaks.push(Leak { entry, stain, route, soak_minutes })
       }
     }

@@ -20,7 +20,7 @@ pub fn show(work: Job, sketch: Level) {
   })
 
   ui.column(height: :fixed(2), () => ui.text("Stained: {words.stained_rooms(work.house)}"))
-  if work.hose_minutes() is some(minutes) {
+  if work.hose_minutes_rounded_down() is some(minutes) {
     style = Style { color: palette.wet }
     ui.label("Hose: {minutes} min, since {words.clock(work.test_began)}", style: style)
   } else {

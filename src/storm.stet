@@ -2,7 +2,7 @@
 import ./grid { Square }
 import ./house { Leak }
 import ./job { Job }
-import ./structure { minute }
+import ./timing { minute }
 
 const par_minutes_to_start = 20
 const par_minutes_for_each_leak = 35

@@ -120,8 +120,9 @@ fn report_card(report: Report) {
 
   ui.label("")
   ui.label("Wasted repairs: {report.wasted_repairs.size}")
-  ui.label("Dripped on floors: {words.minutes(report.spilled_ticks)}")
-  ui.label("Took {words.minutes(report.ticks_taken)}, par {words.minutes(report.par_ticks())}")
+  ui.label("Dripped on floors: {words.time_rounded_up(report.spilled_ticks)}")
+  par = words.time_rounded_up(report.par_ticks())
+  ui.label("Took {words.time_rounded_up(report.ticks_taken)}, par {par}")
   ui.label("")
   ui.text(words.verdict(report.stars(), report.is_guesswork()), style: palette.heading)
 }

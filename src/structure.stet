@@ -1,8 +1,6 @@
 // The surfaces of a house, and where water goes from each of them.
 import ./grid { Direction, Square }
-
-// Time is counted in ticks of a quarter of a minute.
-pub const minute = 4
+import ./timing { minute }
 
 // A square has at most one surface in each layer.
 pub type Layer = roof | framing | plumbing | ceiling | floor

@@ -5,7 +5,8 @@ part draining
 import ./grid { Square }
 import ./house { House, Leak }
 import ./soaks { Soaks }
-import ./structure { Material, Spot, minute }
+import ./structure { Material, Spot }
+import ./timing { minute }
 
 // Where the hose is aimed: a square and the eight around it. It wets those that aren't the chimney.
 pub data Patch { center: Square }

@@ -2,6 +2,7 @@ import random
 import ./house { LeakCount }
 import ./roof
 import ./sample { leaky_lean_to, spot, square }
+import ./timing { minute }
 
 // Water that has left no dampness behind, for the tests of what the screen may know.
 pub fn made_up(now: Size, take drops: List<Drop>, take landings: List<Spot>) -> Water {

@@ -4,16 +4,17 @@ import ./grid { Square }
 import ./house { House }
 import ./job { Job, Level, News, Refusal }
 import ./storm { Outcome }
-import ./structure { Spot, minute }
+import ./structure { Spot }
+import ./timing { minute, minutes_rounded_down, minutes_rounded_up }
 
 const start_of_day = 9 * 60
 
 pub fn clock(tick: Int) -> Text {
-  minutes = start_of_day + tick / minute
+  minutes = start_of_day + minutes_rounded_down(tick)
   "{minutes / 60 % 24}:{(minutes % 60).zero_pad(2)}"
 }
 
-pub fn minutes(ticks: Int) -> Text { "{ticks.ceil_div(minute)} min" }
+pub fn time_rounded_up(ticks: Int) -> Text { "{minutes_rounded_up(ticks)} min" }
 
 // A surface, with an arrow for the way that it falls.
 pub fn surface(home: House, spot: Spot) -> Text {
@@ -143,7 +144,7 @@ pub const wait_report = "You wait two minutes."
 
 // A pan that starts to ring is announced whatever she was doing, so it isn't mentioned here.
 pub fn watch_report(ticks: Int, news: News) -> Text {
-  "You keep watch for {minutes(ticks)}." + match news {
+  "You keep watch for {time_rounded_up(ticks)}." + match news {
     :pan => ""
     :drip => " A drip starts."
     :nothing => " Nothing new that you can see or hear."
@@ -181,13 +182,14 @@ pub fn debrief(work: Job, outcome: Outcome, wasted_repairs: [Square]) -> Text {
   var surfaces = leak.route[1..].map(stop => work.house.structure.at(stop.spot).material.title)
   surfaces.dedup()
   took = if outcome.is_fixed { "took" } else { "takes" }
-  way = "Water {took} {minutes(leak.route[leak.route.size - 1].ticks)}: {surfaces.join(" → ")}."
+  time = time_rounded_up(leak.route[leak.route.size - 1].ticks)
+  way = "Water {took} {time}: {surfaces.join(" → ")}."
   if leak.needs_soak() { "{opening} {soak_report(outcome)}\n{way}" } else { "{opening} {way}" }
 }
 
 // Her longest is rounded down, so it's only enough if the hole did open.
 fn soak_report(outcome: Outcome) -> Text {
-  longest = outcome.longest_soak / minute
+  longest = minutes_rounded_down(outcome.longest_soak)
   "Needs {outcome.leak.soak_minutes} min of water; your longest was {longest} min."
 }
 
