@@ -4,7 +4,7 @@ import ./grid { Direction, Square }
 import ./house { House }
 import ./pans { Pan }
 import ./structure { Layer, Spot }
-import ./timing { minute, minutes_rounded_down }
+import ./timing { minute, minutes_rounded_down, seconds_in }
 import ./water { Dampness, Patch, Water }
 
 const ladder_ticks = minute
@@ -14,6 +14,9 @@ const hose_moving_ticks = minute
 const wait_ticks = 2 * minute
 const longest_watch_ticks = 10 * minute
 const torch_reach = 3
+
+// The help says that this much water opens any hole. Only claims use it.
+const advised_soak_minutes = 8
 
 // `pace` is the ticks that one step takes. `in_reach` is what she can touch, from the top down, and
 // `under_drips` is what a drip that she could see or catch lands on.
@@ -61,18 +64,20 @@ pub type Job {
   claim @water.keeps_to_paths(@house) and @water.avoids_chimney(@house)
   claim not @house.is_chimney(@square)
   claim every square in @repairs { @repairs.count_of(square) == 1 }
+  claim every method { @continues(old self) }
+
+  // A pan stands below the timbers, so none can keep a hole's water off the timber under it.
   claim every pan in @pans {
     every spot in pan.covers { spot.layer is not :framing }
   }
-  claim every method { @continues(old self) }
 
-  // The hose has soaked its patch since the test began, so after eight minutes its holes leak.
+  // The hose has soaked its patch since the test began, so its holes leak after the advised soak.
   claim if @hose is some(patch) {
     @test_began <= @water.now and @water.has_soaked(@house, patch, @water.now - @test_began)
   }
 
   claim every timber: Spot {
-    if @is_under_hosed_hole(timber) and 15 * (@water.now - @test_began) > 8 * 60 {
+    if @is_under_hosed_hole(timber) and is_past_advised_soak(@water.now - @test_began) {
       @water.last_wet.get(timber) == @water.now
     }
   }
@@ -98,14 +103,18 @@ pub spec fn Job.continues(self, before: Job) -> Bool {
   identical(@house, before.house) and @water.follows(before.water)
 }
 
-// Whether this is the timber under a hole in the hose's patch. No generated hole needs a longer
-// soak.
+spec fn is_past_advised_soak(ticks: Int) -> Bool { seconds_in(ticks) > advised_soak_minutes * 60 }
+
+// Whether this is the timber under a hole in the hose's patch, and the advised soak is enough for
+// that hole, as it is for every generated one.
 spec fn Job.is_under_hosed_hole(self, timber: Spot) -> Bool {
   timber.layer is :framing
     and @hose is some(patch)
     and patch.covers(timber.square)
     and @house.structure.fall_from(Spot { ..timber, layer: :roof }) == timber
-    and any leak in @house.secret_leaks() { leak.entry == timber.square and leak.soak_minutes <= 8 }
+    and any leak in @house.secret_leaks() {
+      leak.entry == timber.square and leak.soak_minutes <= advised_soak_minutes
+    }
 }
 
 pub fn Job.new(take home: House) -> Job {
@@ -194,10 +203,10 @@ pub fn Job.touch(edit self) {
       and note.feel == @water.promised_feel(spot, @house.structure.surfaces[spot].material)
   }
 
-  // Once the hose has had eight minutes, she can't miss a hole in its patch.
+  // Once the hose has given the advised soak, she can't miss a hole in its patch.
   claim every spot in @spots_in_reach() {
     if (old self).hose_minutes_rounded_down() is some(minutes)
-        and minutes >= 8
+        and minutes >= advised_soak_minutes
         and @is_under_hosed_hole(spot) {
       @notes[spot].feel is :wet
     }
@@ -272,7 +281,9 @@ pub fn Job.toggle_repair(edit self) {
 }
 
 pub fn Job.wait(edit self) {
-  claim identical(self, (old self).after_standing(8))
+  // It's just like standing there for two minutes.
+  claim seconds_in(@ticks_since(old self)) == 2 * 60
+  claim identical(self, (old self).after_standing(@ticks_since(old self)))
 
   @spend(wait_ticks)
 }
@@ -306,13 +317,13 @@ pub fn Job.keep_watch(edit self) -> News {
   spec start = old self
 
   // It takes from 15 seconds to ten minutes, and is just like standing there for that long.
-  claim 15 <= 15 * @ticks_since(start) <= 10 * 60
+  claim 15 <= seconds_in(@ticks_since(start)) <= 10 * 60
   claim identical(self, start.after_standing(@ticks_since(start)))
 
   // It ends with the first tick that brings news, and only runs out if none does.
   claim result == start.news_in(@ticks_since(start))
   claim every tick in 1..@ticks_since(start) { start.news_in(tick) is :nothing }
-  claim result is not :nothing or 15 * @ticks_since(start) == 10 * 60
+  claim result is not :nothing or seconds_in(@ticks_since(start)) == 10 * 60
 
   // From the roof she can't see indoors, so with no pan out it tells her nothing.
   claim if @level is :roof and @pans.is_empty() { result is :nothing }
@@ -363,7 +374,7 @@ fn Job.tick(edit self) {
 
   @water.tick(@house, @hose, @covered_spots())
   prove every timber: Spot {
-    if (old self).is_under_hosed_hole(timber) and @water.now - @test_began > 32 {
+    if (old self).is_under_hosed_hole(timber) and is_past_advised_soak(@water.now - @test_began) {
       @water.last_wet.get(timber) == @water.now
     }
   }

@@ -2,7 +2,7 @@
 import ./grid { Square }
 import ./house { Leak }
 import ./job { Job }
-import ./timing { minute }
+import ./timing { minute, seconds_in }
 
 const par_minutes_to_start = 20
 const par_minutes_for_each_leak = 35
@@ -63,7 +63,7 @@ pub fn assess(work: Job) -> Report {
   }
 
   // The other stars and a harder house need a sound roof, found without guesswork. Par is 20
-  // minutes, 35 for each leak and 30 for flashing, in ticks of 15 seconds.
+  // minutes, 35 for each leak and 30 for flashing.
   spec is_sound = result.has_earned(:watertight) and not has_guessed
   spec graduates = is_sound and leak_count == 4 and not has_flashing
   claim result.next_has_flashing() == (has_flashing or graduates)
@@ -84,7 +84,8 @@ pub fn assess(work: Job) -> Report {
   claim result.has_earned(:tidy) == (is_sound and not work.water.ever_spills(work.house, covered))
   claim result.has_earned(:brisk)
     == (is_sound
-      and 15 * work.water.now <= 60 * (20 + 35 * leak_count + if has_flashing { 30 } else { 0 }))
+      and seconds_in(work.water.now)
+        <= 60 * (20 + 35 * leak_count + if has_flashing { 30 } else { 0 }))
 
   // The hose goes off and its water runs its course, which takes none of her time.
   drained = work.water.drained(work.house, work.covered_spots())

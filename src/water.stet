@@ -6,7 +6,7 @@ import ./grid { Square }
 import ./house { House, Leak }
 import ./soaks { Soaks }
 import ./structure { Material, Spot }
-import ./timing { minute }
+import ./timing { seconds_in }
 
 // Where the hose is aimed: a square and the eight around it. It wets those that aren't the chimney.
 pub data Patch { center: Square }
@@ -93,8 +93,8 @@ pub spec fn Water.follows(self, before: Water) -> Bool {
     and every spot, then in before.last_wet { @last_wet.has(spot) and @last_wet[spot] >= then }
 }
 
-// The drying times that NOTES.md promises. They don't come from Material's table or from `minute`,
-// so that a slip in either breaks a claim.
+// The drying times that the rules promise. They don't come from Material's table, so that a slip
+// there breaks a claim.
 spec fn promised_drying_seconds(material: Material) -> Int {
   60 * match material {
     :boards | :board_seam | :rafter => 60
@@ -104,29 +104,24 @@ spec fn promised_drying_seconds(material: Material) -> Int {
   }
 }
 
-// How a spot has to feel. A tick is 15 seconds, and it's wet for those that end in the first third.
+// How a spot has to feel. It's wet for the ticks that end in the first third.
 pub spec fn Water.promised_feel(self, spot: Spot, material: Material) -> Dampness {
   then = @last_wet.get(spot) else return :dry
-  seconds = 15 * (@now - then)
+  seconds = seconds_in(@now - then)
   if seconds >= promised_drying_seconds(material) { return :dry }
-  if 3 * (seconds + 15) <= promised_drying_seconds(material) { :wet } else { :damp }
+  if 3 * (seconds + seconds_in(1)) <= promised_drying_seconds(material) { :wet } else { :damp }
 }
 
 pub fn Water.dampness(self, spot: Spot, material: Material) -> Dampness {
   claim result == @promised_feel(spot, material)
 
-  // She can't take wood that was wetted within the hour for wood that the water never reached.
-  claim if material is :boards | :board_seam | :rafter {
-    (result is :dry) == not (@last_wet.get(spot) is some(then) and @now - then < 60 * minute)
-  }
-
   since = @now - (@last_wet.get(spot) else return :dry)
   if since < material.drying / 3 { :wet } else if since < material.drying { :damp } else { :dry }
 }
 
-// Whether this many ticks, of 15 seconds each, make up the leak's soak time.
+// Whether this many ticks make up the leak's soak time.
 spec fn is_time_up(leak: Leak, soaked_ticks: Int) -> Bool {
-  15 * soaked_ticks >= 60 * leak.soak_minutes
+  seconds_in(soaked_ticks) >= 60 * leak.soak_minutes
 }
 
 spec fn has_opened(home: House, soaked: Soaks, spot: Spot) -> Bool {
