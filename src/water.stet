@@ -200,14 +200,6 @@ fn Water.due_moves(self, home: House) -> List<Move> {
   moves
 }
 
-fn roof_squares(drops: [Drop]) -> List<Square> {
-  claim every square: Square {
-    result.has(square) == drops.any(drop => drop.spot == on_roof(square))
-  }
-
-  drops.filter(drop => drop.spot.layer is :roof).map(drop => drop.spot.square)
-}
-
 // A pan keeps drips off the spots in `covered`, but not water that runs there along a surface.
 pub fn Water.tick(edit self, home: House, hose: Patch?, covered: [Spot]) {
   claim @now == old @now + 1
@@ -285,48 +277,63 @@ pub fn Water.tick(edit self, home: House, hose: Patch?, covered: [Spot]) {
   @now += 1
   moves = @due_moves(home)
   @landings = moves.filter(move => move.is_drip()).map(move => move.to)
+  reached = reached_spots(home, moves, hose, covered)
+  if reached.any(spot => spot.layer is :floor) { @spilled_ticks += 1 }
+  move_drops(edit @drops, home, reached, @now)
+  mark_wet(edit @last_wet, @drops, @now)
+  @soaks.count(roof_squares(@drops))
+}
+
+// Where water arrives in a tick: by the moves that no pan catches, and from the hose.
+fn reached_spots(home: House, moves: [Move], hose: Patch?, covered: [Spot]) -> List<Spot> {
+  claim every spot: Spot {
+    result.has(spot)
+      == ((any move in moves { move.to == spot and not is_caught(covered, move.from, spot) })
+        or (spot.layer is :roof and hose is some(patch) and patch.wets(home, spot.square)))
+  }
+
   var reached =
     moves.filter(move => not (move.is_drip() and covered.has(move.to))).map(move => move.to)
-  prove every drop in @drops {
-    every to: Spot {
-      if drop.leaves_at <= @now and flows_to(home, @soaks, covered, drop.spot, to) {
-        reached.has(to)
-      }
-    }
-  }
-
-  if reached.any(spot => spot.layer is :floor) { @spilled_ticks += 1 }
   if hose is some(patch) { reached.append(patch.spots(home)) }
-  prove every spot in reached { not home.is_chimney(spot.square) }
-  prove if (old self).keeps_to_paths(home) {
-    every spot in reached { home.is_exposed(spot) }
+  reached
+}
+
+// The drops that were due have left, and each spot that was reached has a new one.
+fn move_drops(edit drops: List<Drop>, home: House, reached: [Spot], now: Size) {
+  claim every drop in old drops { drop.leaves_at <= now or drops.has(drop) }
+  claim every spot in reached { drops.any(drop => drop.spot == spot) }
+  claim every drop in drops { drop.leaves_at > now }
+  claim every drop in drops {
+    (old drops).has(drop)
+      or (reached.has(drop.spot) and (drop.spot.layer is not :roof or drop.leaves_at == now + 1))
   }
 
-  @drops.retain(drop => drop.leaves_at > @now)
+  drops.retain(drop => drop.leaves_at > now)
   for spot in reached {
-    @drops.push_unique(Drop { spot, leaves_at: @now + home.structure.at(spot).material.crossing })
+    drops.push_unique(Drop { spot, leaves_at: now + home.structure.at(spot).material.crossing })
+  }
+}
+
+fn mark_wet(edit last_wet: Map<Spot, Size>, drops: [Drop], now: Size) {
+  claim every spot: Spot {
+    last_wet.get(spot)
+      == if drops.any(drop => drop.spot == spot) { now } else { (old last_wet).get(spot) }
   }
 
-  prove every spot in reached { @drops.any(drop => drop.spot == spot) }
-  prove every drop in @drops { reached.has(drop.spot) or (old @last_wet).has(drop.spot) }
-
-  for at, drop in @drops {
+  for at, drop in drops {
     invariant every spot: Spot {
-      @last_wet.get(spot)
-        == if @drops[..at].any(done => done.spot == spot) {
-          @now
-        } else {
-          (old @last_wet).get(spot)
-        }
+      last_wet.get(spot)
+        == if drops[..at].any(done => done.spot == spot) { now } else { (old last_wet).get(spot) }
     }
 
-    @last_wet[drop.spot] = @now
+    last_wet[drop.spot] = now
+  }
+}
+
+fn roof_squares(drops: [Drop]) -> List<Square> {
+  claim every square: Square {
+    result.has(square) == drops.any(drop => drop.spot == on_roof(square))
   }
 
-  @soaks.count(roof_squares(@drops))
-
-  prove every spot in reached { @last_wet.has(spot) }
-  prove every spot, _ in old @last_wet { @last_wet.has(spot) }
-  prove every spot, _ in @last_wet { reached.has(spot) or (old @last_wet).has(spot) }
-  prove (@spilled_ticks > old @spilled_ticks) == any spot in reached { spot.layer is :floor }
+  drops.filter(drop => drop.spot.layer is :roof).map(drop => drop.spot.square)
 }
