@@ -366,13 +366,10 @@ fn Job.spend(edit self, ticks: Int) {
 }
 
 fn Job.tick(edit self) {
-  // These steps show that neither a pan nor the chimney keeps water from a hosed hole's timber.
-  prove every spot in @covered_spots() { spot.layer is not :framing }
-  prove every timber: Spot {
-    if @is_under_hosed_hole(timber) { not @house.is_chimney(timber.square) }
-  }
-
+  proof nothing_shields_timber(self)
   @water.tick(@house, @hose, @covered_spots())
+
+  // So after the advised soak that timber is wet, as Job claims.
   prove every timber: Spot {
     if (old self).is_under_hosed_hole(timber) and is_past_advised_soak(@water.now - @test_began) {
       @water.last_wet.get(timber) == @water.now
@@ -381,5 +378,13 @@ fn Job.tick(edit self) {
 
   for edit pan in @pans {
     if pan.covers.any(spot => @water.landings.has(spot)) { pan.catch_drip(@water.now) }
+  }
+}
+
+// Neither a pan nor the chimney keeps water from the timber under a hosed hole.
+proof fn nothing_shields_timber(work: Job) {
+  claim every spot in work.covered_spots() { spot.layer is not :framing }
+  claim every timber: Spot {
+    if work.is_under_hosed_hole(timber) { not work.house.is_chimney(timber.square) }
   }
 }

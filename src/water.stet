@@ -320,14 +320,7 @@ fn mark_wet(edit last_wet: Map<Spot, Size>, drops: [Drop], now: Size) {
       == if drops.any(drop => drop.spot == spot) { now } else { (old last_wet).get(spot) }
   }
 
-  for at, drop in drops {
-    invariant every spot: Spot {
-      last_wet.get(spot)
-        == if drops[..at].any(done => done.spot == spot) { now } else { (old last_wet).get(spot) }
-    }
-
-    last_wet[drop.spot] = now
-  }
+  for drop in drops { last_wet[drop.spot] = now }
 }
 
 fn roof_squares(drops: [Drop]) -> List<Square> {
