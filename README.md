@@ -34,7 +34,7 @@ Run `tmp/main --house 12`, and press these keys. You are the `@` on the plan.
 In other jobs you'll want `d` to climb down, `w` to wait two minutes, and Tab to see your sketch of
 another level. Climb to the roof to see the worn shingles (`%`), which narrow the search, and beware
 of wood that's still wet from your last test. `?` opens the help, and `q` quits. In the storm, Tab
-picks a leak, `r` replays it and `n` goes to the next house.
+picks a leak, `r` replays the rain and `n` goes to the next house.
 
 ## Stars and harder houses
 
@@ -62,15 +62,15 @@ crash or a hang.
 - A hole lets water in once it has had its soak, and never before. After eight minutes of hose, a
   touch finds wet timber under any hole in the patch.
 - A surface gets wet only when water is on it, and then takes its full time to dry.
-- A touch changes only the plan's note for your own square and level. Only `x` changes a mark.
+- On the plans, a touch changes only the note for your own square and level. Only `x` changes a mark.
 - A watch is the same as standing still. It ends when you see a drip start or hear a pan start, or
   else after ten minutes.
 - The storm reports every leak, along the house's own way down. A repair counts only on the hole's
   square.
 - Stars and the next house follow the rules above. Water that's still on its way to a floor counts
   against you, however soon you call the storm.
-- A house has as many leaks as you asked for. Each hole is at a worn shingle or at flashing, at least
-  four steps from its stain, and above no other leak's path.
+- A house has as many leaks as you asked for. Each hole is at a worn shingle or at flashing, off the
+  ladder, at least four steps from its stain, and above no other leak's path.
 
 The compiler also checks that only the water and the storm ask where the holes are (see
 package.stet).
